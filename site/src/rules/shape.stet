@@ -1,0 +1,71 @@
+// The outline of a case, seen from above, and the places where it can be put. The rules measure in
+// whole millimeters, so that no verdict depends on how a float was rounded.
+
+// A coordinate, which is never more than 20 meters from the cab's door.
+pub type Mm = Int where -20_000 <= it <= 20_000
+pub type Length = Int where 0 <= it <= 10_000
+
+pub data Disc { x: Mm, y: Mm, radius: Length }
+
+// The solid area inside a rubber band that's stretched round three discs. For a tube, two of them
+// are the same.
+pub data Part { a: Disc, b: Disc, c: Disc }
+
+pub fn tube(from: Disc, to: Disc) -> Part { Part { a: from, b: to, c: to } }
+
+pub fn Part.discs(self) -> [Disc; 3] { [@a, @b, @c] }
+
+// A rigid case, which covers whatever one of its parts covers.
+pub data Shape { parts: List<Part> }
+
+// Each of the shape's discs, once.
+pub fn Shape.discs(self) -> List<Disc> {
+  var found = List<Disc>()
+  for part in @parts {
+    for disc in part.discs() {
+      if not found.has(disc) { found.push(disc) }
+    }
+  }
+
+  found
+}
+
+// A cosine or a sine of 1 is stored as this.
+pub const unit = 10_000
+
+pub type Ratio = Int where -unit <= it <= unit
+
+// A turn about the shape's origin, and then a move to (x, y). The condition stops a pose from
+// shrinking the case to get it in, beyond the rounding of its cosine and sine.
+pub data Pose { x: Mm, y: Mm, cos: Ratio, sin: Ratio }
+  where (unit - 1) * (unit - 1) <= cos * cos + sin * sin <= (unit + 1) * (unit + 1)
+
+pub fn Pose.new(x: F64, y: F64, radians: F64) -> Pose {
+  Pose {
+    x: nearest(x),
+    y: nearest(y),
+    cos: nearest(radians.cos() * F64(unit)),
+    sin: nearest(radians.sin() * F64(unit)),
+  }
+}
+
+fn nearest(number: F64) -> Int { number.round().to_int() else panic("a pose isn't finite") }
+
+pub fn Pose.radians(self) -> F64 { F64(@sin).atan2(F64(@cos)) }
+
+// Where a disc of the shape is in this pose, to the nearest millimeter.
+pub fn Pose.place(self, disc: Disc) -> Disc {
+  claim result.radius == disc.radius
+  claim 2 * ((result.x - @x) * unit - (@cos * disc.x - @sin * disc.y)).abs() <= unit
+  claim 2 * ((result.y - @y) * unit - (@sin * disc.x + @cos * disc.y)).abs() <= unit
+
+  Disc {
+    x: @x + (@cos * disc.x - @sin * disc.y + unit / 2).floor_div(unit),
+    y: @y + (@sin * disc.x + @cos * disc.y + unit / 2).floor_div(unit),
+    radius: disc.radius,
+  }
+}
+
+pub fn Pose.place_part(self, part: Part) -> Part {
+  Part { a: @place(part.a), b: @place(part.b), c: @place(part.c) }
+}
