@@ -1,0 +1,70 @@
+// A way in is a list of poses that takes a case from the pavement to the cabin.
+import ./cab { Cab, is_on_pavement }
+import ./clearance { never_meets, slides_past }
+import ./shape { Part, Pose, Shape, unit }
+
+// The most that a case may turn between two poses is about one degree. A point that's two meters
+// from the origin then strays less than 0.1 mm from the straight line that's checked.
+const most_turn = unit / 50
+
+pub fn is_small_turn(from: Pose, to: Pose) -> Bool {
+  (to.cos - from.cos).abs() + (to.sin - from.sin).abs() <= most_turn
+}
+
+pub fn is_outside(shape: Shape, pose: Pose) -> Bool {
+  shape.parts.all(part => pose.place_part(part).discs().all(is_on_pavement))
+}
+
+pub fn is_inside(shape: Shape, cab: Cab, pose: Pose) -> Bool {
+  shape.parts.all(part => pose.place_part(part).discs().all(disc => cab.holds(disc)))
+}
+
+pub spec fn is_clear_step(shape: Shape, cab: Cab, from: Pose, to: Pose) -> Bool {
+  is_small_turn(from, to) and every part in shape.parts {
+    every wall in cab.walls() {
+      never_meets(from.place_part(part), to.place_part(part), wall)
+    }
+  }
+}
+
+pub spec fn is_way_in(shape: Shape, cab: Cab, poses: [Pose]) -> Bool {
+  poses.size >= 2
+    and is_outside(shape, poses[0])
+    and is_inside(shape, cab, poses[poses.size - 1])
+    and every i in 1..poses.size { is_clear_step(shape, cab, poses[i - 1], poses[i]) }
+}
+
+fn can_step(shape: Shape, cab: Cab, from: Pose, to: Pose) -> Bool {
+  claim if result { is_clear_step(shape, cab, from, to) }
+
+  if not is_small_turn(from, to) { return false }
+  for part in shape.parts {
+    (start, end) = (from.place_part(part), to.place_part(part))
+    for wall in cab.walls() {
+      if not slides_past(start, end, wall) { return false }
+    }
+  }
+
+  true
+}
+
+// How many of the poses the case gets through before it jams. It's always put in the first.
+pub fn poses_reached(shape: Shape, cab: Cab, poses: [Pose]) -> Size {
+  claim min(1, poses.size) <= result <= poses.size
+  claim every i in 1..result { is_clear_step(shape, cab, poses[i - 1], poses[i]) }
+
+  for i in 1..poses.size {
+    if not can_step(shape, cab, poses[i - 1], poses[i]) { return i }
+  }
+
+  poses.size
+}
+
+pub fn gets_in(shape: Shape, cab: Cab, poses: [Pose]) -> Bool {
+  claim if result { is_way_in(shape, cab, poses) }
+
+  poses.size >= 2
+    and is_outside(shape, poses[0])
+    and is_inside(shape, cab, poses[poses.size - 1])
+    and poses_reached(shape, cab, poses) == poses.size
+}

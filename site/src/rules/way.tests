@@ -1,0 +1,42 @@
+import ./shape { Disc, tube }
+
+// A tube that's 1 m long and 40 cm wide, and points into the cab.
+const drum = Shape {
+  parts: [tube(Disc { x: 0, y: -300, radius: 200 }, Disc { x: 0, y: 300, radius: 200 })],
+}
+
+const roomy = Cab { door: 500, length: 1300, depth: 1100 }
+
+// The poses of a straight push, in steps of 10 cm.
+fn push(x: F64, from: Int, to: Int) -> List<Pose> {
+  List.filled_by((to - from) / 100 + 1, i => Pose(x, F64(from + 100 * i), 0.0))
+}
+
+test "a straight push through a wide door is a way in" {
+  expect gets_in(drum, roomy, push(250.0, -650, 550))
+}
+
+test "a way has to start on the pavement and end in the cabin" {
+  expect not gets_in(drum, roomy, push(250.0, -450, 550))
+  expect not gets_in(drum, roomy, push(250.0, -650, 450))
+  expect not gets_in(drum, roomy, [])
+}
+
+test "a way can't go through any of the walls" {
+  expect not gets_in(drum, roomy, push(900.0, -650, 550))
+  expect not gets_in(drum, roomy, [Pose(900.0, -650.0, 0.0), Pose(900.0, 550.0, 0.0)])
+  for (x, y) in [(190.0, 550.0), (1110.0, 550.0), (250.0, 610.0)] {
+    detour = [Pose(x, y, 0.0), Pose(250.0, 550.0, 0.0)]
+    expect not gets_in(drum, roomy, push(250.0, -650, 550) + detour)
+  }
+}
+
+test "a way can't turn in one jump, even where there's room" {
+  expect not gets_in(drum, roomy, [Pose(250.0, -2000.0, 0.1)] + push(250.0, -650, 550))
+  expect gets_in(drum, roomy, [Pose(250.0, -2000.0, 0.01)] + push(250.0, -650, 550))
+}
+
+test "a push into a shallow cabin jams at the last pose that's clear" {
+  // The eleventh pose is at y = 350, where the far end reaches 850.
+  expect poses_reached(drum, Cab { ..roomy, depth: 900 }, push(250.0, -650, 550)) == 11
+}
