@@ -1,0 +1,134 @@
+// The measurements that rule a cab out, however the case is turned.
+import ./cab { Cab }
+import ./shape { Disc, Length, Part, Shape }
+
+part reason_proofs
+
+// What's measured: a solid circle or a solid triangle of the case against the door, or its two ends
+// against the cabin's diagonal.
+pub type Gauge = circle(Disc) | wedge(Part) | span(Disc, Disc)
+
+// The case needs at least `needs` millimeters, where the cab has at most `has`.
+pub data Reason { gauge: Gauge, needs: Length, has: Length }
+
+pub fn Reason.shortfall(self) -> Int { @needs - @has }
+
+// An exact turn and move, whose numbers are fractions over `scale`. These come as near as you like
+// to any position at all.
+pub spec data Placement { cos: Int, sin: Int, x: Int, y: Int, scale: Int }
+
+spec fn Placement.is_rigid(self) -> Bool {
+  @scale > 0 and @cos * @cos + @sin * @sin == @scale * @scale
+}
+
+spec fn Placement.x_of(self, disc: Disc) -> Int { @cos * disc.x - @sin * disc.y + @x }
+spec fn Placement.y_of(self, disc: Disc) -> Int { @sin * disc.x + @cos * disc.y + @y }
+
+// Whether a circle whose center is at position / scale lies between 0 and `room`.
+spec fn is_within(position: Int, scale: Int, radius: Int, room: Int) -> Bool {
+  radius * scale <= position <= (room - radius) * scale
+}
+
+spec fn Placement.puts_in_cabin(self, disc: Disc, cab: Cab) -> Bool {
+  is_within(@x_of(disc), @scale, disc.radius, cab.length)
+    and is_within(@y_of(disc), @scale, disc.radius, cab.depth)
+}
+
+// On the way in, each of a triangle's corners crosses the door's line, y = 0, and the middle one
+// does so while the other two are on opposite sides. This is that moment, with the corner and the
+// far side both in the doorway.
+spec fn Placement.threads(self, corner: Disc, p: Disc, q: Disc, radius: Int, door: Int) -> Bool {
+  (p_off, q_off) = (@y_of(p).abs(), @y_of(q).abs())
+  @y_of(corner) == 0
+    and (@y_of(p) >= 0 >= @y_of(q) or @y_of(p) <= 0 <= @y_of(q))
+    and is_within(@x_of(corner), @scale, radius, door)
+    and is_within(@x_of(p) * q_off + @x_of(q) * p_off, @scale * (p_off + q_off), radius, door)
+}
+
+// Whether this placement does what the gauge says can't be done. Every way in has a moment that
+// does.
+spec fn Placement.beats(self, gauge: Gauge, cab: Cab) -> Bool {
+  match gauge {
+    :circle(disc) => @y_of(disc) == 0 and is_within(@x_of(disc), @scale, disc.radius, cab.door)
+    :wedge(part) => @threads(part.a, part.b, part.c, thinnest(part), cab.door)
+      or @threads(part.b, part.c, part.a, thinnest(part), cab.door)
+      or @threads(part.c, part.a, part.b, thinnest(part), cab.door)
+    :span(a, b) => @puts_in_cabin(a, cab) and @puts_in_cabin(b, cab)
+  }
+}
+
+pub spec fn is_unbeatable(gauge: Gauge, cab: Cab) -> Bool {
+  opaque
+  every placement: Placement { not (placement.is_rigid() and placement.beats(gauge, cab)) }
+}
+
+// The reason is about this case, its figures are true, and no turning gets round it.
+pub spec fn is_sound(reason: Reason, shape: Shape, cab: Cab) -> Bool {
+  reason.gauge.is_of(shape) and reason.is_true_of(cab) and is_unbeatable(reason.gauge, cab)
+}
+
+pub fn Reason.rules_out(self, shape: Shape, cab: Cab) -> Bool {
+  claim result == is_sound(self, shape, cab)
+
+  if not @is_true_of(cab) { return false }
+  proof true_reason_is_unbeatable(self, cab)
+  @gauge.is_of(shape)
+}
+
+fn Gauge.is_of(self, shape: Shape) -> Bool {
+  match self {
+    :circle(disc) => has_disc(shape, disc)
+    :wedge(part) => shape.parts.has(part)
+    :span(a, b) => has_disc(shape, a) and has_disc(shape, b)
+  }
+}
+
+fn has_disc(shape: Shape, disc: Disc) -> Bool {
+  shape.parts.any(part => part.a == disc or part.b == disc or part.c == disc)
+}
+
+fn Reason.is_true_of(self, cab: Cab) -> Bool {
+  if @needs <= @has { return false }
+  match @gauge {
+    :circle(disc) => @has >= cab.door and @needs <= 2 * disc.radius
+    :wedge(part) => @has >= cab.door and is_as_wide_as(part, @needs)
+    :span(a, b) => is_as_long_as(a, b, @needs) and has_diagonal_within(cab, a, b, @has)
+  }
+}
+
+pub fn thinnest(part: Part) -> Length { min(part.a.radius, min(part.b.radius, part.c.radius)) }
+
+fn is_as_wide_as(part: Part, width: Length) -> Bool {
+  height = width - 2 * thinnest(part)
+  height > 0
+    and stands_above(part.a, part.b, part.c, height)
+    and stands_above(part.b, part.c, part.a, height)
+    and stands_above(part.c, part.a, part.b, height)
+}
+
+// Whether a corner is at least this far from the line through the other two.
+fn stands_above(corner: Disc, p: Disc, q: Disc, height: Int) -> Bool {
+  area = doubled_area(corner, p, q)
+  area != 0 and area * area >= height * height * squared_distance(p, q)
+}
+
+pub fn doubled_area(a: Disc, b: Disc, c: Disc) -> Int {
+  (b.x - a.x) * (c.y - a.y) - (b.y - a.y) * (c.x - a.x)
+}
+
+pub fn squared_distance(a: Disc, b: Disc) -> Int {
+  (a.x - b.x) * (a.x - b.x) + (a.y - b.y) * (a.y - b.y)
+}
+
+fn is_as_long_as(a: Disc, b: Disc, length: Length) -> Bool {
+  between = length - a.radius - b.radius
+  between >= 0 and between * between <= squared_distance(a, b)
+}
+
+// A round end can't reach into a corner, so the diagonal is measured between two such ends, each
+// pushed as far into its corner as it goes.
+fn has_diagonal_within(cab: Cab, a: Disc, b: Disc, limit: Length) -> Bool {
+  ends = a.radius + b.radius
+  (between, along, across) = (limit - ends, cab.length - ends, cab.depth - ends)
+  between >= 0 and between * between >= along * along + across * across
+}
