@@ -1,0 +1,65 @@
+// One question for the player: a case, and the cabs that are offered for it. Only `Fare.checked`
+// can make one, so every fare that the page shows keeps the claims below.
+import ./cab { Cab }
+import ./reason { Reason, is_sound }
+import ./shape { Length, Pose, Shape }
+import ./way { gets_in, is_way_in }
+
+pub const cab_count = 4
+
+// A cab's place on the rank, where 0 is the smallest.
+pub type Place = Int where 0 <= it < cab_count
+
+// A cab that fits could lose `spare` from its door, its length and its depth, and still fit.
+pub type Verdict = fits(way: List<Pose>, spare: Length) | ruled_out(Reason)
+
+pub data Offer { cab: Cab, verdict: Verdict }
+
+pub fn Offer.fits(self) -> Bool { @verdict is :fits(_, _) }
+
+pub type Fare {
+  pub readonly shape: Shape,
+  pub readonly offers: List<Offer>,
+  pub readonly answer: Place,
+}
+  claim @offers.size == cab_count
+  // Every cab that's labeled possible has a collision-free way in.
+  claim every offer in @offers {
+    if offer.verdict is :fits(way, _) { is_way_in(@shape, offer.cab, way) }
+  }
+  // Every cab that's labeled impossible has a true reason.
+  claim every offer in @offers {
+    if offer.verdict is :ruled_out(reason) { is_sound(reason, @shape, offer.cab) }
+  }
+  // Exactly one cab is the smallest that works, and it's the answer.
+  claim every place in 0..cab_count { is_smallest_that_fits(@offers, place) == (place == @answer) }
+  // The cabs stand in order of size, so nobody is misled by a cab's label.
+  claim every later in 0..cab_count {
+    every earlier in 0..later { @offers[earlier].cab.is_smaller_than(@offers[later].cab) }
+  }
+
+spec fn is_smallest_that_fits(offers: [Offer], place: Int) -> Bool {
+  0 <= place < offers.size and offers[place].fits() and every other in 0..offers.size {
+    if offers[other].fits() { not offers[other].cab.is_smaller_than(offers[place].cab) }
+  }
+}
+
+// Returns none unless every verdict stands up, the cabs are in order, and one of them fits.
+pub fn Fare.checked(take shape: Shape, take offers: List<Offer>) -> Fare? {
+  claim if result is some(fare) { fare.shape == shape and fare.offers == offers }
+
+  if offers.size != cab_count { return none }
+  for place in 1..cab_count {
+    if not offers[place - 1].cab.is_smaller_than(offers[place].cab) { return none }
+  }
+
+  for offer in offers {
+    match offer.verdict {
+      :fits(way, _) => if not gets_in(shape, offer.cab, way) { return none }
+      :ruled_out(reason) => if not reason.rules_out(shape, offer.cab) { return none }
+    }
+  }
+
+  answer = try offers.find_where(offer => offer.fits())
+  Fare { shape, offers, answer }
+}

@@ -1,0 +1,37 @@
+// A fare that's simple enough to work out by hand: a drum 60 cm across, which is pushed straight
+// in.
+import ./cab { Cab }
+import ./fare { Fare, Offer }
+import ./reason { Reason }
+import ./shape { Disc, Length, Pose, Shape, tube }
+
+const head = Disc { x: 0, y: 0, radius: 300 }
+
+pub const drum = Shape { parts: [tube(head, head)] }
+
+fn cab(door: Length, side: Length) -> Cab { Cab { door, length: side, depth: side } }
+
+pub fn said_to_fit(door: Length, side: Length) -> Offer {
+  way: List<Pose> = [Pose(305.0, -400.0, 0.0), Pose(305.0, 305.0, 0.0)]
+  Offer { cab: cab(door, side), verdict: :fits(way, max(door - 610, 0)) }
+}
+
+pub fn said_not_to_fit(door: Length, side: Length) -> Offer {
+  Offer {
+    cab: cab(door, side),
+    verdict: :ruled_out(Reason { gauge: :circle(head), needs: 600, has: door }),
+  }
+}
+
+// The first cab is 5 cm short, the second has 2 cm to spare, the third is 3 cm short, and the last
+// has 9 cm to spare.
+pub fn drum_offers() -> List<Offer> {
+  [
+    said_not_to_fit(550, 900), said_to_fit(630, 1000), said_not_to_fit(570, 1100),
+    said_to_fit(700, 1200),
+  ]
+}
+
+pub fn drum_fare() -> Fare {
+  Fare.checked(drum, drum_offers()) else panic("the sample is refused")
+}
