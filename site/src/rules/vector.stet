@@ -22,3 +22,8 @@ pub fn side_directions(from: Disc, to: Disc) -> List<Vector> {
   out = along.across() * (1.0 - lean * lean).sqrt()
   [along * lean + out, along * lean - out]
 }
+
+pub fn Vector.at_angle(radians: F64) -> Vector { Vector { x: radians.cos(), y: radians.sin() } }
+
+// Turns it through the angle of `turn`, whose length is 1.
+pub fn Vector.turned_by(self, turn: Vector) -> Vector { self * turn.x + @across() * turn.y }
