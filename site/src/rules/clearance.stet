@@ -120,7 +120,10 @@ fn slanted_directions(from: Part, to: Part, wall: Wall) -> List<Direction> {
   discs = [from.a, from.b, from.c, to.a, to.b, to.c]
   var guesses = List<Vector>()
   for i, disc in discs {
-    for other in discs[..i] { guesses.append(side_directions(disc, other)) }
+    for other in discs[..i] {
+      guesses.append(side_directions(disc, other).map(outward => -outward))
+    }
+
     for x in [wall.min_x, wall.max_x] {
       for y in [wall.min_y, wall.max_y] {
         guesses.push(center(disc) - Vector { x: F64(x), y: F64(y) })

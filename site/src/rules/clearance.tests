@@ -39,3 +39,9 @@ test "a ball is clear just when it's far enough from the nearest point" (east: i
   if gap <= 2.0 { expect not stands_clear(ball(x, y)) }
   if gap > 2.1 { expect stands_clear(ball(x, y)) }
 }
+
+test "a tapered tube may lie close to a corner" {
+  // Its side is the line 3x + 4y = 725, which passes 5 mm from the corner at (100, 100).
+  (thick, thin) = (Disc { x: -125, y: 525, radius: 200 }, Disc { x: 575, y: -225, radius: 20 })
+  expect stands_clear(tube(thick, thin))
+}
