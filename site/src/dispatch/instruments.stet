@@ -1,18 +1,22 @@
 // The cases that turn up at the curb.
 import ../rules/shape { Disc, Part, Shape, tube }
 
+// Where a cab can be made a near miss. For some cases no simple measurement comes close to the best
+// maneuver at the door, or in the cabin, so every cab that's offered has enough room there.
+pub type Pinch = door | cabin | either
+
 // A cabin for the case is about `depth` percent of its length deep, which is too shallow to push it
 // straight in.
-pub table Instrument | title: Str             | depth: Int {
-  double_bass        | "double bass"          | 68
-  harp               | "harp"                 | 72
-  sousaphone         | "sousaphone"           | 76
-  theorbo            | "theorbo"              | 62
-  balalaika          | "contrabass balalaika" | 76
-  alphorn            | "alphorn"              | 56
-  serpent            | "contrabass serpent"   | 66
-  marimba            | "marimba"              | 70
-  saxophone          | "bass saxophone"       | 72
+pub table Instrument | title: Str             | pinch: Pinch | depth: Int {
+  double_bass        | "double bass"          | :either      | 65
+  harp               | "harp"                 | :either      | 62
+  sousaphone         | "sousaphone"           | :either      | 70
+  theorbo            | "theorbo"              | :either      | 60
+  balalaika          | "contrabass balalaika" | :door        | 68
+  alphorn            | "alphorn"              | :cabin       | 54
+  serpent            | "contrabass serpent"   | :cabin       | 68
+  marimba            | "marimba"              | :door        | 66
+  saxophone          | "bass saxophone"       | :cabin       | 70
 }
 
 // The case at `percent` of its usual size. Its origin is near its middle.
@@ -58,7 +62,7 @@ fn Instrument.parts(self) -> List<Part> {
       Part { a: cm(-84, -34, 9), b: cm(84, 10, 9), c: cm(84, -10, 9) },
     ]
     :saxophone => [tube(cm(-56, 0, 26), cm(-8, -16, 25))]
-      + chain([cm(-56, 0, 26), cm(0, 16, 13), cm(62, 16, 10), cm(80, -6, 8)])
+      + chain([cm(-56, 0, 26), cm(0, 16, 13), cm(56, 16, 10), cm(84, 2, 8)])
   }
 }
 

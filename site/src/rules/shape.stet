@@ -30,6 +30,13 @@ pub fn Shape.discs(self) -> List<Disc> {
   found
 }
 
+// From end to end along its own x axis.
+pub fn Shape.length(self) -> Int {
+  discs = @discs()
+  (discs.map(it => it.x + it.radius).max() else 0)
+    - (discs.map(it => it.x - it.radius).min() else 0)
+}
+
 // A cosine or a sine of 1 is stored as this.
 pub const unit = 10_000
 
