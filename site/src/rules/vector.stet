@@ -27,3 +27,5 @@ pub fn Vector.at_angle(radians: F64) -> Vector { Vector { x: radians.cos(), y: r
 
 // Turns it through the angle of `turn`, whose length is 1.
 pub fn Vector.turned_by(self, turn: Vector) -> Vector { self * turn.x + @across() * turn.y }
+
+pub fn Vector.radians(self) -> F64 { @y.atan2(@x) }

@@ -1,0 +1,63 @@
+// SVG paths for a case, made from the same discs that the rules check.
+import math { pi, tau }
+import ../rules/shape { Disc, Part, Shape }
+import ../rules/vector { Vector, center, side_directions }
+
+// A straight side of a part, which runs from one disc to another and faces `out`.
+data Side { from: Disc, to: Disc, out: Vector }
+
+// The case's outline, drawn `inset` millimeters inside its true edge.
+pub fn shape_path(shape: Shape, inset: F64 = 0.0) -> Text {
+  shape.parts.map(part => part_path(part, inset)).join(" ")
+}
+
+pub fn part_path(part: Part, inset: F64) -> Text {
+  sides = sides_of(part)
+  first = sides.first() else return circle_path(part, inset)
+  var path = "M {rim(first.from, first.out, inset)}"
+  for i, side in sides {
+    next = sides[(i + 1) % sides.size]
+    radius = F64(side.to.radius) - inset
+    is_long = (next.out.radians() - side.out.radians()).floor_mod(tau) > pi
+    path.add(" L {rim(side.to, side.out, inset)}")
+    path.add(
+      " A {radius} {radius} 0 {if is_long { 1 } else { 0 }} 1 {rim(side.to, next.out, inset)}"
+    )
+  }
+
+  path + " Z"
+}
+
+// The sides in order, all the way round. One that would cut through the third disc isn't a side.
+fn sides_of(part: Part) -> List<Side> {
+  discs = Shape { parts: [part] }.discs()
+  var sides = List<Side>()
+  for from in discs {
+    for to in discs {
+      out = side_directions(from, to).last() else continue
+      if discs.all(other => reach(other, out) <= reach(from, out) + 0.001) {
+        sides.push(Side { from, to, out })
+      }
+    }
+  }
+
+  sides.sort_with((a, b) => a.out.radians() < b.out.radians())
+  sides
+}
+
+fn reach(disc: Disc, out: Vector) -> F64 {
+  F64(disc.x) * out.x + F64(disc.y) * out.y + F64(disc.radius)
+}
+
+// A part with no sides is just its largest disc.
+fn circle_path(part: Part, inset: F64) -> Text {
+  disc = part.discs().max_by(it => it.radius) else part.a
+  (east, west) = (rim(disc, Vector { x: 1.0 }, inset), rim(disc, Vector { x: -1.0 }, inset))
+  radius = F64(disc.radius) - inset
+  "M {east} A {radius} {radius} 0 0 1 {west} A {radius} {radius} 0 0 1 {east} Z"
+}
+
+fn rim(disc: Disc, out: Vector, inset: F64) -> Text {
+  point = center(disc) + out * (F64(disc.radius) - inset)
+  "{point.x.to_fixed(1)} {point.y.to_fixed(1)}"
+}
