@@ -1,3 +1,7 @@
 import test_tabs { css, open_tab }
 
-test "every case is drawn" with test_tabs { expect open_tab("/").count(css(".shell")) == 9 }
+test "a case waits among four cabs" with test_tabs {
+  tab = open_tab("/")
+  expect tab.count(css(".shell")) == 1
+  expect tab.texts(css(".sign")) == ["S", "M", "L", "XL"]
+}

@@ -10,8 +10,9 @@ import ./maneuver { Maneuver, goal_for }
 // How near the near misses are, in millimeters. It's a whole number of centimeters.
 pub type Margin = Int where 10 <= it <= 100 and it % 10 == 0
 
-// A case, and the size that it was scaled to, so that its picture can be scaled to match.
-pub data Passenger { instrument: Instrument, percent: Int }
+// What's needed to draw a case: the size that it was scaled to, and its angle in degrees as it
+// waits.
+pub data Passenger { instrument: Instrument, percent: Int = 100, slant: Int = 0 }
 
 pub data Lineup { passenger: Passenger, fare: Fare }
 
@@ -20,7 +21,8 @@ pub fn line_up(instrument: Instrument, margin: Margin, edit rng: Rng) -> Lineup 
   // The answer is drawn once, so that trying again can't favor a place.
   answer = rng.below(cab_count)
   for _ in 0..20 {
-    passenger = Passenger { instrument, percent: rng.between(92, 106) }
+    slant = 180 * rng.below(2) + rng.between(12, 30) * (1 - 2 * rng.below(2))
+    passenger = Passenger { instrument, percent: rng.between(92, 106), slant }
     if propose(passenger, margin, answer, edit rng) is some(fare) {
       return Lineup { passenger, fare }
     }

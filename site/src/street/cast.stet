@@ -1,0 +1,39 @@
+// Where the case and its owner are.
+import math { pi }
+import ../dispatch/lineup { Lineup }
+import ../rules/fare { Fare }
+import ../rules/shape { Pose }
+import ../rules/vector { Vector, center }
+import ./layout { Position }
+
+// From the edge of the case to the middle of the musician.
+const arms_length = 230.0
+
+// The way into the smallest cab that fits.
+pub fn best_way(fare: Fare) -> List<Pose> {
+  :fits(way, _) = fare.offers[fare.answer].verdict else panic("the answer always fits")
+  way
+}
+
+// The case waits on a slant, so that it can't simply be held up against a door.
+pub fn waiting_position(lineup: Lineup) -> Position {
+  Position { at: Vector {}, radians: F64(lineup.passenger.slant).to_radians() }
+}
+
+// Where the musician holds the case, in its own frame. That's behind the end that goes in last.
+pub fn grip(fare: Fare) -> Position {
+  first = best_way(fare)[0]
+  hindmost = fare.shape.discs().min_by(disc => first.place(disc).y - disc.radius)
+    else panic("a case has discs")
+  out = center(hindmost) / center(hindmost).length()
+  Position {
+    at: center(hindmost) + out * (F64(hindmost.radius) + arms_length),
+    radians: out.radians() + pi,
+  }
+}
+
+// The musician follows the case, but stays on the pavement.
+pub fn musician_position(case: Position, grip: Position, curb: F64) -> Position {
+  held = case.place(grip)
+  Position { ..held, at: Vector { ..held.at, y: held.at.y.clamp(200.0 - curb, curb - 200.0) } }
+}

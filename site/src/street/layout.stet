@@ -1,0 +1,85 @@
+// Where everything stands. The musician waits on an island of pavement at the origin, with two cabs
+// along each of its curbs, so that all four are about as near. Distances are still in millimeters.
+import math { pi, tau }
+import ../rules/cab { Cab }
+import ../rules/fare { Fare, Place }
+import ../rules/shape { Pose }
+import ../rules/vector { Vector }
+
+// How far a cab's body goes on in front of its cabin, and behind it.
+pub const nose = 1050.0
+pub const tail = 360.0
+
+// From the inside of a cab's wall to the edge of the pavement.
+const gutter = 130.0
+
+// The size of the picture that the camera fills.
+pub const frame = Vector { x: 1200.0, y: 1000.0 }
+
+// A pose for drawing, in floats.
+pub data Position { at: Vector, radians: F64 = 0.0 }
+
+pub fn position(pose: Pose) -> Position {
+  Position { at: Vector { x: F64(pose.x), y: F64(pose.y) }, radians: pose.radians() }
+}
+
+pub fn Position.apply(self, point: Vector) -> Vector {
+  @at + point.turned_by(Vector.at_angle(@radians))
+}
+
+// Where something is on the street, given where it is in this position's own frame.
+pub fn Position.place(self, inner: Position) -> Position {
+  Position { at: @apply(inner.at), radians: @radians + inner.radians }
+}
+
+// Part of the way to another position, turning the short way round.
+pub fn Position.toward(self, other: Position, share: F64) -> Position {
+  turn = (other.radians - @radians + pi).floor_mod(tau) - pi
+  Position { at: @at + (other.at - @at) * share, radians: @radians + turn * share }
+}
+
+pub fn Position.transform(self) -> Text {
+  "translate({@at.x.to_fixed(1)} {@at.y.to_fixed(1)}) rotate({@radians.to_degrees().to_fixed(2)})"
+}
+
+pub data Camera { center: Vector, zoom: F64 }
+
+fn camera_on(center: Vector, width: F64, height: F64) -> Camera {
+  Camera { center, zoom: min(frame.x / width, frame.y / height) }
+}
+
+// The curbs are at y = ±`curb`, and the cabs' middles are at x = ±`column`.
+pub type Layout { pub readonly curb: F64, column: F64, cabs: List<Cab> }
+
+pub fn Layout.new(fare: Fare) -> Layout {
+  cabs = fare.offers.map(offer => offer.cab)
+  longest = F64(cabs[cabs.size - 1].length) + nose + tail
+  Layout { curb: F64(fare.shape.length()) / 2.0 + 130.0, column: longest / 2.0 + 130.0, cabs }
+}
+
+// The cabs along the top are turned right round, so that their doors face the island too.
+pub fn is_turned(place: Place) -> Bool { place < 2 }
+
+// The frame of the cab in this place. They're in reading order.
+pub fn Layout.bay(self, place: Place) -> Position {
+  x = if place % 2 == 0 { -@column } else { @column }
+  middle = (F64(@cabs[place].length) + tail - nose) / 2.0
+  if is_turned(place) {
+    Position { at: Vector { x: x + middle, y: -@curb - gutter }, radians: pi }
+  } else {
+    Position { at: Vector { x: x - middle, y: @curb + gutter } }
+  }
+}
+
+pub fn Layout.overview(self) -> Camera {
+  (top, bottom) = (F64(@cabs[1].depth), F64(@cabs[3].depth))
+  height = top + bottom + 2.0 * (@curb + gutter) + 700.0
+  camera_on(Vector { y: (bottom - top) / 2.0 }, 4.0 * @column + 100.0, height)
+}
+
+// One cab, with this much of the pavement beside it.
+pub fn Layout.close_up(self, place: Place, pavement: F64) -> Camera {
+  (length, depth) = (F64(@cabs[place].length), F64(@cabs[place].depth))
+  center = Vector { x: length / 2.0 - 250.0, y: (depth + 300.0 - pavement) / 2.0 }
+  camera_on(@bay(place).apply(center), length + 1500.0, depth + 300.0 + pavement)
+}
