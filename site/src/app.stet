@@ -1,8 +1,40 @@
-import ./dispatch/shift { Shift }
+// The page: a street, and a panel beside it.
+import site
+import widgets/shortcuts { Command, Listener }
+import ./game
+import ./panel/panel { FarePanel }
+import ./rules/fare { Place, cab_count }
 import ./street/street { Street }
+import ./words { letter }
 
-var lineup = Shift(1).next_lineup()
+const config = site.Config { base: "./" }
+
+live cab_keys = List.filled_by(cab_count, place => Command<Place> {
+  id: place,
+  label: "Cab {letter(place)}",
+  keys: "{place + 1}",
+})
 
 view Page() {
-  <main style.height="100dvh"><Street lineup={@lineup} on.choose={}/></main>
+  var listener = Listener()
+
+  fn press(key: KeyEvent) {
+    // A key that's held down mustn't run on through the next question.
+    if key.repeat and key.key is "Enter" | "1" | "2" | "3" | "4" { return key.prevent_default() }
+    if @listener.press(key, @cab_keys) is some(place) { game.choose(place) }
+  }
+
+  <main class="dark" on.keydown={press(event)}>
+    <header><h1>"Will the Bass Fit"</h1></header>
+    <div class="stage">
+      <Street key={game.arrivals} lineup={game.lineup} on.choose={game.choose(value)}/>
+    </div>
+    <section class="panel">
+      if game.phase is :welcome | :finished {
+        <button class="primary onward" autofocus on.click={game.start()}>"Hail a cab"</button>
+      } else {
+        <FarePanel/>
+      }
+    </section>
+  </main>
 }

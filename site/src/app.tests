@@ -1,7 +1,100 @@
-import test_tabs { css, open_tab }
+import test_tabs { css, wait }
+import ./playing { click_cab, number_in, open_first_fare, open_shift, text_of }
 
-test "a case waits among four cabs" with test_tabs {
-  tab = open_tab("/")
-  expect tab.count(css(".shell")) == 1
-  expect tab.texts(css(".sign")) == ["S", "M", "L", "XL"]
+with test_tabs
+
+test "a fare asks its question, and gives nothing away" {
+  tab = open_first_fare()
+  expect text_of(tab, ".prompt h2") == "Will the double bass fit?"
+  expect text_of(tab, ".progress span") == "Fare 1 of 10 | Margin 10 cm"
+  expect text_of(tab, ".sign") == "S | M | L | XL"
+  expect tab.count(css(".fits, .fails, .tag")) == 0
+}
+
+test "each cab is drawn at the size that it's judged by" {
+  tab = open_first_fare()
+  for i, (door, length, depth) in [
+    (880, 1480, 1220), (850, 1720, 1340), (600, 1960, 1460), (920, 2200, 1580),
+  ] {
+    bay = ".bay[data-place='{i}']"
+    expect number_in(tab, "{bay} .doorway", "width") == F64(door)
+    expect number_in(tab, "{bay} .floor", "width") == F64(length)
+    expect number_in(tab, "{bay} .floor", "height") == F64(depth)
+  }
+}
+
+test "each pick gets its verdict, and every cab is then labeled" {
+  (pick, verdict) = each(
+    ("S", "Too optimistic. | S is 10 cm too small. M was the one."),
+    ("M", "Spot on! | M is the smallest cab that takes it."),
+    ("L", "Too optimistic. | L is 10 cm too small. M was the one."),
+    ("XL", "Too careful. | It fits in XL, but M would have done."),
+  )
+
+  tab = open_first_fare()
+  click_cab(tab, pick)
+  wait(7s)
+  expect text_of(tab, ".prompt > *") == verdict
+  expect text_of(tab, ".cab small")
+    == "Cabin 10 cm short | Fits, 10 cm spare | Door 10 cm short | Fits, 21 cm spare"
+  expect text_of(tab, ".cab.fits strong") == "M | XL"
+  expect text_of(tab, ".cab:has(.best) strong") == "M"
+}
+
+test "a cab can be picked by its key, or on the street" {
+  tab = open_first_fare()
+  if each(true, false) { tab.press("2") } else { tab.click(css(".bay[data-place='1'] .floor")) }
+  wait(7s)
+  expect tab.is_visible("Spot on!")
+}
+
+test "only the first pick counts" {
+  tab = open_first_fare()
+  tab.press("1")
+  tab.press("2")
+  wait(7s)
+  tab.press("2")
+  expect tab.is_visible("Too optimistic.")
+  expect tab.count(css(".progress .hopeful")) == 1 and tab.count(css(".progress .waiting")) == 9
+}
+
+test "no pick is taken while the cabs are pulling up" {
+  tab = open_shift()
+  tab.click("Hail a cab")
+  tab.press("2")
+  wait(7s)
+  expect tab.is_visible("Will the double bass fit?")
+}
+
+test "the meter runs for eight seconds, and a fare that times out is replaced" {
+  tab = open_first_fare()
+  cabs = tab.attribute(css(".street"), "aria-label")
+  expect text_of(tab, ".meter span") == "8 s"
+  wait(7500ms)
+  expect text_of(tab, ".meter span") == "1 s"
+  wait(1s)
+  tab.press("2")
+  wait(7s)
+  expect text_of(tab, ".prompt > *")
+    == "Time's up. | M was the one. This fare doesn't count, and you'll get another."
+  tab.click("Next fare")
+  expect text_of(tab, ".progress span, .meter span") == "Fare 1 of 10 | Margin 10 cm | 8 s"
+  expect tab.attribute(css(".street"), "aria-label") != cabs
+}
+
+test "the meter waits while the tab is hidden" {
+  tab = open_first_fare()
+  tab.hide()
+  wait(1m)
+  tab.show()
+  wait(200ms)
+  expect text_of(tab, ".meter span") == "8 s"
+}
+
+test "the next fare is tighter" {
+  tab = open_first_fare()
+  click_cab(tab, "M")
+  wait(7s)
+  tab.double_click("Next fare")
+  expect text_of(tab, ".progress span") == "Fare 2 of 10 | Margin 9 cm"
 }

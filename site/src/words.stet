@@ -1,6 +1,7 @@
 // How the page names and measures things.
 import ./rules/cab { Cab }
-import ./rules/fare { Place }
+import ./rules/fare { Fare, Place, Verdict }
+import ./rules/score { Outcome, judge }
 
 const letters: List<Text> = ["S", "M", "L", "XL"]
 
@@ -18,3 +19,37 @@ pub fn cab_figures(cab: Cab) -> Text {
 expect cm(740) == "74 cm"
 expect cm(4) == "0.4 cm"
 expect cab_figures(Cab { door: 700, length: 1500, depth: 1200 }) == "door 70 cm, cabin 150 × 120 cm"
+
+pub fn headline(fare: Fare, pick: Place?) -> Str {
+  match judge(fare, pick else return "Time's up.") {
+    :spot_on => "Spot on!"
+    :hopeful(_) => "Too optimistic."
+    :careful(_) => "Too careful."
+  }
+}
+
+pub fn summary(fare: Fare, pick: Place?) -> Text {
+  right = letter(fare.answer)
+  place = pick else return "{right} was the one. This fare doesn't count, and you'll get another."
+  match judge(fare, place) {
+    :spot_on => "{right} is the smallest cab that takes it."
+    :hopeful(by) => "{letter(place)} is {cm(by)} too small. {right} was the one."
+    :careful(_) => "It fits in {letter(place)}, but {right} would have done."
+  }
+}
+
+// A few words for a cab's button.
+pub fn label(verdict: Verdict) -> Text {
+  match verdict {
+    :fits(_, spare) => "Fits, {cm(spare)} spare"
+    :ruled_out(reason) =>
+      "{if reason.gauge is :span(_, _) { "Cabin" } else { "Door" }} {cm(reason.shortfall())} short"
+  }
+}
+
+// The class that colors an outcome.
+pub table tone(outcome: Outcome) -> Literal {
+  :spot_on    => "spot-on"
+  :hopeful(_) => "hopeful"
+  :careful(_) => "careful"
+}

@@ -27,8 +27,9 @@ pub view Street(lineup: Lineup, on.choose: Place) {
     >
       <Scenery curb={@layout.curb}/>
       for place, offer in lineup.fare.offers key place {
-        <g class="bay" transform={@layout.bay(place).transform()}>
+        <g class="bay" data-place={place} transform={@layout.bay(place).transform()}>
           <Taxi
+            class="parking"
             cab={offer.cab}
             sign={letter(place)}
             is_turned={is_turned(place)}

@@ -12,7 +12,7 @@ pub view Taxi(cab: Cab, sign: Str, is_turned: Bool, shut: F64 = 0.0, ...g) {
   live depth = F64(cab.depth)
   live span = nose + @length + tail
 
-  <g class="taxi" ...>
+  <g class="taxi" role="presentation" ...>
     for i, y in [150.0, @depth - 150.0] key i {
       <path fill="url(#beam)" d="M {60.0 - nose} {y - 70.0} l -900 -130 v 400 l 900 -130 Z"/>
     }

@@ -1,0 +1,75 @@
+// The state of the game, and the moves that change it.
+import router
+import ./dispatch/lineup { Lineup }
+import ./dispatch/shift { Round, Shift, ShiftNumber }
+import ./frames { next_tick }
+import ./rules/fare { Place }
+
+pub const seconds_to_choose = 8.0
+
+// No pick is taken while the cabs pull up, so the second half of a double click can't make one.
+const arrival = 900ms
+
+// The pick is none if the time ran out.
+pub type Phase = welcome | arriving | choosing | reviewing(pick: Place?) | finished
+
+pub var phase = Phase.welcome
+pub var shift = Shift(linked_number() else random_number())
+
+// The fare on the street, and which of the shift's rounds it belongs to.
+pub var lineup: Lineup = @shift.next_lineup()
+pub var round = 0
+
+// This counts every set of cabs that has pulled up, so that a view can tell one from the next.
+pub var arrivals = 0
+
+pub var seconds_left = seconds_to_choose
+
+// A friend's link names the shift that they played.
+pub fn linked_number() -> ShiftNumber? { ShiftNumber.of(try (try router.query("shift")).to_int()) }
+
+fn random_number() -> ShiftNumber { Random.below(1_000_000) }
+
+pub fn start() {
+  if @phase == :finished { @shift = Shift(random_number()) }
+  if @phase is :welcome | :finished { call_cabs() }
+}
+
+pub fn go_on() {
+  if @phase is not :reviewing(_) { return }
+  if @shift.is_over() { @phase = :finished } else { call_cabs() }
+}
+
+fn call_cabs() {
+  @lineup = @shift.next_lineup()
+  @round = @shift.rounds.size
+  @arrivals += 1
+  @seconds_left = seconds_to_choose
+  @phase = :arriving
+}
+
+pub fn choose(place: Place) {
+  if @phase != :choosing { return }
+  @shift.record(Round { lineup: @lineup, pick: place })
+  @phase = :reviewing(place)
+}
+
+task pull_up {
+  run while @phase == :arriving
+
+  await sleep(arrival)
+  @phase = :choosing
+}
+
+task run_meter {
+  run while @phase == :choosing
+
+  var last = await Window.next_frame()
+  while @seconds_left > 0.0 {
+    passed = await next_tick(edit last)
+    @seconds_left = max(@seconds_left - passed, 0.0)
+  }
+
+  @shift.time_out()
+  @phase = :reviewing(none)
+}

@@ -1,0 +1,33 @@
+// Steps that the page tests share.
+import test_tabs { BrowserTab, css, open_tab, wait }
+
+// Shift 5 opens with a bass that's 70 cm across and 184 cm long, and these cabs:
+//
+//     S   door 88, cabin 148 × 122   too small inside
+//     M   door 85, cabin 172 × 134   the answer
+//     L   door 60, cabin 196 × 146   too narrow at the door
+//     XL  door 92, cabin 220 × 158   fits
+pub fn open_shift() -> BrowserTab {
+  tab = open_tab("/?shift=5")
+  tab.set_frame_rate(10)
+  tab
+}
+
+pub fn open_first_fare() -> BrowserTab {
+  tab = open_shift()
+  tab.click("Hail a cab")
+  wait(1s)
+  tab
+}
+
+pub fn click_cab(tab: BrowserTab, letter: Str) {
+  place = ["S", "M", "L", "XL"].find(letter) else panic("there's no cab {letter}")
+  tab.click(css(".cab:nth-child({place + 1})"))
+}
+
+pub fn text_of(tab: BrowserTab, selector: Str) -> Text { tab.texts(css(selector)).join(" | ") }
+
+pub fn number_in(tab: BrowserTab, selector: Str, attribute: Str) -> F64 {
+  (tab.attribute(css(selector), attribute) else "").to_float()
+    else panic("{selector} has no {attribute}")
+}
