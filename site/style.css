@@ -59,6 +59,7 @@ button.onward {
   font-weight: 700;
 }
 
+button.onward.quiet { background: #2c3040; color: white; }
 button.onward:hover { filter: brightness(1.1); }
 
 :focus-visible { outline: 2px solid white; outline-offset: 2px; }

@@ -2,7 +2,9 @@
 import site
 import widgets/shortcuts { Command, Listener }
 import ./game
+import ./panel/controls { Controls }
 import ./panel/panel { FarePanel }
+import ./projector
 import ./rules/fare { Place, cab_count }
 import ./street/street { Street }
 import ./words { letter }
@@ -27,11 +29,19 @@ view Page() {
   <main class="dark" on.keydown={press(event)}>
     <header><h1>"Will the Bass Fit"</h1></header>
     <div class="stage">
-      <Street key={game.arrivals} lineup={game.lineup} on.choose={game.choose(value)}/>
+      <Street
+        key={game.arrivals}
+        lineup={game.lineup}
+        film={projector.film}
+        seconds={projector.seconds}
+        is_labeled={game.is_revealed}
+        on.choose={game.choose(value)}
+      />
+      if game.is_revealed { <Controls/> }
     </div>
     <section class="panel">
       if game.phase is :welcome | :finished {
-        <button class="primary onward" autofocus on.click={game.start()}>"Hail a cab"</button>
+        <button class="onward" autofocus on.click={game.start()}>"Hail a cab"</button>
       } else {
         <FarePanel/>
       }

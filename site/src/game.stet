@@ -3,6 +3,7 @@ import router
 import ./dispatch/lineup { Lineup }
 import ./dispatch/shift { Round, Shift, ShiftNumber }
 import ./frames { next_tick }
+import ./projector
 import ./rules/fare { Place }
 
 pub const seconds_to_choose = 8.0
@@ -25,6 +26,10 @@ pub var arrivals = 0
 
 pub var seconds_left = seconds_to_choose
 
+// After a timeout there's no suspense to keep.
+pub live is_revealed =
+  @phase == :reviewing(none) or (@phase is :reviewing(_) and projector.has_told)
+
 // A friend's link names the shift that they played.
 pub fn linked_number() -> ShiftNumber? { ShiftNumber.of(try (try router.query("shift")).to_int()) }
 
@@ -37,10 +42,12 @@ pub fn start() {
 
 pub fn go_on() {
   if @phase is not :reviewing(_) { return }
+  if not @is_revealed { return projector.skip_to_end() }
   if @shift.is_over() { @phase = :finished } else { call_cabs() }
 }
 
 fn call_cabs() {
+  projector.clear()
   @lineup = @shift.next_lineup()
   @round = @shift.rounds.size
   @arrivals += 1
@@ -48,10 +55,16 @@ fn call_cabs() {
   @phase = :arriving
 }
 
+// The first cab that's chosen is the player's answer. Once they've had the verdict, they can watch
+// any.
 pub fn choose(place: Place) {
-  if @phase != :choosing { return }
-  @shift.record(Round { lineup: @lineup, pick: place })
-  @phase = :reviewing(place)
+  if @phase == :choosing {
+    @shift.record(Round { lineup: @lineup, pick: place })
+    @phase = :reviewing(place)
+    projector.show(@lineup, place)
+  } else if @is_revealed {
+    projector.show(@lineup, place)
+  }
 }
 
 task pull_up {
@@ -71,5 +84,6 @@ task run_meter {
   }
 
   @shift.time_out()
+  projector.show(@lineup, @lineup.fare.answer)
   @phase = :reviewing(none)
 }

@@ -47,6 +47,21 @@ pub fn label(verdict: Verdict) -> Text {
   }
 }
 
+pub fn explanation(verdict: Verdict) -> Text {
+  reason = match verdict {
+    :fits(_, spare) => return "It turns in without touching a thing, and would still do so if the door and the cabin were {cm(spare)} smaller."
+    :ruled_out(it) => it
+  }
+
+  (needs, has) = (cm(reason.needs), cm(reason.has))
+  match reason.gauge {
+    :circle(_) => "A solid circle of the case is {needs} across, and the door is {has}. No turning makes a circle narrower."
+    :wedge(_) =>
+      "A solid triangle of the case is {needs} across at its very narrowest, and the door is {has}."
+    :span(_, _) => "The case is {needs} from end to end. Even from corner to corner, the cabin has only {has} for ends that round."
+  }
+}
+
 // The class that colors an outcome.
 pub table tone(outcome: Outcome) -> Literal {
   :spot_on    => "spot-on"

@@ -36,6 +36,8 @@
 .cab small { color: inherit; font-size: 0.85rem; font-weight: 600; }
 .cab.fits { background: #16352f; color: var(--good); }
 .cab.fails { background: #3c2029; color: var(--bad); }
+.cab.passed { opacity: 0.3; cursor: default; }
+.cab.watched { border-color: currentColor; }
 
 .key, .tag { position: absolute; top: 0.4rem; left: 0.5rem; }
 .key :global(kbd) { border: 0; background: none; box-shadow: none; color: rgb(0 0 0 / 0.6); font-weight: 700; }

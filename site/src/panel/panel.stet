@@ -2,34 +2,54 @@
 import widgets/shortcuts { KeyCaps }
 import ../dispatch/shift { fare_count, margin_at }
 import ../game
+import ../projector
 import ../rules/fare { Place }
 import ../words
+import ./details { Details }
 
 pub view FarePanel() {
   <Progress/>
-  <div class="prompt" role="status">
-    if game.phase is :reviewing(pick) {
-      <h2>{words.headline(game.lineup.fare, pick)}</h2>
-      <p>{words.summary(game.lineup.fare, pick)}</p>
-    } else {
-      <h2>"Will the {game.lineup.passenger.instrument.title} fit?"</h2>
-      <p>"Pick the smallest cab that will take it."</p>
-    }
-  </div>
+  <div class="prompt" role="status"><Prompt/></div>
   <div class="rank" role="group" aria-label="Cabs">
     for place, _ in game.lineup.fare.offers key place { <CabButton place={place}/> }
   </div>
   if game.phase is :reviewing(_) {
-    <button class="primary onward" autofocus on.click={game.go_on()}>
-      if game.shift.is_over() { "See your report" } else { "Next fare" }
+    <button class="onward" class.quiet={not game.is_revealed} autofocus on.click={game.go_on()}>
+      if not game.is_revealed {
+        "Skip ahead"
+      } else if game.shift.is_over() {
+        "See your report"
+      } else {
+        "Next fare"
+      }
     </button>
+    if game.is_revealed { <Details/> }
   } else {
     <Meter/>
   }
 }
 
+view Prompt() {
+  match game.phase {
+    :reviewing(pick) if game.is_revealed => {
+      <h2>{words.headline(game.lineup.fare, pick)}</h2>
+      <p>{words.summary(game.lineup.fare, pick)}</p>
+    }
+    :reviewing(some(pick)) => {
+      <h2>"Cab {words.letter(pick)} it is."</h2>
+      <p>"Easy does it…"</p>
+    }
+    else => {
+      <h2>"Will the {game.lineup.passenger.instrument.title} fit?"</h2>
+      <p>"Pick the smallest cab that will take it."</p>
+    }
+  }
+}
+
 view Progress() {
-  live outcomes = game.shift.outcomes()
+  // The current fare's color would give its verdict away.
+  live outcomes =
+    game.shift.outcomes()[..if game.is_revealed { game.shift.rounds.size } else { game.round }]
 
   <div class="progress">
     <p>
@@ -49,12 +69,16 @@ view Progress() {
 
 view CabButton(place: Place) {
   live offer = game.lineup.fare.offers[place]
-  live is_labeled = game.phase is :reviewing(_)
+  live is_labeled = game.is_revealed
 
   <button
     class="cab plain"
     class.fits={@is_labeled and @offer.fits()}
     class.fails={@is_labeled and not @offer.fits()}
+    class.watched={projector.film?.place == place}
+    class.passed={
+      game.phase is :reviewing(_) and not @is_labeled and game.phase != :reviewing(place)
+    }
     on.click={game.choose(place)}
   >
     <strong>{words.letter(place)}</strong>

@@ -35,5 +35,5 @@ pub fn grip(fare: Fare) -> Position {
 // The musician follows the case, but stays on the pavement.
 pub fn musician_position(case: Position, grip: Position, curb: F64) -> Position {
   held = case.place(grip)
-  Position { ..held, at: Vector { ..held.at, y: held.at.y.clamp(200.0 - curb, curb - 200.0) } }
+  Position { ..held, at: Vector { ..held.at, y: held.at.y.clamp(-curb + 180.0, curb - 180.0) } }
 }

@@ -6,4 +6,17 @@
 /* Each cab drives up nose first, which in its own frame is toward -x. */
 .parking { animation: pull-up 0.9s cubic-bezier(0.15, 0.8, 0.25, 1); }
 @keyframes pull-up { from { translate: 11000px 500px; } }
-@media (prefers-reduced-motion: reduce) { .parking { animation: none; } }
+
+.camera { transition: transform 0.9s cubic-bezier(0.4, 0, 0.2, 1); }
+.bay.fits { --sign: #0f7a52; }
+.bay.fails { --sign: #c42f24; }
+.trail { fill: rgb(200 110 20 / 0.14); pointer-events: none; transition: opacity 0.6s; }
+.trail.faded { opacity: 0.45; }
+
+.jolted { animation: jolt 0.35s; }
+@keyframes jolt { 20% { translate: 8px 26px; } 50% { translate: -4px -10px; } 75% { translate: 0 6px; } }
+
+@media (prefers-reduced-motion: reduce) {
+  .parking, .jolted { animation: none; }
+  .camera { transition: none; }
+}

@@ -1,19 +1,24 @@
 // The picture of a fare. Everything in it is drawn to one scale.
 import ../dispatch/lineup { Lineup }
-import ../rules/fare { Place }
+import ../rules/fare { Offer, Place }
 import ../rules/measure { girth }
+import ../rules/shape { Pose, Shape }
 import ../words { cab_figures, cm, letter }
 import ./case_art { Case }
 import ./cast { grip, musician_position, waiting_position }
-import ./layout { Layout, frame, is_turned }
+import ./film { Film, Scene, Still }
+import ./layout { Camera, Layout, frame, is_turned, position }
+import ./paths { shape_path }
 import ./scenery { Musician, Scenery }
 import ./taxi { Taxi }
 
-pub view Street(lineup: Lineup, on.choose: Place) {
+// With a film, the camera closes in on its cab, and the case is wherever it is at `seconds`.
+pub view Street(lineup: Lineup, film: Film?, seconds: F64, is_labeled: Bool, on.choose: Place) {
   live layout = Layout(lineup.fare)
-  live camera = @layout.overview()
-  live case = waiting_position(lineup)
   live hold = grip(lineup.fare)
+  live still = film.map(it => it.at(seconds))
+  live case = @still?.case else waiting_position(lineup)
+  live camera = camera_for(@layout, film?.place, @still?.scene)
 
   <svg
     class="street"
@@ -27,20 +32,68 @@ pub view Street(lineup: Lineup, on.choose: Place) {
     >
       <Scenery curb={@layout.curb}/>
       for place, offer in lineup.fare.offers key place {
-        <g class="bay" data-place={place} transform={@layout.bay(place).transform()}>
-          <Taxi
-            class="parking"
-            cab={offer.cab}
-            sign={letter(place)}
-            is_turned={is_turned(place)}
-            on.click={on.choose(place)}
-          />
+        <Bay
+          offer={offer}
+          place={place}
+          still={if film?.place == place { @still } else { none }}
+          is_labeled={is_labeled}
+          transform={@layout.bay(place).transform()}
+          on.click={on.choose(place)}
+        />
+      }
+      if film is some(it) {
+        <g
+          class="trail"
+          class.faded={@still?.scene != :threading}
+          transform={@layout.bay(it.place).transform()}
+        >
+          <Trail shape={lineup.fare.shape} poses={it.poses} done={@still?.poses_done else 0}/>
         </g>
       }
-      <Musician position={musician_position(@case, @hold, @layout.curb)} is_carrying={false}/>
+      <Musician
+        position={musician_position(@case, @hold, @layout.curb)}
+        is_carrying={film is not none}
+      />
       <g class="luggage" transform={@case.transform()}><Case passenger={lineup.passenger}/></g>
     </g>
   </svg>
+}
+
+fn camera_for(layout: Layout, filmed: Place?, scene: Scene?) -> Camera {
+  place = filmed else return layout.overview()
+  layout.close_up(place, if scene == :loaded { 1100.0 } else { 1750.0 })
+}
+
+// `still` is none unless this is the cab that's being tried.
+view Bay(offer: Offer, place: Place, still: Still?, is_labeled: Bool, ...g) {
+  <g
+    class="bay"
+    class.fits={is_labeled and offer.fits()}
+    class.fails={is_labeled and not offer.fits()}
+    role="presentation"
+    data-place={place}
+    ...
+  >
+    <g class="parking">
+      <g class.jolted={still?.scene == :jammed}>
+        <Taxi
+          cab={offer.cab}
+          sign={letter(place)}
+          is_turned={is_turned(place)}
+          shut={still?.shut else 0.0}
+        />
+      </g>
+    </g>
+  </g>
+}
+
+// Faint shadows of where the case has been, so that the whole maneuver can be seen at once.
+view Trail(shape: Shape, poses: [Pose], done: Size) {
+  live outline = shape_path(shape)
+
+  for index in 90..done by 45 {
+    <path d={@outline} transform={position(poses[index]).transform()}/>
+  }
 }
 
 // For someone who can't see the picture, this has the figures that could be judged from it.

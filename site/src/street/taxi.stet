@@ -6,13 +6,13 @@ import ./layout { nose, tail }
 const wall = F64(wall_thickness)
 
 // `shut` runs from 0 for an open door to 1 for a closed one.
-pub view Taxi(cab: Cab, sign: Str, is_turned: Bool, shut: F64 = 0.0, ...g) {
+pub view Taxi(cab: Cab, sign: Str, is_turned: Bool, shut: F64) {
   live door = F64(cab.door)
   live length = F64(cab.length)
   live depth = F64(cab.depth)
   live span = nose + @length + tail
 
-  <g class="taxi" role="presentation" ...>
+  <g class="taxi">
     for i, y in [150.0, @depth - 150.0] key i {
       <path fill="url(#beam)" d="M {60.0 - nose} {y - 70.0} l -900 -130 v 400 l 900 -130 Z"/>
     }

@@ -1,0 +1,32 @@
+// The buttons and the slider that lie over the street while a film is showing.
+import icons { Icon }
+import ../projector
+
+const slider_steps = 1000
+
+pub view Controls() {
+  film = projector.film else return
+  at = (projector.seconds / film.seconds() * F64(slider_steps)).round().to_int_clamped()
+
+  <div class="controls">
+    <button
+      class="ghost icon"
+      aria-label={if projector.is_playing { "Pause" } else { "Play" }}
+      on.click={projector.play_or_pause()}
+    >
+      <Icon name={if projector.is_playing { icons.pause } else { icons.play }}/>
+    </button>
+    <input
+      type="range"
+      aria-label="Wind the maneuver"
+      min="0"
+      max={slider_steps}
+      step="5"
+      value={at}
+      on.input={projector.wind_to(film.seconds() * (F64(value) / F64(slider_steps)))}
+    />
+    <button class="ghost" on.click={projector.step_back()}>
+      <Icon name={icons.zoom_out}/>"All cabs"
+    </button>
+  </div>
+}
