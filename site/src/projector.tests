@@ -69,3 +69,47 @@ test "stepping back or going on in the middle of a film puts an end to it" {
   wait(2s)
   expect waiting.starts_with("translate(0.0 0.0)") and case_at(tab) == waiting
 }
+
+test "a door that's too narrow is measured against a circle of the case" {
+  tab = open_first_fare()
+  click_cab(tab, "L")
+  expect tab.count(css(".tapes")) == 0
+  wait(6s)
+  expect text_of(tab, ".tape") == "door 60 cm | case 70 cm"
+  expect tab.attribute(css(".has .line"), "d") == "M 0 0 V -140 H 600 V 0"
+  expect tab.attribute(css(".needs .line"), "d") == "M 0 0 V 140 H 700 V 0"
+  expect text_of(tab, ".why")
+    == "A solid circle of the case is 70 cm across, and the door is 60 cm. No turning makes a circle narrower."
+}
+
+test "a cabin that's too small is measured from corner to corner" {
+  // The ends' radii are 35 and 9.5 cm, which leaves 103.5 by 77.5 for their centers. That has a
+  // diagonal of 129.3 cm, and with the ends it comes to 173.8.
+  tab = open_first_fare()
+  click_cab(tab, "S")
+  tab.click("Skip ahead")
+  expect text_of(tab, ".tape") == "cabin 174 cm | case 184 cm"
+  expect text_of(tab, ".why")
+    == "The case is 184 cm from end to end. Even from corner to corner, the cabin has only 174 cm for ends that round."
+}
+
+test "a harp is measured by its triangle" {
+  // Its third corner is 66 cm from its longest side, and it has 13 cm of padding all round.
+  tab = open_first_fare()
+  click_cab(tab, "M")
+  tab.click("Skip ahead")
+  tab.click("Next fare")
+  wait(1s)
+  click_cab(tab, "L")
+  tab.click("Skip ahead")
+  expect text_of(tab, ".tape") == "door 83 cm | case 92 cm"
+  expect text_of(tab, ".why")
+    == "A solid triangle of the case is 92 cm across at its very narrowest, and the door is 83 cm."
+}
+
+test "someone who has asked for less motion gets the end of the film at once" {
+  tab = open_first_fare()
+  tab.set_reduced_motion(true)
+  click_cab(tab, "L")
+  expect tab.is_visible("Too optimistic.") and tab.count(css(".tapes")) == 1
+}

@@ -39,10 +39,23 @@
 .cab.passed { opacity: 0.3; cursor: default; }
 .cab.watched { border-color: currentColor; }
 
-.key, .tag { position: absolute; top: 0.4rem; left: 0.5rem; }
+.key { position: absolute; top: 0.4rem; left: 0.5rem; }
 .key :global(kbd) { border: 0; background: none; box-shadow: none; color: rgb(0 0 0 / 0.6); font-weight: 700; }
-.tag { color: white; font-size: 0.62rem; font-weight: 700; letter-spacing: 0.04em; text-transform: uppercase; }
-.tag.best { color: var(--taxi); }
+.tag {
+  position: absolute;
+  top: -0.55rem;
+  left: 0.6rem;
+  padding: 0 0.45rem;
+  border-radius: 99px;
+  background: white;
+  color: var(--ink);
+  font-size: 0.62rem;
+  font-weight: 700;
+  letter-spacing: 0.04em;
+  line-height: 1rem;
+  text-transform: uppercase;
+}
+.tag.best { background: var(--taxi); }
 
 .meter { display: flex; align-items: center; gap: 0.8rem; color: var(--taxi); }
 .meter.urgent { color: var(--bad); }

@@ -29,3 +29,7 @@ pub fn Vector.at_angle(radians: F64) -> Vector { Vector { x: radians.cos(), y: r
 pub fn Vector.turned_by(self, turn: Vector) -> Vector { self * turn.x + @across() * turn.y }
 
 pub fn Vector.radians(self) -> F64 { @y.atan2(@x) }
+
+pub fn Vector.direction(self) -> Vector { self / @length() }
+
+pub fn Vector.dot(self, other: Vector) -> F64 { @x * other.x + @y * other.y }

@@ -4,13 +4,17 @@ import ../rules/fare { Fare, Place }
 import ../rules/shape { Pose }
 import ../rules/way { poses_reached }
 import ./cast { best_way, waiting_position }
+import ./exhibit { Exhibit, exhibit }
 import ./layout { Layout, Position, position }
 
 const carrying_seconds = 0.9
 const seconds_per_pose = 0.0055
-const ending_seconds = 0.6
+const shutting_seconds = 0.6
+const jammed_seconds = 0.6
+const lifting_seconds = 0.7
 
-pub type Scene = carrying | threading | loaded | jammed
+// A case that has jammed is lifted clear of the walls, and held where it can be measured.
+pub type Scene = carrying | threading | loaded | jammed | lifting | measured
 
 // `case` is on the street, and `poses_done` counts the poses that it has been through.
 pub data Still { scene: Scene, case: Position, poses_done: Size, shut: F64 = 0.0 }
@@ -18,17 +22,21 @@ pub data Still { scene: Scene, case: Position, poses_done: Size, shut: F64 = 0.0
 pub type Film {
   pub readonly place: Place,
   pub readonly poses: List<Pose>,
-  fits: Bool,
+  pub readonly exhibit: Exhibit?,  // This is none if the cab fits.
   waiting: Position,
   bay: Position,
 }
 
 pub fn Film.new(lineup: Lineup, place: Place) -> Film {
-  fare = lineup.fare
+  (fare, offer) = (lineup.fare, lineup.fare.offers[place])
   Film {
     place,
     poses: attempt(fare, place),
-    fits: fare.offers[place].fits(),
+    exhibit: if offer.verdict is :ruled_out(reason) {
+      exhibit(reason, offer.cab, best_way(fare))
+    } else {
+      none
+    },
     waiting: waiting_position(lineup),
     bay: Layout(fare).bay(place),
   }
@@ -48,7 +56,9 @@ fn Film.threading_seconds(self) -> F64 { F64(@poses.size) * seconds_per_pose }
 // The time at which the case is in, or has jammed.
 pub fn Film.climax(self) -> F64 { carrying_seconds + @threading_seconds() }
 
-pub fn Film.seconds(self) -> F64 { @climax() + ending_seconds }
+pub fn Film.seconds(self) -> F64 {
+  @climax() + (if @exhibit is none { shutting_seconds } else { jammed_seconds + lifting_seconds })
+}
 
 pub fn Film.at(self, seconds: F64) -> Still {
   if seconds < carrying_seconds {
@@ -60,16 +70,24 @@ pub fn Film.at(self, seconds: F64) -> Still {
   last = @poses.size - 1
   if seconds < @climax() {
     share = (seconds - carrying_seconds) / @threading_seconds()
-    index = (F64(last) * (if @fits { eased(share) } else { share })).to_int_clamped(0, last)
+    index =
+      (F64(last) * (if @exhibit is none { eased(share) } else { share })).to_int_clamped(0, last)
     return Still { scene: :threading, case: @case_at(index), poses_done: index }
   }
 
-  rest = Still { scene: :jammed, case: @case_at(last), poses_done: last }
-  if @fits {
-    return Still { ..rest, scene: :loaded, shut: eased((seconds - @climax()) / ending_seconds) }
-  }
+  @ending_at(seconds)
+}
 
-  rest
+fn Film.ending_at(self, seconds: F64) -> Still {
+  (since, last) = (seconds - @climax(), @poses.size - 1)
+  stopped = Still { scene: :jammed, case: @case_at(last), poses_done: last }
+  shown = @exhibit
+    else return Still { ..stopped, scene: :loaded, shut: eased(since / shutting_seconds) }
+  if since < jammed_seconds { return stopped }
+  held = @bay.place(shown.case)
+  if seconds >= @seconds() { return Still { scene: :measured, case: held, poses_done: 0 } }
+  case = stopped.case.toward(held, eased((since - jammed_seconds) / lifting_seconds))
+  Still { scene: :lifting, case, poses_done: 0 }
 }
 
 fn Film.case_at(self, index: Int) -> Position { @bay.place(position(@poses[index])) }

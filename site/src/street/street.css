@@ -1,5 +1,6 @@
 .street { display: block; width: 100%; height: 100%; background: #2b2f3e; user-select: none; }
-.luggage { pointer-events: none; }
+.luggage { pointer-events: none; transition: opacity 0.4s; }
+.luggage.lifted { opacity: 0.7; }
 .bay { cursor: pointer; }
 @media (hover: hover) { .bay:hover { --paint: #ffd968; } }
 

@@ -10,6 +10,7 @@ import ./film { Film, Scene, Still }
 import ./layout { Camera, Layout, frame, is_turned, position }
 import ./paths { shape_path }
 import ./scenery { Musician, Scenery }
+import ./tape { Tapes }
 import ./taxi { Taxi }
 
 // With a film, the camera closes in on its cab, and the case is wherever it is at `seconds`.
@@ -54,14 +55,28 @@ pub view Street(lineup: Lineup, film: Film?, seconds: F64, is_labeled: Bool, on.
         position={musician_position(@case, @hold, @layout.curb)}
         is_carrying={film is not none}
       />
-      <g class="luggage" transform={@case.transform()}><Case passenger={lineup.passenger}/></g>
+      <g
+        class="luggage"
+        class.lifted={@still?.scene is some(:lifting | :measured)}
+        transform={@case.transform()}
+      >
+        <Case passenger={lineup.passenger}/>
+      </g>
+      if @still?.scene == :measured and film is some(it) and it.exhibit is some(exhibit) {
+        <g transform={@layout.bay(it.place).transform()}>
+          <Tapes exhibit={exhibit} is_turned={is_turned(it.place)}/>
+        </g>
+      }
     </g>
   </svg>
 }
 
 fn camera_for(layout: Layout, filmed: Place?, scene: Scene?) -> Camera {
   place = filmed else return layout.overview()
-  layout.close_up(place, if scene == :loaded { 1100.0 } else { 1750.0 })
+  layout.close_up(
+    place,
+    if scene is some(:loaded | :lifting | :measured) { 1100.0 } else { 1750.0 },
+  )
 }
 
 // `still` is none unless this is the cab that's being tried.
