@@ -115,7 +115,7 @@ test "in a plain model, a truly rigid case touches nothing halfway between its p
 
 test "in a plain model, a cab that's ruled out is too small at every angle" {
   set_time_limit(120s)
-  fare = fare_for(each(Instrument.all), 10, each(1, 7))
+  fare = fare_for(each(Instrument.all), 10, each(0..8))
   for offer in fare.offers.filter(it => not it.fits()) {
     (cab, discs) = (offer.cab, fare.shape.discs())
     angles = List.filled_by(1800, tenths => (F64(tenths) / 10.0).to_radians())

@@ -13,8 +13,9 @@ fn Exhibit.is_on_rim(self, point: Vector, disc: Disc) -> Bool {
 }
 
 test "each tape is as long as its figure, and lies across what it measures" {
-  var rng = random.new(each(1, 3, 7))
-  fare = line_up(each(Instrument.all), 40, edit rng).fare
+  instrument = each(Instrument.all)
+  var rng = random.stream(each(0..5), Int(instrument))
+  fare = line_up(instrument, 40, edit rng).fare
   for offer in fare.offers {
     :ruled_out(reason) = offer.verdict else continue
     shown = exhibit(reason, offer.cab, best_way(fare))
