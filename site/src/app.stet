@@ -5,6 +5,7 @@ import ./game
 import ./panel/controls { Controls }
 import ./panel/panel { FarePanel }
 import ./projector
+import ./report/report { Report, ReportPanel }
 import ./rules/fare { Place, cab_count }
 import ./street/street { Street }
 import ./words { letter }
@@ -28,23 +29,27 @@ view Page() {
 
   <main class="dark" on.keydown={press(event)}>
     <header><h1>"Will the Bass Fit"</h1></header>
-    <div class="stage">
-      <Street
-        key={game.arrivals}
-        lineup={game.lineup}
-        film={projector.film}
-        seconds={projector.seconds}
-        is_labeled={game.is_revealed}
-        on.choose={game.choose(value)}
-      />
-      if game.is_revealed { <Controls/> }
-    </div>
+    if game.phase == :finished { <Report/> } else { <Stage/> }
     <section class="panel">
-      if game.phase is :welcome | :finished {
-        <button class="onward" autofocus on.click={game.start()}>"Hail a cab"</button>
-      } else {
-        <FarePanel/>
+      match game.phase {
+        :welcome => <button class="onward" autofocus on.click={game.start()}>"Hail a cab"</button>
+        :finished => <ReportPanel/>
+        else => <FarePanel/>
       }
     </section>
   </main>
+}
+
+view Stage() {
+  <div class="stage">
+    <Street
+      key={game.arrivals}
+      lineup={game.lineup}
+      film={projector.film}
+      seconds={projector.seconds}
+      is_labeled={game.is_revealed}
+      on.choose={game.choose(value)}
+    />
+    if game.is_revealed { <Controls/> }
+  </div>
 }

@@ -46,6 +46,16 @@ pub fn go_on() {
   if @shift.is_over() { @phase = :finished } else { call_cabs() }
 }
 
+// Goes back from the report to one of its fares. Going on from there returns to the report.
+pub fn revisit(index: Int) {
+  if @phase != :finished { return }
+  played = @shift.rounds[index]
+  @lineup = played.lineup
+  @round = index
+  @phase = :reviewing(played.pick)
+  projector.show(@lineup, played.pick)
+}
+
 fn call_cabs() {
   projector.clear()
   @lineup = @shift.next_lineup()

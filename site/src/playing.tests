@@ -31,3 +31,13 @@ pub fn number_in(tab: BrowserTab, selector: Str, attribute: Str) -> F64 {
   (tab.attribute(css(selector), attribute) else "").to_float()
     else panic("{selector} has no {attribute}")
 }
+
+// Answers each fare in turn with these keys. Shift 5's answers are 2 4 3 3 4 3 4 1 4 2.
+pub fn play(tab: BrowserTab, keys: Str) {
+  for key in keys.split(' ') {
+    wait(1s)
+    tab.press(key)
+    tab.click("Skip ahead")
+    tab.click(css(".onward"))
+  }
+}

@@ -1,7 +1,7 @@
 // How the page names and measures things.
 import ./rules/cab { Cab }
 import ./rules/fare { Fare, Place, Verdict }
-import ./rules/score { Outcome, judge }
+import ./rules/score { Outcome, judge, lean }
 
 const letters: List<Text> = ["S", "M", "L", "XL"]
 
@@ -59,6 +59,22 @@ pub fn explanation(verdict: Verdict) -> Text {
     :wedge(_) =>
       "A solid triangle of the case is {needs} across at its very narrowest, and the door is {has}."
     :span(_, _) => "The case is {needs} from end to end. Even from corner to corner, the cabin has only {has} for ends that round."
+  }
+}
+
+pub fn outcome_label(outcome: Outcome) -> Text {
+  match outcome {
+    :spot_on => "Spot on"
+    :hopeful(by) => "{cm(by)} too small"
+    :careful(by) => "Passed up {cm(by)}"
+  }
+}
+
+pub fn finding(outcomes: [Outcome]) -> Text {
+  match lean(outcomes) {
+    mm if mm > 0 => "On average, you see {cm(mm)} of room that isn't there."
+    mm if mm < 0 => "On average, you overlook {cm(-mm)} of room that's there."
+    else => "On average, you see just the room that's there."
   }
 }
 

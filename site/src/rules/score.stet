@@ -61,18 +61,22 @@ pub table Packer | title: Str            | motto: Str {
   optimist       | "Hopeful packer"      | "One more shove, and it's sure to go in."
   surveyor       | "Human tape measure"  | "Ten cabs, and not a centimeter wasted."
   realist        | "Clear-eyed realist"  | "You see doors just as they are, give or take."
-  gambler        | "Even-handed gambler" | "You're wrong quite often, but never in a way that we could use."
+  gambler        | "Even-handed gambler" | "You miss a lot, but at least you miss both ways."
   worrier        | "Careful packer"      | "You'd rather pay for air than scratch the varnish."
   pessimist      | "Devout pessimist"    | "You'd order a van for a piccolo."
 }
 
+// A lean of this many millimeters earns a name, and one of this many earns a stronger one.
+pub const mild_lean = 4
+pub const strong_lean = 20
+
 pub fn packer(outcomes: [Outcome]) -> Packer {
   if hits(outcomes) == outcomes.size { return :surveyor }
   match lean(outcomes) {
-    mm if mm >= 20 => :dreamer
-    mm if mm >= 4 => :optimist
-    mm if mm <= -20 => :pessimist
-    mm if mm <= -4 => :worrier
+    mm if mm >= strong_lean => :dreamer
+    mm if mm >= mild_lean => :optimist
+    mm if mm <= -strong_lean => :pessimist
+    mm if mm <= -mild_lean => :worrier
     else => if 2 * hits(outcomes) >= outcomes.size { :realist } else { :gambler }
   }
 }

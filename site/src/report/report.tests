@@ -1,0 +1,60 @@
+import test_tabs { BrowserTab, css, wait }
+import ../playing { open_first_fare, play, text_of }
+
+with test_tabs
+
+fn finish(keys: Str) -> BrowserTab {
+  tab = open_first_fare()
+  play(tab, keys)
+  tab
+}
+
+test "an optimist's report adds up" {
+  // The misses are 10 cm, 29 cm (which counts as 10), 4 cm, and 3 and 1 cm the other way. That's
+  // 20 cm over ten fares.
+  tab = finish("1 4 1 3 4 3 3 2 4 4")
+  expect text_of(tab, "hgroup h2, .finding")
+    == "Incurable optimist | On average, you see 2 cm of room that isn't there."
+  expect tab.attribute(css(".pointer"), "transform") == "rotate(45)"
+  expect text_of(tab, ".receipt dt")
+    == "Spot on | Too optimistic | Too careful | Tightest fit found"
+  expect text_of(tab, ".receipt dd") == "5 of 10 | 3 | 2 | 2 cm"
+  expect tab.texts(css(".tile strong")) == [
+    "10 cm too small", "Spot on", "29 cm too small", "Spot on", "Spot on", "Spot on",
+    "4 cm too small", "Passed up 3 cm", "Spot on", "Passed up 1 cm",
+  ]
+  expect text_of(tab, "[data-fare='1'] small, [data-fare='10'] small")
+    == "Margin 10 cm | Margin 1 cm"
+}
+
+test "a careful player's needle points the other way" {
+  // Cabs with 10 and 7 cm to spare are passed up.
+  tab = finish("4 4 3 4 4 3 4 1 4 2")
+  expect text_of(tab, "hgroup h2, .finding")
+    == "Careful packer | On average, you overlook 1.7 cm of room that's there."
+  expect tab.attribute(css(".pointer"), "transform") == "rotate(-38.25)"
+}
+
+test "a fare can be watched again without changing the report, and a new shift starts afresh" {
+  tab = finish("2 4 3 3 4 3 4 1 4 2")
+  expect text_of(tab, "hgroup h2") == "Human tape measure"
+  tab.click(css("[data-fare='2']"))
+  expect text_of(tab, ".progress span") == "Fare 2 of 10 | Margin 9 cm"
+  expect tab.count(css(".case-harp")) == 1 and tab.is_visible("Spot on!")
+  tab.press("1")
+  tab.click("See your report")
+  expect text_of(tab, ".receipt dd") == "10 of 10 | 0 | 0 | 1 cm"
+
+  tab.click("Play a new shift")
+  expect text_of(tab, ".progress span") == "Fare 1 of 10 | Margin 10 cm"
+  expect tab.count(css(".progress .waiting")) == 10
+}
+
+test "a timeout is on the receipt, and isn't one of the ten fares" {
+  tab = open_first_fare()
+  wait(9s)
+  tab.click("Next fare")
+  play(tab, "1 1 1 1 1 1 1 1 1 1")
+  expect tab.count(css(".tile")) == 10
+  expect tab.texts(css(".receipt div")).has("Ran out of time 1")
+}
