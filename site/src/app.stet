@@ -1,9 +1,11 @@
 // The page: a street, and a panel beside it.
 import site
 import widgets/shortcuts { Command, Listener }
+import ./demo { Demo }
 import ./game
 import ./panel/controls { Controls }
 import ./panel/panel { FarePanel }
+import ./panel/welcome { Welcome }
 import ./projector
 import ./report/report { Report, ReportPanel }
 import ./rules/fare { Place, cab_count }
@@ -29,10 +31,14 @@ view Page() {
 
   <main class="dark" on.keydown={press(event)}>
     <header><h1>"Will the Bass Fit"</h1></header>
-    if game.phase == :finished { <Report/> } else { <Stage/> }
+    match game.phase {
+      :welcome => <Demo/>
+      :finished => <Report/>
+      else => <Stage/>
+    }
     <section class="panel">
       match game.phase {
-        :welcome => <button class="onward" autofocus on.click={game.start()}>"Hail a cab"</button>
+        :welcome => <Welcome/>
         :finished => <ReportPanel/>
         else => <FarePanel/>
       }

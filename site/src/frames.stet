@@ -6,3 +6,5 @@ pub fn next_tick(edit last: F64) -> F64 {
   last = now
   seconds
 }
+
+pub fn prefers_stillness() -> Bool { Window.matches_media("(prefers-reduced-motion: reduce)") }

@@ -5,8 +5,7 @@ import ./dispatch/shift { Round, Shift, ShiftNumber }
 import ./frames { next_tick }
 import ./projector
 import ./rules/fare { Place }
-
-pub const seconds_to_choose = 8.0
+import ./settings
 
 // No pick is taken while the cabs pull up, so the second half of a double click can't make one.
 const arrival = 900ms
@@ -24,7 +23,7 @@ pub var round = 0
 // This counts every set of cabs that has pulled up, so that a view can tell one from the next.
 pub var arrivals = 0
 
-pub var seconds_left = seconds_to_choose
+pub var seconds_left = 0.0
 
 // After a timeout there's no suspense to keep.
 pub live is_revealed =
@@ -61,7 +60,7 @@ fn call_cabs() {
   @lineup = @shift.next_lineup()
   @round = @shift.rounds.size
   @arrivals += 1
-  @seconds_left = seconds_to_choose
+  @seconds_left = F64(settings.seconds_to_choose)
   @phase = :arriving
 }
 

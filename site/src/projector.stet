@@ -1,6 +1,6 @@
 // Plays the film of one cab, and lets the player stop it or wind it.
 import ./dispatch/lineup { Lineup }
-import ./frames { next_tick }
+import ./frames { next_tick, prefers_stillness }
 import ./rules/fare { Place }
 import ./street/film { Film }
 
@@ -16,7 +16,7 @@ pub fn show(lineup: Lineup, place: Place) {
   @film = Film(lineup, place)
   @seconds = 0.0
   @is_playing = true
-  if Window.matches_media("(prefers-reduced-motion: reduce)") { skip_to_end() }
+  if prefers_stillness() { skip_to_end() }
 }
 
 pub fn clear() {

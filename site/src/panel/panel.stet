@@ -4,6 +4,7 @@ import ../dispatch/shift { fare_count, margin_at }
 import ../game
 import ../projector
 import ../rules/fare { Place }
+import ../settings
 import ../words
 import ./details { Details }
 
@@ -98,7 +99,7 @@ view CabButton(place: Place) {
 view Meter() {
   <div class="meter" class.urgent={game.seconds_left < 3.0} role="timer" aria-label="Time left">
     <div class="track">
-      <div style.width="{100.0 * game.seconds_left / game.seconds_to_choose}%"></div>
+      <div style.width="{100.0 * game.seconds_left / F64(settings.seconds_to_choose)}%"></div>
     </div>
     <span>"{game.seconds_left.ceil().to_fixed(0)} s"</span>
   </div>

@@ -1,6 +1,7 @@
 // The end of a shift: how optimistic a packer the player is, and the fares that show it.
 import ../dispatch/shift { Round, fare_count, margin_at }
 import ../game
+import ../panel/welcome { PaceSwitch }
 import ../rules/score { hits, lean, packer, worst_miss }
 import ../street/case_art { Case }
 import ../words
@@ -58,4 +59,5 @@ pub view ReportPanel() {
     "for more than {words.cm(worst_miss)}."
   </p>
   <button class="onward again" on.click={game.start()}>"Play a new shift"</button>
+  <PaceSwitch/>
 }

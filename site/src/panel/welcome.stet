@@ -1,0 +1,34 @@
+// The panel before a shift starts.
+import ../dispatch/shift { fare_count, margin_at }
+import ../game
+import ../settings
+import ../words { cm }
+
+pub view Welcome() {
+  <h2>"Four cabs. One musician. " <em>"Far too much instrument."</em></h2>
+  <p>
+    "You have {settings.seconds_to_choose} seconds to pick the " <strong>"smallest cab"</strong>
+    " that will take the case. It has to turn through the door, and then lie flat inside."
+  </p>
+  <p>
+    "Over {fare_count} fares the margin shrinks from {cm(margin_at(0))} to {cm(margin_at(fare_count - 1))}, "
+    "and then you'll learn how optimistic a packer you are."
+  </p>
+  if game.linked_number() is not none {
+    <p class="invitation">"You'll get the same fares as whoever sent you this link."</p>
+  }
+  <button class="onward" autofocus on.click={game.start()}>"Hail a cab"</button>
+  <PaceSwitch/>
+}
+
+pub view PaceSwitch() {
+  <label>
+    <input
+      type="checkbox"
+      role="switch"
+      checked={settings.is_unhurried}
+      on.change={settings.set_unhurried(checked)}
+    />
+    "Give me {settings.unhurried_seconds} seconds a fare"
+  </label>
+}

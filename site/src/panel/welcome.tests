@@ -1,0 +1,35 @@
+import test_tabs { css, open_tab, wait }
+import ../playing { open_shift, text_of }
+
+with test_tabs
+
+test "the street demonstrates one case after another, and no meter runs" {
+  tab = open_shift()
+  expect tab.count(css(".case-double_bass")) == 1
+  wait(9s)
+  tab.press("1")
+  expect tab.count(css(".case-harp")) == 1 and tab.is_focused("Hail a cab")
+  tab.press("enter")
+  expect text_of(tab, ".progress span, .meter span") == "Fare 1 of 10 | Margin 10 cm | 8 s"
+}
+
+test "the slower meter is remembered, and really is slower" {
+  tab = open_shift()
+  tab.click("Give me 20 seconds a fare")
+  tab.reload()
+  tab.set_frame_rate(10)
+  expect tab.has_text(css(".panel"), "You have 20 seconds")
+  tab.click("Hail a cab")
+  wait(20s)
+  expect text_of(tab, ".meter span") == "1 s"
+  wait(2s)
+  expect tab.is_visible("Time's up.")
+}
+
+test "a link that names no real shift is treated as no link" {
+  expect open_shift().count(css(".invitation")) == 1
+  tab = open_tab("/?shift={each("", "bass", "-1", "1000000", "99999999999999999999999")}")
+  expect tab.count(css(".invitation")) == 0
+  tab.click("Hail a cab")
+  expect tab.is_visible("Will the double bass fit?")
+}
