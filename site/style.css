@@ -76,3 +76,6 @@ button.onward:hover { filter: brightness(1.1); }
   .stage { height: min(84vw, 52dvh); }
   .panel { gap: 0.6rem; padding: 0.7rem 1rem 1rem; overflow: visible; }
 }
+
+/* Toasts keep clear of the panel's buttons. */
+.toasts { --toasts-inset: auto auto 1rem 1rem; }

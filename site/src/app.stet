@@ -1,6 +1,7 @@
 // The page: a street, and a panel beside it.
 import site
 import widgets/shortcuts { Command, Listener }
+import widgets/toasts
 import ./demo { Demo }
 import ./game
 import ./panel/controls { Controls }
@@ -43,6 +44,7 @@ view Page() {
         else => <FarePanel/>
       }
     </section>
+    <toasts.ToastList/>
   </main>
 }
 

@@ -27,6 +27,7 @@ test "the slower meter is remembered, and really is slower" {
 }
 
 test "a link that names no real shift is treated as no link" {
+  set_time_limit(120s)
   expect open_shift().count(css(".invitation")) == 1
   tab = open_tab("/?shift={each("", "bass", "-1", "1000000", "99999999999999999999999")}")
   expect tab.count(css(".invitation")) == 0

@@ -6,6 +6,7 @@ import ../rules/score { hits, lean, packer, worst_miss }
 import ../street/case_art { Case }
 import ../words
 import ./dial { Dial }
+import ./share { ShareButton }
 
 live outcomes = game.shift.outcomes()
 
@@ -54,6 +55,7 @@ pub view ReportPanel() {
       <div><dt>"Tightest fit found"</dt><dd>{words.cm(margin_at(round))}</dd></div>
     }
   </dl>
+  <ShareButton shift={game.shift}/>
   <p class="small-print">
     "Choose a fare to watch it again. The average is over all {fare_count} fares, and no miss counts "
     "for more than {words.cm(worst_miss)}."

@@ -58,3 +58,12 @@ test "a timeout is on the receipt, and isn't one of the ten fares" {
   expect tab.count(css(".tile")) == 10
   expect tab.texts(css(".receipt div")).has("Ran out of time 1")
 }
+
+test "a challenge has the result, and a link to the same shift" {
+  tab = finish("1 4 3 4 4 3 4 1 4 2")
+  tab.click("Challenge a friend")
+  lines = (tab.copied() else "").lines()
+  expect lines[..2] == ["Will the Bass Fit: Clear-eyed realist, 8 of 10", "🟥🟩🟩🟦🟩🟩🟩🟩🟩🟩"]
+  expect lines[2].starts_with("http") and lines[2].ends_with("/?shift=5")
+  expect tab.is_visible("Copied, with a link to the same fares.")
+}
