@@ -6,6 +6,7 @@ import ./demo { Demo }
 import ./game
 import ./panel/controls { Controls }
 import ./panel/panel { FarePanel }
+import ./panel/sound_button { SoundButton }
 import ./panel/welcome { Welcome }
 import ./projector
 import ./report/report { Report, ReportPanel }
@@ -31,7 +32,7 @@ view Page() {
   }
 
   <main class="dark" on.keydown={press(event)}>
-    <header><h1>"Will the Bass Fit"</h1></header>
+    <header><h1>"Will the Bass Fit"</h1><SoundButton/></header>
     match game.phase {
       :welcome => <Demo/>
       :finished => <Report/>

@@ -7,8 +7,12 @@ import test_tabs { BrowserTab, css, open_tab, wait }
 //     M   door 85, cabin 172 × 134   the answer
 //     L   door 60, cabin 196 × 146   too narrow at the door
 //     XL  door 92, cabin 220 × 158   fits
-pub fn open_shift() -> BrowserTab {
-  tab = open_tab("/?shift=5")
+pub fn open_shift() -> BrowserTab { open_muted("/?shift=5") }
+
+// Sound would move a test from the simulated browser to Chromium, which is much slower.
+pub fn open_muted(address: Str) -> BrowserTab {
+  tab = open_tab(address)
+  tab.store(:local, "settings", `{"is_muted": true}`)
   tab.set_frame_rate(10)
   tab
 }

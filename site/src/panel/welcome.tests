@@ -1,5 +1,5 @@
 import test_tabs { css, open_tab, wait }
-import ../playing { open_shift, text_of }
+import ../playing { open_muted, open_shift, text_of }
 
 with test_tabs
 
@@ -29,8 +29,23 @@ test "the slower meter is remembered, and really is slower" {
 test "a link that names no real shift is treated as no link" {
   set_time_limit(120s)
   expect open_shift().count(css(".invitation")) == 1
-  tab = open_tab("/?shift={each("", "bass", "-1", "1000000", "99999999999999999999999")}")
+  tab = open_muted("/?shift={each("", "bass", "-1", "1000000", "99999999999999999999999")}")
   expect tab.count(css(".invitation")) == 0
   tab.click("Hail a cab")
   expect tab.is_visible("Will the double bass fit?")
+}
+
+test "a fare can be played with the sound on, and muting is remembered" {
+  set_time_limit(120s)
+  tab = open_tab("/?shift=5")
+  tab.set_frame_rate(10)
+  expect tab.attribute("Mute", "aria-pressed") == "false"
+  tab.click("Hail a cab")
+  wait(7s)
+  tab.press("2")
+  wait(5s)
+  expect tab.is_visible("Spot on!")
+  tab.click("Mute")
+  tab.reload()
+  expect tab.attribute("Mute", "aria-pressed") == "true"
 }

@@ -14,12 +14,16 @@ pub view ShareButton(shift: Shift) {
 
     is_copied = await Clipboard.write(boast(shift.outcomes(), @link))
     @was_refused = not is_copied
-    if is_copied { toasts.show("Copied, with a link to the same fares.", kind: :success) }
+    if is_copied {
+      toasts.show("Copied, with a link to the same fares.", kind: :success)
+    }
   }
 
   <button on.click={share()}><Icon name={icons.share_2}/>"Challenge a friend"</button>
   if @was_refused {
-    <label>"This browser wouldn't copy it, so here's the link." <input readonly value={@link}/></label>
+    <label>
+      "This browser wouldn't copy it, so here's the link." <input readonly value={@link}/>
+    </label>
   }
 }
 
@@ -29,7 +33,7 @@ fn boast(outcomes: [Outcome], link: Str) -> Text {
 }
 
 table square(outcome: Outcome) -> Str {
-  :spot_on => "🟩"
+  :spot_on    => "🟩"
   :hopeful(_) => "🟥"
   :careful(_) => "🟦"
 }
