@@ -10,6 +10,7 @@
   --bad: #ff8a7e;
   --cool: #7dbcff;
   --radius: 10px;
+  --font-size: 15px;
   --font-heading: "Iowan Old Style", "Palatino Linotype", Palatino, Georgia, serif;
 }
 
@@ -64,14 +65,19 @@ button.onward:hover { filter: brightness(1.1); }
 
 :focus-visible { outline: 2px solid white; outline-offset: 2px; }
 
-@media (max-width: 760px) {
+@media (max-height: 520px) {
+  main > header { padding-block: 0.8rem 0; }
+  .panel { gap: 0.5rem; padding-block: 0.2rem 0.8rem; }
+}
+
+@media (max-width: 760px) and (orientation: portrait) {
   main {
     grid-template: "header" auto "stage" auto "panel" 1fr / minmax(0, 1fr);
     height: auto;
     min-height: 100dvh;
   }
 
-  main > header { padding: 0.9rem 1rem 0.2rem; }
+  main > header { padding: 0.8rem 0.5rem 0 1rem; }
   h1 { font-size: 1.05rem; }
   .stage { height: min(84vw, 52dvh); }
   .panel { gap: 0.6rem; padding: 0.7rem 1rem 1rem; overflow: visible; }

@@ -98,3 +98,30 @@ test "the next fare is tighter" {
   tab.double_click("Next fare")
   expect text_of(tab, ".progress span") == "Fare 2 of 10 | Margin 9 cm"
 }
+
+test "holding Enter doesn't run on from the verdict to the next fare" {
+  tab = open_first_fare()
+  tab.press("2")
+  tab.key_down("enter")
+  expect tab.is_visible("Spot on!")
+  tab.key_repeat("enter")
+  tab.key_up("enter")
+  expect tab.is_visible("Spot on!")
+  tab.press("enter")
+  expect tab.is_visible("Will the harp fit?")
+}
+
+test "on a phone, the street, the cabs and the meter are all in view at once" {
+  set_time_limit(120s)
+  tab = open_first_fare()
+  tab.resize(360, 680)
+  meter = tab.bounding_box(css(".meter"))
+  expect meter.y + meter.height <= 680.0 and tab.bounding_box(css(".street")).y >= 0.0
+  expect not tab.overflows_horizontally(css("html"))
+}
+
+test "random play breaks nothing" {
+  set_time_limit(120s)
+  tab = open_first_fare()
+  tab.run_random_steps(40)
+}

@@ -1,5 +1,7 @@
 import test_tabs { BrowserTab, css, open_blank_tab, wait }
 import ./playing { click_cab, number_in, open_first_fare, text_of }
+import ./rules/vector { Vector }
+import ./street/layout { Position }
 
 with test_tabs
 
@@ -112,4 +114,33 @@ test "someone who has asked for less motion gets the end of the film at once" {
   tab.set_reduced_motion(true)
   click_cab(tab, "L")
   expect tab.is_visible("Too optimistic.") and tab.count(css(".tapes")) == 1
+}
+
+test "the case is drawn inside the cabin that takes it, and across the wall of one that doesn't" {
+  set_time_limit(120s)
+  (letter, place, fits) = each(("S", 0, false), ("M", 1, true), ("XL", 3, true))
+  tab = open_first_fare()
+  click_cab(tab, letter)
+  tab.click("Skip ahead")
+  wait(2s)
+  expect is_drawn_inside(tab, place) == fits
+}
+
+// Reads a transform of the form "translate(X Y) rotate(DEGREES)".
+fn drawn_position(tab: BrowserTab, selector: Str) -> Position {
+  text = tab.attribute(css(selector), "transform") else ""
+  numbers = text.replace("(", " ").replace(")", " ").words().list().filter_map(it => it.to_float())
+  Position { at: Vector { x: numbers[0], y: numbers[1] }, radians: numbers[2].to_radians() }
+}
+
+// Whether both round ends of the bass are within the floor, as the page has drawn them.
+fn is_drawn_inside(tab: BrowserTab, place: Int) -> Bool {
+  bay = ".bay[data-place='{place}']"
+  (case, cab) = (drawn_position(tab, ".luggage"), drawn_position(tab, bay))
+  (length, depth) =
+    (number_in(tab, "{bay} .floor", "width"), number_in(tab, "{bay} .floor", "height"))
+  [(-570.0, 350.0), (826.0, 95.0)].all(((x, radius)) => {
+    at = (case.apply(Vector { x }) - cab.at).turned_by(Vector.at_angle(-cab.radians))
+    radius <= at.x <= length - radius and radius <= at.y <= depth - radius
+  })
 }

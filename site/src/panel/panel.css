@@ -63,9 +63,10 @@
 .track { flex: 1; height: 14px; overflow: hidden; border-radius: 7px; background: #383c4e; }
 .track div { height: 100%; background: currentColor; }
 
-@media (max-width: 760px) {
+@media (max-width: 760px), (max-height: 520px) {
   .prompt { min-height: 4.9rem; }
   .prompt h2 { font-size: 1.3rem; }
-  .cab { height: 3.7rem; }
+  .cab { height: 3.9rem; }
+  .tag { left: 0.3rem; padding: 0 0.35rem; font-size: 0.56rem; line-height: 0.9rem; }
   .cab strong { font-size: 1.3rem; }
 }

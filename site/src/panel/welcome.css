@@ -7,7 +7,7 @@ label { color: #c5c8d4; font-weight: 400; }
 .onward { margin-top: 0.4rem; }
 .onward + label { margin-bottom: auto; }
 
-@media (max-width: 760px) {
+@media (max-width: 760px), (max-height: 520px) {
   h2 { font-size: 1.55rem; }
   p { font-size: 0.95rem; line-height: 1.4; }
 }

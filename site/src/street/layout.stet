@@ -77,9 +77,11 @@ pub fn Layout.overview(self) -> Camera {
   camera_on(Vector { y: (bottom - top) / 2.0 }, 4.0 * @column + 100.0, height)
 }
 
-// One cab, with this much of the pavement beside it.
+// One cab, with this much of the pavement beside it. A cab along the bottom is given more road, so
+// that the film's controls don't cover its far corner.
 pub fn Layout.close_up(self, place: Place, pavement: F64) -> Camera {
   (length, depth) = (F64(@cabs[place].length), F64(@cabs[place].depth))
-  center = Vector { x: length / 2.0 - 250.0, y: (depth + 300.0 - pavement) / 2.0 }
-  camera_on(@bay(place).apply(center), length + 1500.0, depth + 300.0 + pavement)
+  road = if is_turned(place) { 350.0 } else { 620.0 }
+  center = Vector { x: length / 2.0 - 300.0, y: (depth + road - pavement) / 2.0 }
+  camera_on(@bay(place).apply(center), length + 1650.0, depth + road + pavement)
 }

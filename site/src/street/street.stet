@@ -17,6 +17,7 @@ import ./taxi { Taxi }
 pub view Street(lineup: Lineup, film: Film?, seconds: F64, is_labeled: Bool, on.choose: Place) {
   live layout = Layout(lineup.fare)
   live hold = grip(lineup.fare)
+  live label = description(lineup)
   live still = film.map(it => it.at(seconds))
   live case = @still?.case else waiting_position(lineup)
   live camera = camera_for(@layout, film?.place, @still?.scene)
@@ -25,7 +26,7 @@ pub view Street(lineup: Lineup, film: Film?, seconds: F64, is_labeled: Bool, on.
     class="street"
     viewBox="{-frame.x / 2.0} {-frame.y / 2.0} {frame.x} {frame.y}"
     role="img"
-    aria-label={description(lineup)}
+    aria-label={@label}
   >
     <g
       class="camera"

@@ -15,4 +15,5 @@
 .pinch { fill: none; stroke: #ff2d1a; stroke-width: 12; transform-box: fill-box; transform-origin: center; animation: pinch 1.3s ease-out infinite; }
 @keyframes pinch { from { scale: 0.5; } to { scale: 1.5; opacity: 0; } }
 
+@media (max-width: 760px) { .figure { scale: 1.4; } }
 @media (prefers-reduced-motion: reduce) { .tapes, .pinch { animation: none; } }

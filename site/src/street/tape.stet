@@ -75,8 +75,10 @@ view Tape(ruler: Ruler, aside: F64, label: Str, is_turned: Bool, ...g) {
     <path class="halo" d={@line}/>
     <path class="line" d={@line}/>
     <g transform="translate({@length / 2.0} {aside}) rotate({if is_turned { 180 } else { 0 }})">
-      <rect x={-19 * label.size - 16} y="-52" width={38 * label.size + 32} height="104" rx="52"/>
-      <text y="23">{label}</text>
+      <g class="figure">
+        <rect x={-19 * label.size - 16} y="-52" width={38 * label.size + 32} height="104" rx="52"/>
+        <text y="23">{label}</text>
+      </g>
     </g>
   </g>
 }
