@@ -94,7 +94,10 @@ fn Plan.door(self, place: Place, edit rng: Rng) -> Length {
   }
 
   is_tight = place == @answer and (@first_roomy < @answer or @pinch == :door)
-  @snug.door + @margin + (if is_tight { 0 } else { leeway })
+
+  // Where the door is never the trouble, it grows with the cab, so that a larger cab is roomier.
+  widening = if @pinch == :cabin { place * (@margin + 20) } else { 0 }
+  @snug.door + @margin + widening + (if is_tight { 0 } else { leeway })
 }
 
 // This is none for a cab in the gap, where there's neither a known way in nor a reason.
