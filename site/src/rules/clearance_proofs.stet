@@ -72,3 +72,22 @@ proof fn separated_never_meets(from: Part, to: Part, wall: Wall, d: Direction) {
     probe_finds_nothing(probe, from, to, wall, d)
   }
 }
+
+// A definition that nothing could break would prove nothing. This shows that `never_meets` does
+// catch a ball that jumps through a wall, though it's clear before and after.
+pub proof fn a_jump_is_caught() {
+  spec before = Disc { x: -200, y: 50, radius: 10 }
+  spec after = Disc { x: 300, y: 50, radius: 10 }
+  spec from = Part { a: before, b: before, c: before }
+  spec to = Part { a: after, b: after, c: after }
+  spec wall = Wall { min_x: 0, max_x: 100, min_y: 0, max_y: 100 }
+  claim not never_meets(from, to, wall)
+
+  // Halfway through the move, it covers the middle of the wall.
+  prove finds_contact(
+    Probe { a: 1, b: 0, c: 0, before: 1, after: 1, x: 100, y: 100 },
+    from,
+    to,
+    wall,
+  )
+}

@@ -129,3 +129,23 @@ proof fn true_reason_is_unbeatable(reason: Reason, cab: Cab) {
     true_reason_is_unbeaten(at, reason, cab)
   }
 }
+
+// A definition that nothing could beat would prove nothing. This shows that each kind of gauge is
+// beaten in a cab that has just enough room for it.
+pub proof fn enough_room_beats_each_gauge() {
+  spec a = Disc { x: 0, y: 0, radius: 50 }
+  spec b = Disc { x: 400, y: 300, radius: 50 }
+  spec c = Disc { x: 400, y: -300, radius: 50 }
+  claim not is_unbeatable(:circle(a), Cab { door: 100, length: 500, depth: 400 })
+  claim not is_unbeatable(:span(a, b), Cab { door: 100, length: 500, depth: 400 })
+  claim not is_unbeatable(:wedge(Part { a, b, c }), Cab { door: 500, length: 500, depth: 400 })
+
+  // These are the placements that do it.
+  in_doorway = Placement { cos: 1, sin: 0, x: 50, y: 0, scale: 1 }
+  in_corner = Placement { cos: 1, sin: 0, x: 50, y: 50, scale: 1 }
+  prove in_doorway.is_rigid()
+    and in_doorway.beats(:circle(a), Cab { door: 100, length: 500, depth: 400 })
+  prove in_corner.is_rigid()
+    and in_corner.beats(:span(a, b), Cab { door: 100, length: 500, depth: 400 })
+  prove in_doorway.beats(:wedge(Part { a, b, c }), Cab { door: 500, length: 500, depth: 400 })
+}
