@@ -17,6 +17,7 @@ proof fn inside_is_beyond(part: Part, probe: Probe, d: Direction, reach: Int) {
   claim lead(spot_in(part, probe), d, reach) > 0
   claim spot_in(part, probe).radius >= 0 and spot_in(part, probe).scale > 0
 
+  // The first two discs are mixed, and then the third is mixed in.
   lead_of_mix(spot(part.a), probe.a, spot(part.b), probe.b, d, reach)
   lead_of_mix(mix(spot(part.a), probe.a, spot(part.b), probe.b), 1, spot(part.c), probe.c, d, reach)
 }
@@ -28,10 +29,10 @@ proof fn longer_than_its_shadow(dx: Int, dy: Int, x: Int, y: Int, radius: Int) {
 
   shadow = dx * x + dy * y
   aside = dx * y - dy * x
+
+  // The shadow and what's left aside are the legs of a right triangle.
   prove shadow * shadow + aside * aside == (dx * dx + dy * dy) * (x * x + y * y)
-  mul_monotonic(dx * dx + dy * dy, unit * unit, x * x + y * y)
   product_grows(radius * unit + 1, radius * unit + 1, shadow, shadow)
-  prove shadow * shadow > (radius * unit) * (radius * unit)
   prove aside * aside >= 0
 }
 
@@ -46,6 +47,8 @@ proof fn beyond_never_touches(p: Spot, wall: Wall, d: Direction, x: Int, y: Int)
 
   if touches(p, wall, x, y) {
     within_reach(d.x, wall.min_x, wall.max_x, p.scale, x)
+
+    // The point is behind the line in y, just as it is in x.
     within_reach(d.y, wall.min_y, wall.max_y, p.scale, y)
     longer_than_its_shadow(d.x, d.y, p.x - x, p.y - y, p.radius)
   }

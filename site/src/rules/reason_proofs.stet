@@ -7,8 +7,6 @@ proof fn keeps_distance(at: Placement, a: Disc, b: Disc) {
   spec dx = at.x_of(a) - at.x_of(b)
   spec dy = at.y_of(a) - at.y_of(b)
   claim dx * dx + dy * dy == at.scale * at.scale * squared_distance(a, b)
-
-  prove dx * dx + dy * dy == (at.cos * at.cos + at.sin * at.sin) * squared_distance(a, b)
 }
 
 proof fn keeps_area(at: Placement, a: Disc, b: Disc, c: Disc) {
@@ -17,30 +15,21 @@ proof fn keeps_area(at: Placement, a: Disc, b: Disc, c: Disc) {
   spec area = (at.x_of(b) - at.x_of(a)) * (at.y_of(c) - at.y_of(a))
     - (at.y_of(b) - at.y_of(a)) * (at.x_of(c) - at.x_of(a))
   claim area == at.scale * at.scale * doubled_area(a, b, c)
-
-  prove area == (at.cos * at.cos + at.sin * at.sin) * doubled_area(a, b, c)
 }
 
 proof fn square_is_bounded(n: Int, limit: Int) {
   require -limit <= n <= limit
   claim n * n <= limit * limit
-
-  product_grows(n.abs(), n.abs(), limit, limit)
 }
 
 proof fn square_grows(low: Int, high: Int) {
   require 0 <= low < high
   claim low * low < high * high
-
-  product_grows(low + 1, low + 1, high, high)
 }
 
 proof fn side_has_length(corner: Disc, p: Disc, q: Disc) {
   require doubled_area(corner, p, q) != 0
   claim squared_distance(p, q) > 0
-
-  if p.x != q.x { square_grows(0, (p.x - q.x).abs()) }
-  if p.y != q.y { square_grows(0, (p.y - q.y).abs()) }
 }
 
 proof fn span_is_unbeaten(at: Placement, a: Disc, b: Disc, cab: Cab, needs: Length, has: Length) {
@@ -68,9 +57,6 @@ proof fn chord_bounds_area(area: Int, side_squared: Int, rise: Int, chord: Int, 
 
   square_is_bounded(scale * scale * area, chord * scale * rise)
   mul_monotonic(rise * rise, scale * scale * side_squared, (chord * scale) * (chord * scale))
-  fourth = (scale * scale) * (scale * scale)
-  prove fourth > 0
-  prove fourth * (area * area) <= fourth * (chord * chord * side_squared)
 }
 
 proof fn corner_is_unthreaded(
@@ -94,8 +80,6 @@ proof fn corner_is_unthreaded(
     prove (crossing - at.x_of(corner) * rise).abs() == (at.scale * at.scale * area).abs()
     mul_monotonic(radius * at.scale, at.x_of(corner), rise)
     mul_monotonic(at.x_of(corner), (door - radius) * at.scale, rise)
-    prove rise * rise == (at.y_of(p) - at.y_of(q)) * (at.y_of(p) - at.y_of(q))
-    prove (at.x_of(p) - at.x_of(q)) * (at.x_of(p) - at.x_of(q)) >= 0
     chord_bounds_area(area, squared_distance(p, q), rise, chord, at.scale)
     square_grows(chord, height)
     side_has_length(corner, p, q)
