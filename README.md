@@ -40,7 +40,7 @@ Where the brief is silent, the page does this:
 - Picking a cab that's too small counts its shortfall as optimism. Passing up a cab that fits counts
   its spare room as caution. The result is the average over ten fares, with no miss counting for
   more than 10 cm.
-- The browser keeps the sound and meter settings. A reload starts the shift again.
+- The browser keeps the sound and meter settings. A reload loses the shift that's under way.
 
 ## What's proved
 

@@ -18,9 +18,16 @@ test "each cab is drawn at the size that it's judged by" {
   ] {
     bay = ".bay[data-place='{i}']"
     expect number_in(tab, "{bay} .doorway", "width") == F64(door)
+    expect tab.count(css("{bay} .post[x='{door}']")) == 1
     expect number_in(tab, "{bay} .floor", "width") == F64(length)
     expect number_in(tab, "{bay} .floor", "height") == F64(depth)
   }
+}
+
+test "the case is drawn at the size that it's judged by" {
+  // These are the arcs round the bass's body, which is 70 cm across, and round its scroll.
+  outline = open_first_fare().attribute(css(".shell"), "d") else ""
+  expect outline.contains(" A 350 350 ") and outline.contains(" A 95 95 ")
 }
 
 test "each pick gets its verdict, and every cab is then labeled" {
@@ -38,7 +45,9 @@ test "each pick gets its verdict, and every cab is then labeled" {
   expect text_of(tab, ".cab small")
     == "Cabin 10 cm short | Fits, 10 cm spare | Door 10 cm short | Fits, 21 cm spare"
   expect text_of(tab, ".cab.fits strong") == "M | XL"
+  expect text_of(tab, ".bay.fits .sign") == "M | XL" and text_of(tab, ".bay.fails .sign") == "S | L"
   expect text_of(tab, ".cab:has(.best) strong") == "M"
+  expect text_of(tab, ".cab:has(.tag:not(.best)) strong") == (if pick == "M" { "" } else { pick })
 }
 
 test "a cab can be picked by its key, or on the street" {

@@ -91,6 +91,9 @@ test "a cabin that's too small is measured from corner to corner" {
   click_cab(tab, "S")
   tab.click("Skip ahead")
   expect text_of(tab, ".tape") == "cabin 174 cm | case 184 cm"
+
+  // This cab is drawn upside down, so its figures have to be turned back.
+  expect tab.count(css(".tape > g[transform$='rotate(180)']")) == 2
   expect text_of(tab, ".why")
     == "The case is 184 cm from end to end. Even from corner to corner, the cabin has only 174 cm for ends that round."
 }
