@@ -32,7 +32,7 @@ view Page() {
   }
 
   <main class="dark" on.keydown={press(event)}>
-    <header><h1>"Will the Bass Fit"</h1><SoundButton/></header>
+    <header id="top"><h1>"Will the Bass Fit"</h1><SoundButton/></header>
     match game.phase {
       :welcome => <Demo/>
       :finished => <Report/>

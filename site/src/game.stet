@@ -53,6 +53,7 @@ pub fn revisit(index: Int) {
   @round = index
   @phase = :reviewing(played.pick)
   projector.show(@lineup, played.pick)
+  scroll_to_street()
 }
 
 fn call_cabs() {
@@ -62,7 +63,11 @@ fn call_cabs() {
   @arrivals += 1
   @seconds_left = F64(settings.seconds_to_choose)
   @phase = :arriving
+  scroll_to_street()
 }
+
+// On a phone, the player may have scrolled down to read.
+fn scroll_to_street() { Window.scroll_to("top") }
 
 // The first cab that's chosen is the player's answer. Once they've had the verdict, they can watch
 // any.

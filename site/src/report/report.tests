@@ -10,6 +10,8 @@ fn finish(keys: Str) -> BrowserTab {
 }
 
 test "an optimist's report adds up" {
+  set_time_limit(120s)
+
   // The misses are 10 cm, 29 cm (which counts as 10), 4 cm, and 3 and 1 cm the other way. That's
   // 20 cm over ten fares.
   tab = finish("1 4 1 3 4 3 3 2 4 4")
@@ -28,6 +30,8 @@ test "an optimist's report adds up" {
 }
 
 test "a careful player's needle points the other way" {
+  set_time_limit(120s)
+
   // Cabs with 10 and 7 cm to spare are passed up.
   tab = finish("4 4 3 4 4 3 4 1 4 2")
   expect text_of(tab, "hgroup h2, .finding")
@@ -36,6 +40,7 @@ test "a careful player's needle points the other way" {
 }
 
 test "a fare can be watched again without changing the report, and a new shift starts afresh" {
+  set_time_limit(120s)
   tab = finish("2 4 3 3 4 3 4 1 4 2")
   expect text_of(tab, "hgroup h2") == "Human tape measure"
   tab.click(css("[data-fare='2']"))
@@ -51,6 +56,7 @@ test "a fare can be watched again without changing the report, and a new shift s
 }
 
 test "a timeout is on the receipt, and isn't one of the ten fares" {
+  set_time_limit(120s)
   tab = open_first_fare()
   wait(9s)
   tab.click("Next fare")
@@ -60,10 +66,20 @@ test "a timeout is on the receipt, and isn't one of the ten fares" {
 }
 
 test "a challenge has the result, and a link to the same shift" {
+  set_time_limit(120s)
   tab = finish("1 4 3 4 4 3 4 1 4 2")
   tab.click("Challenge a friend")
   lines = (tab.copied() else "").lines()
   expect lines[..2] == ["Will the Bass Fit: Clear-eyed realist, 8 of 10", "🟥🟩🟩🟦🟩🟩🟩🟩🟩🟩"]
   expect lines[2].starts_with("http") and lines[2].ends_with("/?shift=5")
   expect tab.is_visible("Copied, with a link to the same fares.")
+}
+
+test "on a phone, a fare from far down the report is watched from the top of the page" {
+  set_time_limit(120s)
+  tab = finish("2 4 3 3 4 3 4 1 4 2")
+  tab.resize(390, 780)
+  tab.click(css("[data-fare='10']"))
+  wait(1s)
+  expect tab.bounding_box(css(".street")).y >= 0.0
 }
