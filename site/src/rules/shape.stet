@@ -74,5 +74,7 @@ pub fn Pose.place(self, disc: Disc) -> Disc {
 }
 
 pub fn Pose.place_part(self, part: Part) -> Part {
+  claim result.a == @place(part.a) and result.b == @place(part.b) and result.c == @place(part.c)
+
   Part { a: @place(part.a), b: @place(part.b), c: @place(part.c) }
 }

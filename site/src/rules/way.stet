@@ -1,5 +1,5 @@
 // A way in is a list of poses that takes a case from the pavement to the cabin.
-import ./cab { Cab, is_on_pavement }
+import ./cab { Cab, is_on_pavement, wall_thickness }
 import ./clearance { never_meets, slides_past }
 import ./shape { Part, Pose, Shape, unit }
 
@@ -11,11 +11,35 @@ pub fn is_small_turn(from: Pose, to: Pose) -> Bool {
   (to.cos - from.cos).abs() + (to.sin - from.sin).abs() <= most_turn
 }
 
-pub fn is_outside(shape: Shape, pose: Pose) -> Bool {
+// The two ends of a way, as the claims mean them. They share nothing with the checks below but
+// `Pose.place`, which has its own claims. A part is stretched round its discs, so it's wherever all
+// three of them are.
+spec fn lies_on_pavement(shape: Shape, pose: Pose) -> Bool {
+  every part in shape.parts {
+    every disc in [part.a, part.b, part.c] { pose.place(disc).y + disc.radius < -wall_thickness }
+  }
+}
+
+spec fn lies_in_cabin(shape: Shape, cab: Cab, pose: Pose) -> Bool {
+  every part in shape.parts {
+    every disc in [part.a, part.b, part.c] {
+      pose.place(disc).x - disc.radius >= 0
+        and pose.place(disc).x + disc.radius <= cab.length
+        and pose.place(disc).y - disc.radius >= 0
+        and pose.place(disc).y + disc.radius <= cab.depth
+    }
+  }
+}
+
+fn is_outside(shape: Shape, pose: Pose) -> Bool {
+  claim result == lies_on_pavement(shape, pose)
+
   shape.parts.all(part => pose.place_part(part).discs().all(is_on_pavement))
 }
 
-pub fn is_inside(shape: Shape, cab: Cab, pose: Pose) -> Bool {
+fn is_inside(shape: Shape, cab: Cab, pose: Pose) -> Bool {
+  claim result == lies_in_cabin(shape, cab, pose)
+
   shape.parts.all(part => pose.place_part(part).discs().all(disc => cab.holds(disc)))
 }
 
@@ -29,8 +53,8 @@ pub spec fn is_clear_step(shape: Shape, cab: Cab, from: Pose, to: Pose) -> Bool 
 
 pub spec fn is_way_in(shape: Shape, cab: Cab, poses: [Pose]) -> Bool {
   poses.size >= 2
-    and is_outside(shape, poses[0])
-    and is_inside(shape, cab, poses[poses.size - 1])
+    and lies_on_pavement(shape, poses[0])
+    and lies_in_cabin(shape, cab, poses[poses.size - 1])
     and every i in 1..poses.size { is_clear_step(shape, cab, poses[i - 1], poses[i]) }
 }
 

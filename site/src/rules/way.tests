@@ -22,6 +22,23 @@ test "a way has to start on the pavement and end in the cabin" {
   expect not gets_in(drum, roomy, [])
 }
 
+test "one disc of one part in the doorway is enough to spoil either end" {
+  // The drum has a spike that reaches 20 cm past it, toward the street or toward the cabin.
+  (base, toward) = (Disc { x: 0, y: 0, radius: 20 }, each(-1, 1))
+  tip = Disc { x: 0, y: 680 * toward, radius: 20 }
+  spike = each(
+    Part { a: tip, b: base, c: base },
+    Part { a: base, b: tip, c: base },
+    Part { a: base, b: base, c: tip },
+  )
+
+  shape = Shape { parts: each([spike] + drum.parts, drum.parts + [spike]) }
+  deep = Cab { ..roomy, depth: 1500 }
+  expect gets_in(shape, deep, push(250.0, -850, 750))
+  expect gets_in(shape, deep, push(250.0, -650, 750)) == (toward == -1)
+  expect gets_in(shape, deep, push(250.0, -850, 550)) == (toward == 1)
+}
+
 test "a way can't go through any of the walls" {
   expect not gets_in(drum, roomy, push(900.0, -650, 550))
   expect not gets_in(drum, roomy, [Pose(900.0, -650.0, 0.0), Pose(900.0, 550.0, 0.0)])
