@@ -7,7 +7,7 @@ import ./vector { Vector, center, side_directions }
 part clearance_proofs
 
 // A part must stay more than this many millimeters from a wall. That's more than is lost by
-// rounding a pose, and by taking a small turn as a straight slide.
+// rounding a pose, and by taking a small turn as a straight slide, as turning.stet proves.
 pub const clearance = 2
 
 // A disc whose numbers are fractions, all over `scale`.
@@ -18,7 +18,7 @@ pub spec data Spot { x: Int, y: Int, radius: Int, scale: Int }
 // touch, over the same scale as that disc.
 pub spec data Probe { a: Int, b: Int, c: Int, before: Int, after: Int, x: Int, y: Int }
 
-spec fn Probe.is_valid(self) -> Bool {
+pub spec fn Probe.is_valid(self) -> Bool {
   @a >= 0
     and @b >= 0
     and @c >= 0
@@ -28,11 +28,11 @@ spec fn Probe.is_valid(self) -> Bool {
     and @before + @after > 0
 }
 
-spec fn spot(disc: Disc) -> Spot {
+pub spec fn spot(disc: Disc) -> Spot {
   Spot { x: disc.x, y: disc.y, radius: disc.radius + clearance, scale: 1 }
 }
 
-spec fn mix(p: Spot, p_weight: Int, q: Spot, q_weight: Int) -> Spot {
+pub spec fn mix(p: Spot, p_weight: Int, q: Spot, q_weight: Int) -> Spot {
   Spot {
     x: p_weight * p.x + q_weight * q.x,
     y: p_weight * p.y + q_weight * q.y,
@@ -41,17 +41,17 @@ spec fn mix(p: Spot, p_weight: Int, q: Spot, q_weight: Int) -> Spot {
   }
 }
 
-spec fn spot_in(part: Part, probe: Probe) -> Spot {
+pub spec fn spot_in(part: Part, probe: Probe) -> Spot {
   mix(mix(spot(part.a), probe.a, spot(part.b), probe.b), 1, spot(part.c), probe.c)
 }
 
-spec fn touches(p: Spot, wall: Wall, x: Int, y: Int) -> Bool {
+pub spec fn touches(p: Spot, wall: Wall, x: Int, y: Int) -> Bool {
   wall.min_x * p.scale <= x <= wall.max_x * p.scale
     and wall.min_y * p.scale <= y <= wall.max_y * p.scale
     and (p.x - x) * (p.x - x) + (p.y - y) * (p.y - y) <= p.radius * p.radius
 }
 
-spec fn finds_contact(probe: Probe, from: Part, to: Part, wall: Wall) -> Bool {
+pub spec fn finds_contact(probe: Probe, from: Part, to: Part, wall: Wall) -> Bool {
   moving = mix(spot_in(from, probe), probe.before, spot_in(to, probe), probe.after)
   probe.is_valid() and touches(moving, wall, probe.x, probe.y)
 }

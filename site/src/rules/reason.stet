@@ -1,5 +1,6 @@
 // The measurements that rule a cab out, however the case is turned.
 import ./cab { Cab }
+import ./placement { Placement }
 import ./shape { Disc, Length, Part, Shape }
 
 part reason_proofs
@@ -13,53 +14,43 @@ pub data Reason { gauge: Gauge, needs: Length, has: Length }
 
 pub fn Reason.shortfall(self) -> Int { @needs - @has }
 
-// An exact turn and move, whose numbers are fractions over `scale`. These come as near as you like
-// to any position at all.
-pub spec data Placement { cos: Int, sin: Int, x: Int, y: Int, scale: Int }
-
-spec fn Placement.is_rigid(self) -> Bool {
-  @scale > 0 and @cos * @cos + @sin * @sin == @scale * @scale
-}
-
-spec fn Placement.x_of(self, disc: Disc) -> Int { @cos * disc.x - @sin * disc.y + @x }
-spec fn Placement.y_of(self, disc: Disc) -> Int { @sin * disc.x + @cos * disc.y + @y }
-
 // Whether a circle whose center is at position / scale lies between 0 and `room`.
 spec fn is_within(position: Int, scale: Int, radius: Int, room: Int) -> Bool {
   radius * scale <= position <= (room - radius) * scale
 }
 
-spec fn Placement.puts_in_cabin(self, disc: Disc, cab: Cab) -> Bool {
-  is_within(@x_of(disc), @scale, disc.radius, cab.length)
-    and is_within(@y_of(disc), @scale, disc.radius, cab.depth)
+spec fn puts_in_cabin(at: Placement, disc: Disc, cab: Cab) -> Bool {
+  is_within(at.x_of(disc), at.scale, disc.radius, cab.length)
+    and is_within(at.y_of(disc), at.scale, disc.radius, cab.depth)
 }
 
 // On the way in, each of a triangle's corners crosses the door's line, y = 0, and the middle one
 // does so while the other two are on opposite sides. This is that moment, with the corner and the
 // far side both in the doorway.
-spec fn Placement.threads(self, corner: Disc, p: Disc, q: Disc, radius: Int, door: Int) -> Bool {
-  (p_off, q_off) = (@y_of(p).abs(), @y_of(q).abs())
-  @y_of(corner) == 0
-    and (@y_of(p) >= 0 >= @y_of(q) or @y_of(p) <= 0 <= @y_of(q))
-    and is_within(@x_of(corner), @scale, radius, door)
-    and is_within(@x_of(p) * q_off + @x_of(q) * p_off, @scale * (p_off + q_off), radius, door)
+spec fn threads(at: Placement, corner: Disc, p: Disc, q: Disc, radius: Int, door: Int) -> Bool {
+  (p_off, q_off) = (at.y_of(p).abs(), at.y_of(q).abs())
+  at.y_of(corner) == 0
+    and (at.y_of(p) >= 0 >= at.y_of(q) or at.y_of(p) <= 0 <= at.y_of(q))
+    and is_within(at.x_of(corner), at.scale, radius, door)
+    and is_within(at.x_of(p) * q_off + at.x_of(q) * p_off, at.scale * (p_off + q_off), radius, door)
 }
 
 // Whether this placement does what the gauge says can't be done. Every way in has a moment that
 // does.
-spec fn Placement.beats(self, gauge: Gauge, cab: Cab) -> Bool {
+spec fn beats(at: Placement, gauge: Gauge, cab: Cab) -> Bool {
   match gauge {
-    :circle(disc) => @y_of(disc) == 0 and is_within(@x_of(disc), @scale, disc.radius, cab.door)
-    :wedge(part) => @threads(part.a, part.b, part.c, thinnest(part), cab.door)
-      or @threads(part.b, part.c, part.a, thinnest(part), cab.door)
-      or @threads(part.c, part.a, part.b, thinnest(part), cab.door)
-    :span(a, b) => @puts_in_cabin(a, cab) and @puts_in_cabin(b, cab)
+    :circle(disc) =>
+      at.y_of(disc) == 0 and is_within(at.x_of(disc), at.scale, disc.radius, cab.door)
+    :wedge(part) => threads(at, part.a, part.b, part.c, thinnest(part), cab.door)
+      or threads(at, part.b, part.c, part.a, thinnest(part), cab.door)
+      or threads(at, part.c, part.a, part.b, thinnest(part), cab.door)
+    :span(a, b) => puts_in_cabin(at, a, cab) and puts_in_cabin(at, b, cab)
   }
 }
 
 pub spec fn is_unbeatable(gauge: Gauge, cab: Cab) -> Bool {
   opaque
-  every placement: Placement { not (placement.is_rigid() and placement.beats(gauge, cab)) }
+  every placement: Placement { not (placement.is_rigid() and beats(placement, gauge, cab)) }
 }
 
 // The reason is about this case, its figures are true, and no turning gets round it.

@@ -35,9 +35,9 @@ proof fn side_has_length(corner: Disc, p: Disc, q: Disc) {
 proof fn span_is_unbeaten(at: Placement, a: Disc, b: Disc, cab: Cab, needs: Length, has: Length) {
   require at.is_rigid(), needs > has
   require is_as_long_as(a, b, needs), has_diagonal_within(cab, a, b, has)
-  claim not (at.puts_in_cabin(a, cab) and at.puts_in_cabin(b, cab))
+  claim not (puts_in_cabin(at, a, cab) and puts_in_cabin(at, b, cab))
 
-  if at.puts_in_cabin(a, cab) and at.puts_in_cabin(b, cab) {
+  if puts_in_cabin(at, a, cab) and puts_in_cabin(at, b, cab) {
     ends = a.radius + b.radius
     (along, across) = (cab.length - ends, cab.depth - ends)
     square_grows(has - ends, needs - ends)
@@ -69,9 +69,9 @@ proof fn corner_is_unthreaded(
   height: Length,
 ) {
   require at.is_rigid(), height > door - 2 * radius, stands_above(corner, p, q, height)
-  claim not at.threads(corner, p, q, radius, door)
+  claim not threads(at, corner, p, q, radius, door)
 
-  if at.threads(corner, p, q, radius, door) {
+  if threads(at, corner, p, q, radius, door) {
     (chord, area) = (door - 2 * radius, doubled_area(corner, p, q))
     rise = at.y_of(p).abs() + at.y_of(q).abs()
     crossing = at.x_of(p) * at.y_of(q).abs() + at.x_of(q) * at.y_of(p).abs()
@@ -89,7 +89,7 @@ proof fn corner_is_unthreaded(
 
 proof fn true_reason_is_unbeaten(at: Placement, reason: Reason, cab: Cab) {
   require reason.is_true_of(cab)
-  claim not (at.is_rigid() and at.beats(reason.gauge, cab))
+  claim not (at.is_rigid() and beats(at, reason.gauge, cab))
 
   if at.is_rigid() {
     match reason.gauge {
@@ -109,7 +109,7 @@ proof fn true_reason_is_unbeatable(reason: Reason, cab: Cab) {
   require reason.is_true_of(cab)
   claim is_unbeatable(reason.gauge, cab)
 
-  prove every at: Placement { not (at.is_rigid() and at.beats(reason.gauge, cab)) } by {
+  prove every at: Placement { not (at.is_rigid() and beats(at, reason.gauge, cab)) } by {
     true_reason_is_unbeaten(at, reason, cab)
   }
 }
@@ -128,8 +128,8 @@ pub proof fn enough_room_beats_each_gauge() {
   in_doorway = Placement { cos: 1, sin: 0, x: 50, y: 0, scale: 1 }
   in_corner = Placement { cos: 1, sin: 0, x: 50, y: 50, scale: 1 }
   prove in_doorway.is_rigid()
-    and in_doorway.beats(:circle(a), Cab { door: 100, length: 500, depth: 400 })
+    and beats(in_doorway, :circle(a), Cab { door: 100, length: 500, depth: 400 })
   prove in_corner.is_rigid()
-    and in_corner.beats(:span(a, b), Cab { door: 100, length: 500, depth: 400 })
-  prove in_doorway.beats(:wedge(Part { a, b, c }), Cab { door: 500, length: 500, depth: 400 })
+    and beats(in_corner, :span(a, b), Cab { door: 100, length: 500, depth: 400 })
+  prove beats(in_doorway, :wedge(Part { a, b, c }), Cab { door: 500, length: 500, depth: 400 })
 }

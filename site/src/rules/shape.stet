@@ -60,11 +60,19 @@ fn nearest(number: F64) -> Int { number.round().to_int() else panic("a pose isn'
 
 pub fn Pose.radians(self) -> F64 { F64(@sin).atan2(F64(@cos)) }
 
-// Where a disc of the shape is in this pose, to the nearest millimeter.
+// Whether `placed` is where a disc of the shape is in this pose, to the nearest millimeter.
+pub spec fn Pose.rounds_to(self, disc: Disc, placed: Disc) -> Bool {
+  placed.radius == disc.radius
+    and 2 * ((placed.x - @x) * unit - (@cos * disc.x - @sin * disc.y)).abs() <= unit
+    and 2 * ((placed.y - @y) * unit - (@sin * disc.x + @cos * disc.y)).abs() <= unit
+}
+
+pub spec fn Pose.rounds_part_to(self, part: Part, placed: Part) -> Bool {
+  @rounds_to(part.a, placed.a) and @rounds_to(part.b, placed.b) and @rounds_to(part.c, placed.c)
+}
+
 pub fn Pose.place(self, disc: Disc) -> Disc {
-  claim result.radius == disc.radius
-  claim 2 * ((result.x - @x) * unit - (@cos * disc.x - @sin * disc.y)).abs() <= unit
-  claim 2 * ((result.y - @y) * unit - (@sin * disc.x + @cos * disc.y)).abs() <= unit
+  claim @rounds_to(disc, result)
 
   Disc {
     x: @x + (@cos * disc.x - @sin * disc.y + unit / 2).floor_div(unit),
@@ -74,7 +82,7 @@ pub fn Pose.place(self, disc: Disc) -> Disc {
 }
 
 pub fn Pose.place_part(self, part: Part) -> Part {
-  claim result.a == @place(part.a) and result.b == @place(part.b) and result.c == @place(part.c)
+  claim @rounds_part_to(part, result)
 
   Part { a: @place(part.a), b: @place(part.b), c: @place(part.c) }
 }

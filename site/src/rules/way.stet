@@ -1,15 +1,8 @@
 // A way in is a list of poses that takes a case from the pavement to the cabin.
 import ./cab { Cab, is_on_pavement, wall_thickness }
 import ./clearance { never_meets, slides_past }
-import ./shape { Part, Pose, Shape, unit }
-
-// The most that a case may turn between two poses is about one degree. A point that's two meters
-// from the origin then strays less than 0.1 mm from the straight line that's checked.
-const most_turn = unit / 50
-
-pub fn is_small_turn(from: Pose, to: Pose) -> Bool {
-  (to.cos - from.cos).abs() + (to.sin - from.sin).abs() <= most_turn
-}
+import ./shape { Part, Pose, Shape }
+import ./turning { clear_slide_is_clear_turn, is_compact, is_small_turn, turns_past }
 
 // The two ends of a way, as the claims mean them. They share nothing with the checks below but
 // `Pose.place`, which has its own claims. A part is stretched round its discs, so it's wherever all
@@ -47,6 +40,7 @@ pub spec fn is_clear_step(shape: Shape, cab: Cab, from: Pose, to: Pose) -> Bool 
   is_small_turn(from, to) and every part in shape.parts {
     every wall in cab.walls() {
       never_meets(from.place_part(part), to.place_part(part), wall)
+        and turns_past(part, from, to, wall)
     }
   }
 }
@@ -63,9 +57,11 @@ fn can_step(shape: Shape, cab: Cab, from: Pose, to: Pose) -> Bool {
 
   if not is_small_turn(from, to) { return false }
   for part in shape.parts {
+    if not is_compact(part) { return false }
     (start, end) = (from.place_part(part), to.place_part(part))
     for wall in cab.walls() {
       if not slides_past(start, end, wall) { return false }
+      proof clear_slide_is_clear_turn(part, from, to, start, end, wall)
     }
   }
 

@@ -53,6 +53,25 @@ test "a way can't turn in one jump, even where there's room" {
   expect gets_in(drum, roomy, [Pose(250.0, -2000.0, 0.01)] + push(250.0, -650, 550))
 }
 
+test "a turn between two poses may be about a degree, either way and from any angle" {
+  degrees = F64(15 * each(0..24))
+  from = Pose(0.0, -3000.0, degrees.to_radians())
+  for (turn, is_allowed) in [(0.8, true), (-0.8, true), (1.2, false), (-1.2, false)] {
+    expect can_step(drum, roomy, from, Pose(0.0, -3000.0, (degrees + turn).to_radians()))
+      == is_allowed
+  }
+}
+
+test "a case that reaches so far that the clearance might not cover its swing is refused" {
+  (hub, still) = (Disc { x: 0, y: 0, radius: 50 }, Pose(0.0, -5000.0, 0.0))
+  for (x, y, is_allowed) in [
+    (2000, 0, true), (-1200, 800, true), (-2001, 0, false), (1200, -801, false),
+  ] {
+    shape = Shape { parts: drum.parts + [tube(hub, Disc { ..hub, x, y })] }
+    expect can_step(shape, roomy, still, still) == is_allowed
+  }
+}
+
 test "a push into a shallow cabin jams at the last pose that's clear" {
   // The eleventh pose is at y = 350, where the far end reaches 850.
   expect poses_reached(drum, Cab { ..roomy, depth: 900 }, push(250.0, -650, 550)) == 11
