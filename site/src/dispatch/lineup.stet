@@ -1,7 +1,7 @@
 // Makes up the four cabs for a case. Nothing here is trusted: `Fare.checked` has the last word.
 import random { Rng }
 import ../rules/cab { Cab }
-import ../rules/fare { Fare, Offer, Place, cab_count }
+import ../rules/fare { Fare, Offer, Place, Snug, cab_count }
 import ../rules/measure { girth, overhang, reason_against }
 import ../rules/shape { Length, Shape }
 import ./instruments { Instrument, Pinch }
@@ -62,7 +62,7 @@ fn propose(passenger: Passenger, margin: Margin, answer: Place, edit rng: Rng) -
     offers.push(try offer_for(shape, cab, maneuver))
   }
 
-  Fare.checked(shape, offers)
+  Fare.checked(shape, offers, Snug { cab: maneuver.snug, way: maneuver.poses(0) })
 }
 
 // The cab that's some steps up or down from the first roomy one. Cabs differ twice as much in
@@ -102,8 +102,7 @@ fn Plan.door(self, place: Place, edit rng: Rng) -> Length {
 
 // This is none for a cab in the gap, where there's neither a known way in nor a reason.
 fn offer_for(shape: Shape, cab: Cab, maneuver: Maneuver) -> Offer? {
-  snug = maneuver.snug
-  spare = min(cab.door - snug.door, min(cab.length - snug.length, cab.depth - snug.depth))
+  spare = cab.spare_over(maneuver.snug)
   if spare >= 0 {
     return Offer { cab, verdict: :fits(maneuver.poses(spare), spare) }
   }

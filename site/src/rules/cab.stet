@@ -16,6 +16,13 @@ pub spec fn Wall.covers(self, x: Int, y: Int) -> Bool {
   @min_x <= x <= @max_x and @min_y <= y <= @max_y
 }
 
+pub spec fn Wall.is_within(self, other: Wall) -> Bool {
+  other.min_x <= @min_x
+    and @max_x <= other.max_x
+    and other.min_y <= @min_y
+    and @max_y <= other.max_y
+}
+
 pub fn Cab.walls(self) -> [Wall; 4] {
   // Everything is solid except the pavement, the doorway and the cabin.
   claim every x: Mm {
@@ -51,4 +58,15 @@ pub fn Cab.holds(self, disc: Disc) -> Bool {
 // A cab's size is its cabin's, and says nothing about its door.
 pub fn Cab.is_smaller_than(self, other: Cab) -> Bool {
   @length < other.length and @depth < other.depth
+}
+
+// The least by which its door, its length and its depth exceed another cab's. It's negative if any
+// of them falls short.
+pub fn Cab.spare_over(self, other: Cab) -> Int {
+  min(@door - other.door, min(@length - other.length, @depth - other.depth))
+}
+
+// Whether it's at least as large as `other` would be with `less` taken off all three measurements.
+pub spec fn Cab.is_at_least(self, other: Cab, less: Int) -> Bool {
+  @door >= other.door - less and @length >= other.length - less and @depth >= other.depth - less
 }

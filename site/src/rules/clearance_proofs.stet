@@ -94,3 +94,21 @@ pub proof fn a_jump_is_caught() {
     wall,
   )
 }
+
+pub proof fn less_wall_is_never_met(from: Part, to: Part, wall: Wall, less: Wall) {
+  require never_meets(from, to, wall), less.is_within(wall)
+  claim never_meets(from, to, less)
+
+  prove every probe: Probe { not finds_contact(probe, from, to, less) } by {
+    moving = mix(spot_in(from, probe), probe.before, spot_in(to, probe), probe.after)
+    prove not finds_contact(probe, from, to, wall)
+    if finds_contact(probe, from, to, less) {
+      touches_more_wall(moving, wall, less, probe.x, probe.y)
+    }
+  }
+}
+
+pub proof fn touches_more_wall(p: Spot, wall: Wall, less: Wall, x: Int, y: Int) {
+  require p.scale >= 0, less.is_within(wall), touches(p, less, x, y)
+  claim touches(p, wall, x, y)
+}

@@ -3,7 +3,7 @@
 import ./cab { Cab }
 import ./reason { Reason, is_sound }
 import ./shape { Length, Pose, Shape }
-import ./way { gets_in, is_way_in }
+import ./way { gets_in, is_way_in, more_room_keeps_a_way }
 
 pub const cab_count = 4
 
@@ -17,15 +17,27 @@ pub data Offer { cab: Cab, verdict: Verdict }
 
 pub fn Offer.fits(self) -> Bool { @verdict is :fits(_, _) }
 
+// The tightest cab that the case is known to get into, from which spare room is measured.
+pub data Snug { cab: Cab, way: List<Pose> }
+
 pub type Fare {
   pub readonly shape: Shape,
   pub readonly offers: List<Offer>,
   pub readonly answer: Place,
+  snug: Snug,
 }
   claim @offers.size == cab_count
   // Every cab that's labeled possible has a collision-free way in.
   claim every offer in @offers {
     if offer.verdict is :fits(way, _) { is_way_in(@shape, offer.cab, way) }
+  }
+  // Its spare room is really there: with that much taken off, there's still a way in.
+  claim every offer in @offers {
+    if offer.verdict is :fits(_, spare) { could_lose(spare, @shape, offer.cab, @snug.way) }
+  }
+  // Nor is that figure too low, since any more would make the cab tighter than the snug one.
+  claim every offer in @offers {
+    if offer.verdict is :fits(_, spare) { is_all_it_has(spare, offer.cab, @snug.cab) }
   }
   // Every cab that's labeled impossible has a true reason.
   claim every offer in @offers {
@@ -38,6 +50,18 @@ pub type Fare {
     every earlier in 0..later { @offers[earlier].cab.is_smaller_than(@offers[later].cab) }
   }
 
+spec fn could_lose(spare: Length, shape: Shape, cab: Cab, way: [Pose]) -> Bool {
+  spare <= min(cab.door, min(cab.length, cab.depth)) and every shrunk: Cab {
+    if shrunk.is_at_least(cab, spare) { is_way_in(shape, shrunk, way) }
+  }
+}
+
+spec fn is_all_it_has(spare: Length, cab: Cab, snug: Cab) -> Bool {
+  cab.door - spare == snug.door
+    or cab.length - spare == snug.length
+    or cab.depth - spare == snug.depth
+}
+
 spec fn is_smallest_that_fits(offers: [Offer], place: Int) -> Bool {
   0 <= place < offers.size and offers[place].fits() and every other in 0..offers.size {
     if offers[other].fits() { not offers[other].cab.is_smaller_than(offers[place].cab) }
@@ -45,21 +69,33 @@ spec fn is_smallest_that_fits(offers: [Offer], place: Int) -> Bool {
 }
 
 // Returns none unless every verdict stands up, the cabs are in order, and one of them fits.
-pub fn Fare.checked(take shape: Shape, take offers: List<Offer>) -> Fare? {
-  claim if result is some(fare) { fare.shape == shape and fare.offers == offers }
+pub fn Fare.checked(take shape: Shape, take offers: List<Offer>, take snug: Snug) -> Fare? {
+  claim if result is some(fare) {
+    fare.shape == shape and fare.offers == offers and fare.snug == snug
+  }
 
   if offers.size != cab_count { return none }
   for place in 1..cab_count {
     if not offers[place - 1].cab.is_smaller_than(offers[place].cab) { return none }
   }
 
+  if not gets_in(shape, snug.cab, snug.way) { return none }
+  prove every cab: Cab {
+    if cab.is_at_least(snug.cab, 0) { is_way_in(shape, cab, snug.way) }
+  } by {
+    more_room_keeps_a_way(shape, snug.cab, cab, snug.way)
+  }
+
   for offer in offers {
     match offer.verdict {
-      :fits(way, _) => if not gets_in(shape, offer.cab, way) { return none }
+      :fits(way, spare) => {
+        if spare != offer.cab.spare_over(snug.cab) { return none }
+        if not gets_in(shape, offer.cab, way) { return none }
+      }
       :ruled_out(reason) => if not reason.rules_out(shape, offer.cab) { return none }
     }
   }
 
   answer = try offers.find_where(offer => offer.fits())
-  Fare { shape, offers, answer }
+  Fare { shape, offers, answer, snug }
 }

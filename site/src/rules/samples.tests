@@ -1,7 +1,7 @@
 // A fare that's simple enough to work out by hand: a drum 60 cm across, which is pushed straight
 // in.
 import ./cab { Cab }
-import ./fare { Fare, Offer }
+import ./fare { Fare, Offer, Snug }
 import ./reason { Reason }
 import ./shape { Disc, Length, Pose, Shape, tube }
 
@@ -11,9 +11,13 @@ pub const drum = Shape { parts: [tube(head, head)] }
 
 fn cab(door: Length, side: Length) -> Cab { Cab { door, length: side, depth: side } }
 
+// It has 5 mm all round in this cab.
+pub fn snug_drum() -> Snug {
+  Snug { cab: cab(610, 610), way: [Pose(305.0, -400.0, 0.0), Pose(305.0, 305.0, 0.0)] }
+}
+
 pub fn said_to_fit(door: Length, side: Length) -> Offer {
-  way: List<Pose> = [Pose(305.0, -400.0, 0.0), Pose(305.0, 305.0, 0.0)]
-  Offer { cab: cab(door, side), verdict: :fits(way, max(door - 610, 0)) }
+  Offer { cab: cab(door, side), verdict: :fits(snug_drum().way, max(door - 610, 0)) }
 }
 
 pub fn said_not_to_fit(door: Length, side: Length) -> Offer {
@@ -32,6 +36,8 @@ pub fn drum_offers() -> List<Offer> {
   ]
 }
 
+pub fn checked_drum(offers: [Offer]) -> Fare? { Fare.checked(drum, offers, snug_drum()) }
+
 pub fn drum_fare() -> Fare {
-  Fare.checked(drum, drum_offers()) else panic("the sample is refused")
+  checked_drum(drum_offers()) else panic("the sample is refused")
 }

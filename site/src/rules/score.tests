@@ -1,4 +1,4 @@
-import ./samples { drum, drum_fare, said_to_fit }
+import ./samples { checked_drum, drum_fare, said_to_fit }
 
 test "a pick is judged by the cab that was picked, or by the one that was passed up" {
   outcomes = List.filled_by(4, pick => judge(drum_fare(), pick))
@@ -9,7 +9,7 @@ test "a careful pick is measured by the roomiest cab that was passed up" {
   offers = [
     said_to_fit(620, 900), said_to_fit(690, 1000), said_to_fit(640, 1100), said_to_fit(800, 1200),
   ]
-  fare = Fare.checked(drum, offers) else panic("the fare is refused")
+  fare = checked_drum(offers) else panic("the fare is refused")
   expect judge(fare, 3) == :careful(80)
 }
 

@@ -4,6 +4,7 @@
 import ./cab { Wall }
 import ./clearance {
   Probe, Spot, clearance, finds_contact, mix, never_meets, spot, spot_in, touches,
+  touches_more_wall,
 }
 import ./placement { Placement }
 import ./shape { Disc, Part, Pose, unit }

@@ -308,3 +308,18 @@ pub proof fn a_swing_is_caught() {
   halfway = Probe { a: 1, b: 0, c: 0, before: 1, after: 1, x: 1010 * 8 * unit, y: 0 }
   prove grazes(halfway, Stretch { times: 5, over: 4 }, part, from, to, wall)
 }
+
+pub proof fn turns_past_less_wall(part: Part, from: Pose, to: Pose, wall: Wall, less: Wall) {
+  require turns_past(part, from, to, wall), less.is_within(wall)
+  claim turns_past(part, from, to, less)
+
+  prove every probe: Probe {
+    every stretch: Stretch { not grazes(probe, stretch, part, from, to, less) }
+  } by {
+    moving = exact_spot_in(between(from, to, probe, stretch), part, probe)
+    prove not grazes(probe, stretch, part, from, to, wall)
+    if grazes(probe, stretch, part, from, to, less) {
+      touches_more_wall(moving, wall, less, probe.x, probe.y)
+    }
+  }
+}

@@ -1,8 +1,10 @@
 // A way in is a list of poses that takes a case from the pavement to the cabin.
 import ./cab { Cab, is_on_pavement, wall_thickness }
-import ./clearance { never_meets, slides_past }
+import ./clearance { less_wall_is_never_met, never_meets, slides_past }
 import ./shape { Part, Pose, Shape }
-import ./turning { clear_slide_is_clear_turn, is_compact, is_small_turn, turns_past }
+import ./turning {
+  clear_slide_is_clear_turn, is_compact, is_small_turn, turns_past, turns_past_less_wall,
+}
 
 // The two ends of a way, as the claims mean them. They share nothing with the checks below but
 // `Pose.place`, which has its own claims. A part is stretched round its discs, so it's wherever all
@@ -87,4 +89,28 @@ pub fn gets_in(shape: Shape, cab: Cab, poses: [Pose]) -> Bool {
     and is_outside(shape, poses[0])
     and is_inside(shape, cab, poses[poses.size - 1])
     and poses_reached(shape, cab, poses) == poses.size
+}
+
+pub proof fn more_room_keeps_a_way(shape: Shape, cab: Cab, larger: Cab, poses: [Pose]) {
+  require is_way_in(shape, cab, poses), larger.is_at_least(cab, 0)
+  claim is_way_in(shape, larger, poses)
+
+  prove every i in 1..poses.size { is_clear_step(shape, larger, poses[i - 1], poses[i]) } by {
+    more_room_keeps_a_step(shape, cab, larger, poses[i - 1], poses[i])
+  }
+}
+
+proof fn more_room_keeps_a_step(shape: Shape, cab: Cab, larger: Cab, from: Pose, to: Pose) {
+  require is_clear_step(shape, cab, from, to), larger.is_at_least(cab, 0)
+  claim is_clear_step(shape, larger, from, to)
+
+  prove every part in shape.parts {
+    every i, wall in larger.walls() {
+      never_meets(from.place_part(part), to.place_part(part), wall)
+        and turns_past(part, from, to, wall)
+    }
+  } by {
+    less_wall_is_never_met(from.place_part(part), to.place_part(part), cab.walls()[i], wall)
+    turns_past_less_wall(part, from, to, cab.walls()[i], wall)
+  }
 }
