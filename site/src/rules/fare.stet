@@ -47,7 +47,7 @@ pub type Fare {
   claim every place in 0..cab_count { is_smallest_that_fits(@offers, place) == (place == @answer) }
   // The cabs stand in order of size, so nobody is misled by a cab's label.
   claim every later in 0..cab_count {
-    every earlier in 0..later { @offers[earlier].cab.is_smaller_than(@offers[later].cab) }
+    every earlier in 0..later { is_smaller(@offers[earlier].cab, @offers[later].cab) }
   }
 
 spec fn could_lose(spare: Length, shape: Shape, cab: Cab, way: [Pose]) -> Bool {
@@ -62,10 +62,18 @@ spec fn is_all_it_has(spare: Length, cab: Cab, snug: Cab) -> Bool {
     or cab.depth - spare == snug.depth
 }
 
+spec fn is_smaller(cab: Cab, other: Cab) -> Bool {
+  cab.length < other.length and cab.depth < other.depth
+}
+
 spec fn is_smallest_that_fits(offers: [Offer], place: Int) -> Bool {
-  0 <= place < offers.size and offers[place].fits() and every other in 0..offers.size {
-    if offers[other].fits() { not offers[other].cab.is_smaller_than(offers[place].cab) }
-  }
+  0 <= place < offers.size
+    and offers[place].verdict is :fits(_, _)
+    and every other in 0..offers.size {
+      if offers[other].verdict is :fits(_, _) {
+        not is_smaller(offers[other].cab, offers[place].cab)
+      }
+    }
 }
 
 // Returns none unless every verdict stands up, the cabs are in order, and one of them fits.

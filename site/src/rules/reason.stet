@@ -12,7 +12,11 @@ pub type Gauge = circle(Disc) | wedge(Part) | span(Disc, Disc)
 // The case needs at least `needs` millimeters, where the cab has at most `has`.
 pub data Reason { gauge: Gauge, needs: Length, has: Length }
 
-pub fn Reason.shortfall(self) -> Int { @needs - @has }
+pub fn Reason.shortfall(self) -> Int {
+  claim @has + result == @needs
+
+  @needs - @has
+}
 
 // Whether a circle whose center is at position / scale lies between 0 and `room`.
 spec fn is_within(position: Int, scale: Int, radius: Int, room: Int) -> Bool {
@@ -35,15 +39,18 @@ spec fn threads(at: Placement, corner: Disc, p: Disc, q: Disc, radius: Int, door
     and is_within(at.x_of(p) * q_off + at.x_of(q) * p_off, at.scale * (p_off + q_off), radius, door)
 }
 
+// The part is solid for at least this far all round the triangle of its discs' centers.
+spec fn padding(part: Part) -> Int { min(min(part.a.radius, part.b.radius), part.c.radius) }
+
 // Whether this placement does what the gauge says can't be done. Every way in has a moment that
 // does.
 spec fn beats(at: Placement, gauge: Gauge, cab: Cab) -> Bool {
   match gauge {
     :circle(disc) =>
       at.y_of(disc) == 0 and is_within(at.x_of(disc), at.scale, disc.radius, cab.door)
-    :wedge(part) => threads(at, part.a, part.b, part.c, thinnest(part), cab.door)
-      or threads(at, part.b, part.c, part.a, thinnest(part), cab.door)
-      or threads(at, part.c, part.a, part.b, thinnest(part), cab.door)
+    :wedge(part) => threads(at, part.a, part.b, part.c, padding(part), cab.door)
+      or threads(at, part.b, part.c, part.a, padding(part), cab.door)
+      or threads(at, part.c, part.a, part.b, padding(part), cab.door)
     :span(a, b) => puts_in_cabin(at, a, cab) and puts_in_cabin(at, b, cab)
   }
 }
@@ -53,9 +60,54 @@ pub spec fn is_unbeatable(gauge: Gauge, cab: Cab) -> Bool {
   every placement: Placement { not (placement.is_rigid() and beats(placement, gauge, cab)) }
 }
 
+spec fn is_disc_of(disc: Disc, shape: Shape) -> Bool {
+  any part in shape.parts { disc == part.a or disc == part.b or disc == part.c }
+}
+
+spec fn is_piece_of(gauge: Gauge, shape: Shape) -> Bool {
+  match gauge {
+    :circle(disc) => is_disc_of(disc, shape)
+    :wedge(piece) => any part in shape.parts { part == piece }
+    :span(a, b) => is_disc_of(a, shape) and is_disc_of(b, shape)
+  }
+}
+
+spec fn square(n: Int) -> Int { n * n }
+
+// Whether a corner is at least `height` from the line through the other two.
+spec fn rises(corner: Disc, p: Disc, q: Disc, height: Int) -> Bool {
+  cross = (p.x - corner.x) * (q.y - corner.y) - (p.y - corner.y) * (q.x - corner.x)
+  cross != 0 and square(cross) >= square(height) * (square(p.x - q.x) + square(p.y - q.y))
+}
+
+// The piece is no smaller than the page says, and the cab has no more room for it.
+spec fn has_true_figures(reason: Reason, cab: Cab) -> Bool {
+  match reason.gauge {
+    :circle(disc) => reason.needs <= 2 * disc.radius and cab.door <= reason.has
+    :wedge(part) => {
+      height = reason.needs - 2 * padding(part)
+      height > 0
+        and rises(part.a, part.b, part.c, height)
+        and rises(part.b, part.c, part.a, height)
+        and rises(part.c, part.a, part.b, height)
+        and cab.door <= reason.has
+    }
+    :span(a, b) => {
+      ends = a.radius + b.radius
+      reason.needs >= ends
+        and square(reason.needs - ends) <= square(a.x - b.x) + square(a.y - b.y)
+        and reason.has >= ends
+        and square(cab.length - ends) + square(cab.depth - ends) <= square(reason.has - ends)
+    }
+  }
+}
+
 // The reason is about this case, its figures are true, and no turning gets round it.
 pub spec fn is_sound(reason: Reason, shape: Shape, cab: Cab) -> Bool {
-  reason.gauge.is_of(shape) and reason.is_true_of(cab) and is_unbeatable(reason.gauge, cab)
+  is_piece_of(reason.gauge, shape)
+    and reason.needs > reason.has
+    and has_true_figures(reason, cab)
+    and is_unbeatable(reason.gauge, cab)
 }
 
 pub fn Reason.rules_out(self, shape: Shape, cab: Cab) -> Bool {

@@ -1,5 +1,5 @@
 // What a pick says about the player.
-import ./fare { Fare, Place }
+import ./fare { Fare, Offer, Place }
 
 // A hopeful pick was a cab that's this many millimeters too small. A careful one passed up a
 // smaller cab that had this many to spare.
@@ -7,14 +7,28 @@ pub type Outcome = spot_on | hopeful(Size) | careful(Size)
 
 pub fn judge(fare: Fare, pick: Place) -> Outcome {
   claim (result is :spot_on) == (pick == fare.answer)
-  claim (result is :hopeful(_)) == not fare.offers[pick].fits()
+  claim (result is :hopeful(_)) == (fare.offers[pick].verdict is :ruled_out(_))
   claim if result is :hopeful(by) { by > 0 }
+
+  // A miss is scored by a figure that the fare has proved.
+  claim if result is :hopeful(by) and fare.offers[pick].verdict is :ruled_out(reason) {
+    by == reason.needs - reason.has
+  }
+
+  claim if result is :careful(by) { is_most_spare(by, fare.offers[..pick]) }
 
   match fare.offers[pick].verdict {
     :ruled_out(reason) => :hopeful(reason.shortfall())
     :fits(_, _) if pick == fare.answer => :spot_on
     :fits(_, _) => :careful(most_spare_before(fare, pick))
   }
+}
+
+spec fn is_most_spare(most: Int, offers: [Offer]) -> Bool {
+  (any offer in offers { offer.verdict is :fits(_, spare) and spare == most })
+    and every offer in offers {
+      if offer.verdict is :fits(_, spare) { spare <= most }
+    }
 }
 
 fn most_spare_before(fare: Fare, pick: Place) -> Size {
@@ -31,6 +45,16 @@ pub const worst_miss = 100
 
 // The room that the player imagined, which is negative if they overlooked some.
 pub fn Outcome.optimism(self) -> Int {
+  claim -worst_miss <= result <= worst_miss
+  claim if self is :spot_on { result == 0 }
+  claim if self is :hopeful(by) {
+    result == if by > worst_miss { worst_miss } else { by }
+  }
+
+  claim if self is :careful(by) {
+    -result == if by > worst_miss { worst_miss } else { by }
+  }
+
   match self {
     :spot_on => 0
     :hopeful(by) => min(by, worst_miss)
