@@ -1,5 +1,7 @@
 // Steps that the page tests share.
 import test_tabs { BrowserTab, css, open_tab, wait }
+import ./rules/vector { Vector }
+import ./street/layout { Position }
 
 // Shift 5 opens with a bass that's 70 cm across and 184 cm long, and these cabs:
 //
@@ -34,6 +36,13 @@ pub fn text_of(tab: BrowserTab, selector: Str) -> Text { tab.texts(css(selector)
 pub fn number_in(tab: BrowserTab, selector: Str, attribute: Str) -> F64 {
   (tab.attribute(css(selector), attribute) else "").to_float()
     else panic("{selector} has no {attribute}")
+}
+
+// Reads a transform of the form "translate(X Y) rotate(DEGREES)".
+pub fn drawn_position(tab: BrowserTab, selector: Str) -> Position {
+  text = tab.attribute(css(selector), "transform") else ""
+  numbers = text.replace("(", " ").replace(")", " ").words().list().filter_map(it => it.to_float())
+  Position { at: Vector { x: numbers[0], y: numbers[1] }, radians: numbers[2].to_radians() }
 }
 
 // Answers each fare in turn with these keys. Shift 5's answers are 2 4 3 3 4 3 4 1 4 2.

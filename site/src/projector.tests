@@ -1,7 +1,6 @@
 import test_tabs { BrowserTab, css, open_blank_tab, wait }
-import ./playing { click_cab, number_in, open_first_fare, text_of }
+import ./playing { click_cab, drawn_position, number_in, open_first_fare, text_of }
 import ./rules/vector { Vector }
-import ./street/layout { Position }
 
 with test_tabs
 
@@ -127,13 +126,6 @@ test "the case is drawn inside the cabin that takes it, and across the wall of o
   tab.click("Skip ahead")
   wait(2s)
   expect is_drawn_inside(tab, place) == fits
-}
-
-// Reads a transform of the form "translate(X Y) rotate(DEGREES)".
-fn drawn_position(tab: BrowserTab, selector: Str) -> Position {
-  text = tab.attribute(css(selector), "transform") else ""
-  numbers = text.replace("(", " ").replace(")", " ").words().list().filter_map(it => it.to_float())
-  Position { at: Vector { x: numbers[0], y: numbers[1] }, radians: numbers[2].to_radians() }
 }
 
 // Whether both round ends of the bass are within the floor, as the page has drawn them.

@@ -2,7 +2,7 @@
 import ../dispatch/lineup { Lineup }
 import ../rules/fare { Fare, Place }
 import ../rules/shape { Pose }
-import ../rules/way { poses_reached }
+import ../rules/way { is_clear_step, poses_reached }
 import ./cast { best_way, waiting_position }
 import ./exhibit { Exhibit, exhibit }
 import ./layout { Layout, Position, position }
@@ -28,6 +28,18 @@ pub type Film {
 }
 
 pub fn Film.new(lineup: Lineup, place: Place) -> Film {
+  spec tried = lineup.fare.offers[place]
+
+  // A cab that fits is shown its own stored way, and no cab is shown a step that touches a wall.
+  claim if tried.verdict is :fits(way, _) { result.poses == way }
+  claim every i in 1..result.poses.size {
+    is_clear_step(lineup.fare.shape, tried.cab, result.poses[i - 1], result.poses[i])
+  }
+
+  // A reason is shown just when there is one, and it's that cab's.
+  claim (result.exhibit is none) == (tried.verdict is :fits(_, _))
+  claim if tried.verdict is :ruled_out(reason) { result.exhibit?.reason == reason }
+
   (fare, offer) = (lineup.fare, lineup.fare.offers[place])
   Film {
     place,
@@ -61,6 +73,15 @@ pub fn Film.seconds(self) -> F64 {
 }
 
 pub fn Film.at(self, seconds: F64) -> Still {
+  // From the first pose until it's in or is lifted out, the case is only ever at one of the poses.
+  claim if result.scene is :threading | :loaded | :jammed {
+    identical(result.case, @bay.place(position(@poses[result.poses_done])))
+  }
+
+  // The door shuts only on a cab that fits, and with the case at the end of its way.
+  claim if result.scene == :loaded { @exhibit is none and result.poses_done == @poses.size - 1 }
+  claim if result.scene != :loaded { result.shut == 0.0 }
+
   if seconds < carrying_seconds {
     case = @waiting.toward(@case_at(0), eased(seconds / carrying_seconds))
     return Still { scene: :carrying, case, poses_done: 0 }

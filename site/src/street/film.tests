@@ -1,3 +1,6 @@
+import random
+import ../dispatch/instruments { Instrument }
+import ../dispatch/lineup { line_up }
 import ../dispatch/shift { Shift }
 
 test "a film starts where the case waits, and ends at the end of the stored way" {
@@ -18,4 +21,34 @@ test "the door stays open until the case is in, and never shuts on one that's ja
   film = Film(lineup, each(0, 2))
   expect film.at(film.climax()).scene == :jammed and film.at(film.seconds()).shut == 0.0
   expect film.poses.size < best_way(lineup.fare).size
+}
+
+test "at 60 frames a second, a film goes through its way in order and skips no stretch of it" {
+  instrument = each(Instrument.all)
+  var rng = random.new(Int(instrument))
+  lineup = line_up(instrument, 10, edit rng)
+  for place, offer in lineup.fare.offers {
+    (film, bay) = (Film(lineup, place), Layout(lineup.fare).bay(place))
+    way = if offer.verdict is :fits(own, _) { own } else { best_way(lineup.fare) }
+    var scenes = List<Scene>(), done = 0
+    for frame in 0..=(film.seconds() * 60.0).ceil().to_int_clamped() {
+      still = film.at(F64(frame) / 60.0)
+      if scenes.last() != still.scene { scenes.push(still.scene) }
+      if still.scene is :threading | :loaded | :jammed {
+        expect done <= still.poses_done <= done + 5
+        done = still.poses_done
+        expect still.case == bay.place(position(way[done]))
+      }
+    }
+
+    if offer.fits() {
+      expect scenes == [:carrying, :threading, :loaded] and done == way.size - 1
+    } else {
+      expect scenes == [:carrying, :threading, :jammed, :lifting, :measured]
+
+      // It goes as far as it can, and that's never all the way.
+      expect done < way.size - 1
+      expect poses_reached(lineup.fare.shape, offer.cab, way[done..]) == 1
+    }
+  }
 }
