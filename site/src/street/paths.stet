@@ -1,5 +1,5 @@
 // SVG paths for a case, made from the same discs that the rules check.
-import math { pi, tau }
+import math { tau }
 import ../rules/shape { Disc, Part, Shape }
 import ../rules/vector { Vector, center, side_directions }
 
@@ -18,11 +18,14 @@ pub fn part_path(part: Part, inset: F64) -> Text {
   for i, side in sides {
     next = sides[(i + 1) % sides.size]
     radius = F64(side.to.radius) - inset
-    is_long = (next.out.radians() - side.out.radians()).floor_mod(tau) > pi
+    sweep = (next.out.radians() - side.out.radians()).floor_mod(tau)
     path.add(" L {rim(side.to, side.out, inset)}")
-    path.add(
-      " A {radius} {radius} 0 {if is_long { 1 } else { 0 }} 1 {rim(side.to, next.out, inset)}"
-    )
+
+    // SVG finds an arc's center from its ends. For nearly half a circle, rounding those would move
+    // it by millimeters, so each arc is drawn in two halves.
+    for out in [Vector.at_angle(side.out.radians() + sweep / 2.0), next.out] {
+      path.add(" A {radius} {radius} 0 0 1 {rim(side.to, out, inset)}")
+    }
   }
 
   path + " Z"
