@@ -1,9 +1,11 @@
 // Reads the picture back from the page, and holds it against the fare that was judged.
-import test_tabs { BrowserTab, css, wait }
-import ../dispatch/shift { Shift }
-import ../playing { click_cab, drawn_position, open_first_fare }
+import test_tabs { BoundingBox, BrowserTab, css, wait }
+import ../dispatch/shift { Round, Shift }
+import ../playing { click_cab, drawn_position, number_in, open_first_fare }
+import ../rules/cab { Cab }
 import ../rules/vector { Vector }
 import ./cast { best_way }
+import ./tracing { true_reach, worst_error }
 
 with test_tabs
 
@@ -47,4 +49,135 @@ test "as it's played, the case and its trail are drawn only at poses of the stor
     shadow = drawn_position(tab, ".trail > :last-child")
     expect pose_number(way, shadow.at, shadow.radians) is not none
   }
+}
+
+// Plays shift 5, which has every case, and looks at each fare once its answer has been picked. With
+// less motion, the film is at its end by then, and nothing is still moving.
+fn at_each_fare(look: fn(BrowserTab, Lineup)) {
+  tab = open_first_fare()
+  tab.set_reduced_motion(true)
+  var shift = Shift(5)
+  while not shift.is_over() {
+    lineup = shift.next_lineup()
+    pick = lineup.fare.answer
+    click_cab(tab, letter(pick))
+    look(tab, lineup)
+    shift.record(Round { lineup, pick })
+    tab.click(css(".onward"))
+    wait(1s)
+  }
+}
+
+// A box on the screen, in millimeters in a cab's own frame.
+data Patch { left: F64, right: F64, near: F64, far: F64 }
+
+fn patch(left: Int, right: Int, near: Int, far: Int) -> Patch {
+  Patch { left: F64(left), right: F64(right), near: F64(near), far: F64(far) }
+}
+
+const tolerance = 0.5
+
+fn Patch.is_near(self, other: Patch) -> Bool {
+  [@left - other.left, @right - other.right, @near - other.near, @far - other.far].all(
+    it => it.abs() <= tolerance
+  )
+}
+
+fn Patch.overlaps(self, other: Patch) -> Bool {
+  min(@right, other.right) - max(@left, other.left) > tolerance
+    and min(@far, other.far) - max(@near, other.near) > tolerance
+}
+
+// Measures from the corner of this cab's floor, as the browser has laid things out, so that a style
+// or a transform counts too. The scale always comes from the first cab.
+fn patches(tab: BrowserTab, lineup: Lineup, place: Place, selector: Str) -> List<Patch> {
+  floors = tab.bounding_boxes(css(".floor"))
+  (floor, mm) = (floors[place], F64(lineup.fare.offers[0].cab.length) / floors[0].width)
+  tab.bounding_boxes(css(selector)).map(box => {
+    (x, y) = if place < 2 {
+      (floor.x + floor.width - box.x - box.width, floor.y + floor.height - box.y - box.height)
+    } else {
+      (box.x - floor.x, box.y - floor.y)
+    }
+
+    Patch { left: x * mm, right: (x + box.width) * mm, near: y * mm, far: (y + box.height) * mm }
+  })
+}
+
+// A browser's box for a turned shape is the box round its own box.
+fn turned_box(shape: Shape, pose: Pose) -> Patch {
+  reach = [(-1.0, 0.0), (1.0, 0.0), (0.0, -1.0), (0.0, 1.0)].map(((x, y)) => {
+    shape.parts.map(part => true_reach(part, Vector { x, y })).max() else panic("a case has parts")
+  })
+
+  (cos, sin) = (F64(pose.cos) / 10_000.0, F64(pose.sin) / 10_000.0)
+  var xs = List<F64>(), ys = List<F64>()
+  for x in [-reach[0], reach[1]] {
+    for y in [-reach[2], reach[3]] {
+      xs.push(F64(pose.x) + cos * x - sin * y)
+      ys.push(F64(pose.y) + sin * x + cos * y)
+    }
+  }
+
+  xs.sort()
+  ys.sort()
+  Patch { left: xs[0], right: xs[3], near: ys[0], far: ys[3] }
+}
+
+test "every case is drawn as the shape that's judged, to the cabs' scale, where its way ends" {
+  set_time_limit(120s)
+  at_each_fare((tab, lineup) => {
+    (fare, way) = (lineup.fare, best_way(lineup.fare))
+    expect worst_error(tab.attribute(css(".shell"), "d") else "", fare.shape) <= 0.2
+
+    // The instrument adds nothing to the box round its shell.
+    for drawn in patches(tab, lineup, fare.answer, ".shell, .luggage") {
+      expect drawn.is_near(turned_box(fare.shape, way[way.size - 1]))
+    }
+  })
+}
+
+test "every cab's doorway, wall and cabin are drawn as they're judged, with nothing in the way" {
+  set_time_limit(120s)
+  at_each_fare((tab, lineup) => {
+    for place, offer in lineup.fare.offers {
+      (cab, taxi) = (offer.cab, ".bay[data-place='{place}'] .taxi")
+      (doorway, cabin) = (patch(0, cab.door, -50, 0), patch(0, cab.length, 0, cab.depth))
+      expect patches(tab, lineup, place, "{taxi} .floor")[0].is_near(cabin)
+
+      // The doorway runs a little way onto the floor, so that there's no seam.
+      expect patches(tab, lineup, place, "{taxi} .doorway")[0]
+        .is_near(Patch { ..doorway, far: 10.0 })
+      posts = patches(tab, lineup, place, "{taxi} .post")
+      expect posts[0].is_near(patch(-70, 0, -50, 0))
+      expect posts[1].is_near(patch(cab.door, cab.door + 70, -50, 0))
+
+      // The body's side is the judged wall, and only light and shade fall beyond it.
+      expect patches(tab, lineup, place, "{taxi} .paint")[0].near.is_near(-50.0, tolerance)
+      for solid in patches(
+        tab,
+        lineup,
+        place,
+        "{taxi} > :not(.shadow, .door-light, [fill='url(#beam)'])",
+      ) {
+        expect solid.near >= -50.0 - tolerance
+      }
+
+      // Whatever is drawn over the floor is the doorway, its light, or the door once it's shut.
+      for solid in patches(
+        tab,
+        lineup,
+        place,
+        "{taxi} .floor ~ :not(.doorway, .door-light, .door)",
+      ) {
+        expect not solid.overlaps(doorway) and not solid.overlaps(cabin)
+      }
+
+      if place == lineup.fare.answer {
+        expect patches(tab, lineup, place, "{taxi} .door")[0].is_near(doorway)
+      } else {
+        expect number_in(tab, "{taxi} .door", "width") == 0.0
+      }
+    }
+  })
 }
