@@ -1,4 +1,5 @@
-// Makes up the four cabs for a case. Nothing here is trusted: `Fare.checked` has the last word.
+// Makes up the four cabs for a case. What's proposed isn't trusted: `Fare.checked` and
+// `keeps_margin` have the last word.
 import random { Rng }
 import ../rules/cab { Cab }
 import ../rules/fare { Fare, Offer, Place, Snug, cab_count }
@@ -14,21 +15,49 @@ pub type Margin = Int where 10 <= it <= 100 and it % 10 == 0
 // waits.
 pub data Passenger { instrument: Instrument, percent: Int = 100, slant: Int = 0 }
 
-pub data Lineup { passenger: Passenger, fare: Fare }
+pub type Lineup { pub readonly passenger: Passenger, pub readonly fare: Fare }
+  // The case that's drawn is the one that's judged.
+  claim @fare.shape == @passenger.instrument.case(percent: @passenger.percent)
 
-// The right cab has just `margin` to spare, and every cab that's ruled out misses by at least that.
+// The right cab has just `margin` to spare, and no other cab fits or misses by less.
+pub spec fn has_margin(fare: Fare, margin: Int) -> Bool {
+  every place, offer in fare.offers {
+    match offer.verdict {
+      :fits(_, spare) => spare >= margin and (place != fare.answer or spare == margin)
+      :ruled_out(reason) => reason.needs - reason.has >= margin
+    }
+  }
+}
+
 pub fn line_up(instrument: Instrument, margin: Margin, edit rng: Rng) -> Lineup {
+  claim result.passenger.instrument == instrument and has_margin(result.fare, margin)
+
   // The answer is drawn once, so that trying again can't favor a place.
   answer = rng.below(cab_count)
   for _ in 0..20 {
     slant = 180 * rng.below(2) + rng.between(12, 30) * (1 - 2 * rng.below(2))
     passenger = Passenger { instrument, percent: rng.between(92, 106), slant }
-    if propose(passenger, margin, answer, edit rng) is some(fare) {
+    if propose(passenger, margin, answer, edit rng) is some(fare) and keeps_margin(fare, margin) {
       return Lineup { passenger, fare }
     }
   }
 
   panic("no cabs could be found for the {instrument.title}")
+}
+
+fn keeps_margin(fare: Fare, margin: Margin) -> Bool {
+  claim result == has_margin(fare, margin)
+
+  for place, offer in fare.offers {
+    gap = match offer.verdict {
+      :fits(_, spare) => Int(spare)
+      :ruled_out(reason) => reason.shortfall()
+    }
+
+    if gap < margin or (place == fare.answer and gap != margin) { return false }
+  }
+
+  true
 }
 
 // What a rank is built from. The cabins before `first_roomy` are too small, and from there to the

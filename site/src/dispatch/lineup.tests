@@ -1,5 +1,6 @@
 import math { pi, tau }
 import random
+import ../rules/samples { checked_drum, drum_offers, said_not_to_fit, said_to_fit }
 import ../rules/shape { Disc, Part, Pose }
 import ../rules/vector { Vector, center }
 import ../rules/way { gets_in }
@@ -32,12 +33,28 @@ test "every case gets a fare at every margin, whose near misses are as near as w
   }
 }
 
+test "a fare keeps its margin only if the answer has just that, and no other cab has less" {
+  // The sample's answer has 2 cm to spare.
+  (place, offer, is_kept) = each(
+    (2, said_not_to_fit(580, 1100), true),
+    (2, said_not_to_fit(590, 1100), false),
+    (3, said_to_fit(630, 1200), true),
+    (3, said_to_fit(620, 1200), false),
+    (1, said_to_fit(640, 1000), false),
+  )
+
+  var offers = drum_offers()
+  offers[place] = offer
+  expect checked_drum(offers).map(fare => keeps_margin(fare, 20)) == is_kept
+}
+
 test "every case can have its answer in every place, even at the widest margin" {
   set_time_limit(120s)
   (instrument, answer) = (each(Instrument.all), each(0..cab_count))
   for percent in [92, 106] {
     var rng = random.new(percent + answer)
-    expect propose(Passenger { instrument, percent }, 100, answer, edit rng)?.answer == answer
+    fare = propose(Passenger { instrument, percent }, 100, answer, edit rng)
+    expect fare is some(found) and found.answer == answer and keeps_margin(found, 100)
   }
 }
 

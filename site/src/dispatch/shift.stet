@@ -3,7 +3,7 @@ import random
 import ../rules/fare { Place }
 import ../rules/score { Outcome, judge }
 import ./instruments { Instrument }
-import ./lineup { Lineup, Margin, line_up }
+import ./lineup { Lineup, Margin, has_margin, line_up }
 
 pub const fare_count = 10
 
@@ -39,6 +39,7 @@ pub fn margin_at(round: Int) -> Margin {
 
 pub fn Shift.next_lineup(self) -> Lineup {
   require not @is_over()
+  claim has_margin(result.fare, 100 - 10 * @rounds.size)
 
   round = @rounds.size
   var rng = random.stream(@number, 1 + round + fare_count * @retries)
@@ -55,12 +56,15 @@ fn running_order(number: ShiftNumber) -> List<Instrument> {
 
 pub fn Shift.record(edit self, take round: Round) {
   require not @is_over()
+  claim @rounds == old @rounds + [round] and @timeouts == old @timeouts
 
   @rounds.push(round)
   @retries = 0
 }
 
 pub fn Shift.time_out(edit self) {
+  claim @rounds == old @rounds and @timeouts == old @timeouts + 1
+
   @timeouts += 1
   @retries += 1
 }

@@ -2,7 +2,6 @@
 import test_tabs { BoundingBox, BrowserTab, css, wait }
 import ../dispatch/shift { Round, Shift }
 import ../playing { click_cab, drawn_position, number_in, open_first_fare }
-import ../rules/cab { Cab }
 import ../rules/vector { Vector }
 import ./cast { best_way }
 import ./tracing { true_reach, worst_error }
