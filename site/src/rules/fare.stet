@@ -1,6 +1,7 @@
 // One question for the player: a case, and the cabs that are offered for it. Only `Fare.checked`
 // can make one, so every fare that the page shows keeps the claims below.
 import ./cab { Cab }
+import ./jamming { has_no_way, true_reason_leaves_no_way }
 import ./reason { Reason, is_sound }
 import ./shape { Length, Pose, Shape }
 import ./way { gets_in, is_way_in, more_room_keeps_a_way }
@@ -42,6 +43,10 @@ pub type Fare {
   // Every cab that's labeled impossible has a true reason.
   claim every offer in @offers {
     if offer.verdict is :ruled_out(reason) { is_sound(reason, @shape, offer.cab) }
+  }
+  // So nobody is told that a cab is too small when some other maneuver would get the case in.
+  claim every offer in @offers {
+    if offer.verdict is :ruled_out(_) { has_no_way(@shape, offer.cab) }
   }
   // Exactly one cab is the smallest that works, and it's the answer.
   claim every place in 0..cab_count { is_smallest_that_fits(@offers, place) == (place == @answer) }
@@ -100,7 +105,10 @@ pub fn Fare.checked(take shape: Shape, take offers: List<Offer>, take snug: Snug
         if spare != offer.cab.spare_over(snug.cab) { return none }
         if not gets_in(shape, offer.cab, way) { return none }
       }
-      :ruled_out(reason) => if not reason.rules_out(shape, offer.cab) { return none }
+      :ruled_out(reason) => {
+        if not reason.rules_out(shape, offer.cab) { return none }
+        proof true_reason_leaves_no_way(reason, shape, offer.cab)
+      }
     }
   }
 

@@ -40,7 +40,7 @@ spec fn threads(at: Placement, corner: Disc, p: Disc, q: Disc, radius: Int, door
 }
 
 // The part is solid for at least this far all round the triangle of its discs' centers.
-spec fn padding(part: Part) -> Int { min(min(part.a.radius, part.b.radius), part.c.radius) }
+pub spec fn padding(part: Part) -> Int { min(min(part.a.radius, part.b.radius), part.c.radius) }
 
 // Whether this placement does what the gauge says can't be done. Every way in has a moment that
 // does.
@@ -75,13 +75,13 @@ spec fn is_piece_of(gauge: Gauge, shape: Shape) -> Bool {
 spec fn square(n: Int) -> Int { n * n }
 
 // Whether a corner is at least `height` from the line through the other two.
-spec fn rises(corner: Disc, p: Disc, q: Disc, height: Int) -> Bool {
+pub spec fn rises(corner: Disc, p: Disc, q: Disc, height: Int) -> Bool {
   cross = (p.x - corner.x) * (q.y - corner.y) - (p.y - corner.y) * (q.x - corner.x)
   cross != 0 and square(cross) >= square(height) * (square(p.x - q.x) + square(p.y - q.y))
 }
 
 // The piece is no smaller than the page says, and the cab has no more room for it.
-spec fn has_true_figures(reason: Reason, cab: Cab) -> Bool {
+pub spec fn has_true_figures(reason: Reason, cab: Cab) -> Bool {
   match reason.gauge {
     :circle(disc) => reason.needs <= 2 * disc.radius and cab.door <= reason.has
     :wedge(part) => {

@@ -71,8 +71,26 @@ pub spec fn Pose.rounds_part_to(self, part: Part, placed: Part) -> Bool {
   @rounds_to(part.a, placed.a) and @rounds_to(part.b, placed.b) and @rounds_to(part.c, placed.c)
 }
 
+// What claims use in place of `place`, which panics for a disc that's beyond the range of Mm. This
+// holds such a disc at the edge, where `rounds_to` is false of it.
+pub spec fn Pose.rounded(self, disc: Disc) -> Disc {
+  Disc {
+    x: to_nearest_mm(@x * unit + @cos * disc.x - @sin * disc.y),
+    y: to_nearest_mm(@y * unit + @sin * disc.x + @cos * disc.y),
+    radius: disc.radius,
+  }
+}
+
+spec fn to_nearest_mm(units: Int) -> Mm {
+  max(-20_000, min((units + unit / 2).floor_div(unit), 20_000))
+}
+
+pub spec fn Pose.rounded_part(self, part: Part) -> Part {
+  Part { a: @rounded(part.a), b: @rounded(part.b), c: @rounded(part.c) }
+}
+
 pub fn Pose.place(self, disc: Disc) -> Disc {
-  claim @rounds_to(disc, result)
+  claim @rounds_to(disc, result) and result == @rounded(disc)
 
   Disc {
     x: @x + (@cos * disc.x - @sin * disc.y + unit / 2).floor_div(unit),
@@ -82,7 +100,7 @@ pub fn Pose.place(self, disc: Disc) -> Disc {
 }
 
 pub fn Pose.place_part(self, part: Part) -> Part {
-  claim @rounds_part_to(part, result)
+  claim @rounds_part_to(part, result) and result == @rounded_part(part)
 
   Part { a: @place(part.a), b: @place(part.b), c: @place(part.c) }
 }

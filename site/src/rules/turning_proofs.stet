@@ -2,16 +2,6 @@
 // turning by at most 0.9 more. Over both axes, that's less than the 2 mm of clearance.
 part of turning
 
-proof fn root_grows(low: Int, high: Int) {
-  require high >= 0, low * low <= high * high
-  claim low <= high
-}
-
-proof fn product_is_bounded(a: Int, b: Int, most_a: Int, most_b: Int) {
-  require -most_a <= a <= most_a, -most_b <= b <= most_b
-  claim -most_a * most_b <= a * b <= most_a * most_b
-}
-
 // The dot product of two poses' (cos, sin) lies between these, if the turn is small.
 const least_dot = (unit - 1) * (unit - 1) - most_turn * most_turn / 2
 const most_dot = (unit + 1) * (unit + 1)

@@ -6,22 +6,21 @@ import ./turning {
   clear_slide_is_clear_turn, is_compact, is_small_turn, turns_past, turns_past_less_wall,
 }
 
-// The two ends of a way, as the claims mean them. They share nothing with the checks below but
-// `Pose.place`, which has its own claims. A part is stretched round its discs, so it's wherever all
-// three of them are.
+// The two ends of a way, as the claims mean them. They share nothing with the checks below. A part
+// is stretched round its discs, so it's wherever all three of them are.
 spec fn lies_on_pavement(shape: Shape, pose: Pose) -> Bool {
   every part in shape.parts {
-    every disc in [part.a, part.b, part.c] { pose.place(disc).y + disc.radius < -wall_thickness }
+    every disc in [part.a, part.b, part.c] { pose.rounded(disc).y + disc.radius < -wall_thickness }
   }
 }
 
 spec fn lies_in_cabin(shape: Shape, cab: Cab, pose: Pose) -> Bool {
   every part in shape.parts {
     every disc in [part.a, part.b, part.c] {
-      pose.place(disc).x - disc.radius >= 0
-        and pose.place(disc).x + disc.radius <= cab.length
-        and pose.place(disc).y - disc.radius >= 0
-        and pose.place(disc).y + disc.radius <= cab.depth
+      pose.rounded(disc).x - disc.radius >= 0
+        and pose.rounded(disc).x + disc.radius <= cab.length
+        and pose.rounded(disc).y - disc.radius >= 0
+        and pose.rounded(disc).y + disc.radius <= cab.depth
     }
   }
 }
@@ -40,10 +39,12 @@ fn is_inside(shape: Shape, cab: Cab, pose: Pose) -> Bool {
 
 pub spec fn is_clear_step(shape: Shape, cab: Cab, from: Pose, to: Pose) -> Bool {
   is_small_turn(from, to) and every part in shape.parts {
-    every wall in cab.walls() {
-      never_meets(from.place_part(part), to.place_part(part), wall)
-        and turns_past(part, from, to, wall)
-    }
+    from.rounds_part_to(part, from.rounded_part(part))
+      and to.rounds_part_to(part, to.rounded_part(part))
+      and every wall in cab.walls() {
+        never_meets(from.rounded_part(part), to.rounded_part(part), wall)
+          and turns_past(part, from, to, wall)
+      }
   }
 }
 
@@ -106,11 +107,11 @@ proof fn more_room_keeps_a_step(shape: Shape, cab: Cab, larger: Cab, from: Pose,
 
   prove every part in shape.parts {
     every i, wall in larger.walls() {
-      never_meets(from.place_part(part), to.place_part(part), wall)
+      never_meets(from.rounded_part(part), to.rounded_part(part), wall)
         and turns_past(part, from, to, wall)
     }
   } by {
-    less_wall_is_never_met(from.place_part(part), to.place_part(part), cab.walls()[i], wall)
+    less_wall_is_never_met(from.rounded_part(part), to.rounded_part(part), cab.walls()[i], wall)
     turns_past_less_wall(part, from, to, cab.walls()[i], wall)
   }
 }
