@@ -101,7 +101,6 @@ pub proof fn less_wall_is_never_met(from: Part, to: Part, wall: Wall, less: Wall
 
   prove every probe: Probe { not finds_contact(probe, from, to, less) } by {
     moving = mix(spot_in(from, probe), probe.before, spot_in(to, probe), probe.after)
-    prove not finds_contact(probe, from, to, wall)
     if finds_contact(probe, from, to, less) {
       touches_more_wall(moving, wall, less, probe.x, probe.y)
     }

@@ -44,7 +44,6 @@ proof fn rotated_never_meets(start: Part, end: Part, wall: Wall) {
     same = Probe { ..probe, a: probe.c, b: probe.a, c: probe.b }
     prove spot_in(rotated(start), probe) == spot_in(start, same)
     prove spot_in(rotated(end), probe) == spot_in(end, same)
-    prove not finds_contact(same, start, end, wall)
   }
 }
 
@@ -55,18 +54,11 @@ spec fn is_in_world(p: Spot) -> Bool {
 proof fn mix_is_in_world(p: Spot, u: Int, q: Spot, v: Int) {
   require is_in_world(p), is_in_world(q), u >= 0, v >= 0
   claim is_in_world(mix(p, u, q, v))
-
-  product_is_bounded(u, p.x, u, 20_000 * p.scale)
-  product_is_bounded(v, q.x, v, 20_000 * q.scale)
 }
 
 proof fn part_is_in_world(part: Part, probe: Probe) {
   require probe.is_valid()
   claim is_in_world(spot_in(part, probe))
-
-  product_is_bounded(probe.a, part.a.x, probe.a, 20_000)
-  product_is_bounded(probe.b, part.b.x, probe.b, 20_000)
-  product_is_bounded(probe.c, part.c.x, probe.c, 20_000)
 }
 
 // Whatever is centered on the door's line is between the two posts.
@@ -78,14 +70,14 @@ proof fn is_in_doorway(move: Move, cab: Cab, probe: Probe) {
   claim p.radius < p.x < cab.door * p.scale - p.radius
 
   part_is_in_world(move.start, probe)
+
+  // The walls go on as far as a case can, so it can't get round the end of one.
   part_is_in_world(move.end, probe)
   mix_is_in_world(spot_in(move.start, probe), probe.before, spot_in(move.end, probe), probe.after)
   (front, back) = (
     Probe { ..probe, x: min(p.x, 0), y: 0 },
     Probe { ..probe, x: max(p.x, cab.door * p.scale), y: 0 },
   )
-  prove never_meets(move.start, move.end, cab.walls()[0])
-    and never_meets(move.start, move.end, cab.walls()[1])
   prove not finds_contact(front, move.start, move.end, cab.walls()[0])
   prove not finds_contact(back, move.start, move.end, cab.walls()[1])
   mul_monotonic(cab.door, 20_000, p.scale)
@@ -121,12 +113,13 @@ proof fn circle_stays_out(disc: Disc, shape: Shape, cab: Cab, poses: [Pose], at:
 
   if at > 0 {
     circle_stays_out(disc, shape, cab, poses, at - 1)
-    prove is_clear_step(shape, cab, poses[at - 1], poses[at])
     prove every part in shape.parts {
       if disc == part.a or disc == part.b or disc == part.c { poses[at].rounded(disc).y < 0 }
     } by {
       move = move_of(part, poses[at - 1], poses[at])
       next_is_clear(move, cab)
+
+      // The circle may be any of the part's three discs.
       next_is_clear(move.next(), cab)
       circle_cannot_cross(move, cab)
       circle_cannot_cross(move.next(), cab)
@@ -191,9 +184,6 @@ proof fn line_is_close(
   claim -weight * at.scale
     <= unit * weight * (b_y - a_y) - (at.sin * dx + at.cos * dy)
     <= weight * at.scale
-
-  product_is_bounded(weight, unit * (b_x - a_x) - (at.x_of(b) - at.x_of(a)), weight, at.scale)
-  product_is_bounded(weight, unit * (b_y - a_y) - (at.y_of(b) - at.y_of(a)), weight, at.scale)
 }
 
 // A line across the case, (dx, dy) over `weight`, loses at most 2 mm by being nearly life size.
@@ -206,19 +196,11 @@ proof fn keeps_length(at: Placement, dx: Int, dy: Int, weight: Int, length: Int)
   claim (length - 2) * (length - 2) * (weight * at.scale) * (weight * at.scale) <= x * x + y * y
 
   size = at.cos * at.cos + at.sin * at.sin
-  prove x * x + y * y == size * (dx * dx + dy * dy)
-  prove at.scale * at.scale >= 0 and (length * weight) * (length * weight) >= 0
   product_grows(
     4999 * 4999 * at.scale * at.scale,
     length * length * weight * weight,
     5000 * 5000 * size,
     dx * dx + dy * dy,
-  )
-  product_grows(5000 * (length - 2), 5000 * (length - 2), 4999 * length, 4999 * length)
-  mul_monotonic(
-    5000 * 5000 * (length - 2) * (length - 2),
-    4999 * 4999 * length * length,
-    (weight * at.scale) * (weight * at.scale),
   )
 }
 
@@ -233,7 +215,6 @@ proof fn side_is_far(part: Part, height: Int, b: Int, c: Int) {
   (x, y) = (part.c.x - part.b.x, part.c.y - part.b.y)
   area =
     (part.b.x - part.a.x) * (part.c.y - part.a.y) - (part.b.y - part.a.y) * (part.c.x - part.a.x)
-  prove dx * y - dy * x == (b + c) * area
   prove x * x + y * y > 0
   shadow_is_short(dx, dy, x, y, b + c, area, height)
 }
@@ -245,13 +226,12 @@ proof fn shadow_is_short(dx: Int, dy: Int, x: Int, y: Int, weight: Int, area: In
   claim height * height * weight * weight <= dx * dx + dy * dy
 
   (along, aside) = (dx * x + dy * y, dx * y - dy * x)
+
+  // The shadow and what's left aside are the legs of a right triangle.
   prove along * along + aside * aside == (dx * dx + dy * dy) * (x * x + y * y)
   prove aside * aside == weight * weight * area * area
   prove along * along >= 0
   mul_monotonic(height * height * (x * x + y * y), area * area, weight * weight)
-  if height * height * weight * weight > dx * dx + dy * dy {
-    mul_monotonic(dx * dx + dy * dy + 1, height * height * weight * weight, x * x + y * y)
-  }
 }
 
 // A point of the far side, at the instant of `corner`.
@@ -356,8 +336,6 @@ proof fn is_shorter(x: Int, y: Int, step: Int, most_x: Int, most_y: Int, length:
 
   product_is_bounded(x, x, most_x * step, most_x * step)
   product_is_bounded(y, y, most_y * step, most_y * step)
-  prove step * step > 0
-  mul_monotonic(most_x * most_x + most_y * most_y + 1, length * length, step * step)
 }
 
 spec fn is_too_wide(part: Part, height: Int, cab: Cab) -> Bool {
@@ -440,7 +418,11 @@ proof fn wedge_cannot_cross(move: Move, cab: Cab, height: Int) {
   claim if is_wedge_out(move.start) { is_wedge_out(move.end) }
 
   next_is_clear(move, cab)
+
+  // Each corner has its turn as `a`.
   next_is_clear(move.next(), cab)
+
+  // None of them can cross while it's the middle one.
   corner_crosses_alone(move, cab, height)
   corner_crosses_alone(move.next(), cab, height)
   corner_crosses_alone(move.next().next(), cab, height)
@@ -458,7 +440,6 @@ proof fn wedge_stays_out(part: Part, height: Int, shape: Shape, cab: Cab, poses:
 
   if at > 0 {
     wedge_stays_out(part, height, shape, cab, poses, at - 1)
-    prove is_clear_step(shape, cab, poses[at - 1], poses[at])
     wedge_cannot_cross(move_of(part, poses[at - 1], poses[at]), cab, height)
   }
 }
@@ -520,12 +501,7 @@ proof fn diagonal_shrinks(along: Int, across: Int, diagonal: Int, length: Int) {
   claim length >= 2
     and (along - 2) * (along - 2) + (across - 2) * (across - 2) < (length - 2) * (length - 2)
 
-  root_grows(along, diagonal)
   product_grows(diagonal - 1, diagonal - 1, length - 2, length - 2)
-  if (diagonal - 1) * (diagonal - 1) <= (along - 2) * (along - 2) + (across - 2) * (across - 2) {
-    mul_nonnegative(along - 2, across - 2)
-    root_grows(diagonal - 1, along + across - 4)
-  }
 }
 
 proof fn span_cannot_end(

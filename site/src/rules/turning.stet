@@ -99,7 +99,6 @@ pub proof fn clear_slide_is_clear_turn(
   require from.rounds_part_to(part, start), to.rounds_part_to(part, end)
   claim turns_past(part, from, to, wall)
 
-  small_turn_bounds_dot(from, to)
   prove every probe: Probe {
     every stretch: Stretch { not grazes(probe, stretch, part, from, to, wall) }
   } by {

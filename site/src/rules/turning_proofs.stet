@@ -14,8 +14,6 @@ proof fn small_turn_bounds_dot(from: Pose, to: Pose) {
 
   (cos, sin) = (to.cos - from.cos, to.sin - from.sin)
   product_grows(cos.abs() + sin.abs(), cos.abs() + sin.abs(), most_turn, most_turn)
-  mul_nonnegative(cos.abs(), sin.abs())
-  prove 0 <= cos * cos + sin * sin <= most_turn * most_turn
 }
 
 // This is the step that fails if `most_turn` is too large.
@@ -38,14 +36,6 @@ proof fn blend_is_bounded(u: Int, v: Int, first: Int, cross: Int, second: Int) {
 
   spec size = u * u * first + 2 * u * v * cross + v * v * second
   claim (unit - 2) * (unit - 2) * (u + v) * (u + v) <= size <= most_dot * (u + v) * (u + v)
-
-  prove (u - v) * (u - v) >= 0
-  mul_monotonic((unit - 1) * (unit - 1), first, u * u)
-  mul_monotonic((unit - 1) * (unit - 1), second, v * v)
-  mul_monotonic(least_dot, cross, u * v)
-  mul_monotonic(first, most_dot, u * u)
-  mul_monotonic(second, most_dot, v * v)
-  mul_monotonic(cross, most_dot, u * v)
 }
 
 spec fn is_slight(stretch: Stretch) -> Bool {
@@ -71,11 +61,7 @@ proof fn stretch_is_slight(plain: Placement, at: Placement, stretch: Stretch) {
   prove at.cos * at.cos + at.sin * at.sin == size * times * times
   prove at.scale * at.scale == scale * scale * over * over
   mul_monotonic(4999 * 4999 * scale * scale, 5000 * 5000 * size, times * times)
-  mul_monotonic(5000 * 5000 * size, 5001 * 5001 * scale * scale, times * times)
-  prove 4999 * 4999 * times * times <= 5001 * 5001 * over * over
   prove 4999 * 4999 * over * over <= 5001 * 5001 * times * times
-  root_grows(4999 * times, 5001 * over)
-  root_grows(4999 * over, 5001 * times)
 }
 
 // The exact spot is within 1.4 mm of the checked one along each axis, and thinner by the clearance.
@@ -90,11 +76,6 @@ spec fn is_near(exact: Spot, checked: Spot) -> Bool {
 proof fn mix_is_near(p: Spot, p_checked: Spot, u: Int, q: Spot, q_checked: Spot, v: Int) {
   require is_near(p, p_checked), is_near(q, q_checked), u >= 0, v >= 0
   claim is_near(mix(p, u, q, v), mix(p_checked, u, q_checked, v))
-
-  product_is_bounded(u, 10 * (p.x - p_checked.x), u, 14 * p.scale)
-  product_is_bounded(u, 10 * (p.y - p_checked.y), u, 14 * p.scale)
-  product_is_bounded(v, 10 * (q.x - q_checked.x), v, 14 * q.scale)
-  product_is_bounded(v, 10 * (q.y - q_checked.y), v, 14 * q.scale)
 }
 
 // One coordinate of a disc is at `origin + offset / unit`, and is rounded to `placed`. This is the
@@ -112,7 +93,6 @@ proof fn axis_is_near(origin: Int, offset: Int, placed: Int, stretch: Stretch) {
     2 * stretch.over,
     most_reach * unit,
   )
-  product_is_bounded(stretch.over, 2 * ((placed - origin) * unit - offset), stretch.over, unit)
 }
 
 spec fn stretched(pose: Pose, disc: Disc, stretch: Stretch) -> Spot {
@@ -134,10 +114,6 @@ proof fn pose_is_near(pose: Pose, disc: Disc, placed: Disc, stretch: Stretch) {
     pose.rounds_to(disc, placed)
   claim is_near(stretched(pose, disc, stretch), rescaled(spot(placed), stretch.over * unit))
 
-  product_is_bounded(pose.cos, disc.x, unit, disc.x.abs())
-  product_is_bounded(pose.sin, disc.y, unit, disc.y.abs())
-  product_is_bounded(pose.sin, disc.x, unit, disc.x.abs())
-  product_is_bounded(pose.cos, disc.y, unit, disc.y.abs())
   axis_is_near(pose.x, pose.cos * disc.x - pose.sin * disc.y, placed.x, stretch)
   axis_is_near(pose.y, pose.sin * disc.x + pose.cos * disc.y, placed.y, stretch)
 }
@@ -165,6 +141,8 @@ proof fn disc_is_near(
   by = stretch.over * unit
   (first, second) = (stretched(from, disc, stretch), stretched(to, disc, stretch))
   pose_is_near(from, disc, start, stretch)
+
+  // It's near at the other pose too, and so all the way between.
   pose_is_near(to, disc, end, stretch)
   mix_is_near(
     first,
@@ -197,10 +175,12 @@ proof fn stays_within(x: Int, y: Int, radius: Int, dx: Int, dy: Int, scale: Int)
   claim (x + dx) * (x + dx) + (y + dy) * (y + dy) <= (radius + gap) * (radius + gap)
 
   (along, aside) = (x * dx + y * dy, x * dy - y * dx)
-  product_is_bounded(10 * dx, 10 * dx, 14 * scale, 14 * scale)
-  product_is_bounded(10 * dy, 10 * dy, 14 * scale, 14 * scale)
+
+  // 1.4 along each axis is less than 2 in all.
   prove dx * dx + dy * dy <= gap * gap
-  prove along * along + aside * aside == (x * x + y * y) * (dx * dx + dy * dy)
+
+  // The shadow and what's left aside are the legs of a right triangle.
+  prove along * along + aside * aside == (dx * dx + dy * dy) * (x * x + y * y)
   product_grows(x * x + y * y, dx * dx + dy * dy, radius * radius, gap * gap)
   prove aside * aside >= 0
   root_grows(along, radius * gap)
@@ -232,7 +212,6 @@ proof fn slid_spot_is_clear(start: Part, end: Part, wall: Wall, probe: Probe, by
   claim not touches(slid_in(start, end, probe, by), wall, probe.x, probe.y)
 
   finer = Probe { ..probe, before: probe.before * by, after: probe.after * by }
-  prove finer.is_valid()
   prove not finds_contact(finer, start, end, wall)
   mixes_commute(start, end, probe, by)
 }
@@ -307,7 +286,6 @@ pub proof fn turns_past_less_wall(part: Part, from: Pose, to: Pose, wall: Wall, 
     every stretch: Stretch { not grazes(probe, stretch, part, from, to, less) }
   } by {
     moving = exact_spot_in(between(from, to, probe, stretch), part, probe)
-    prove not grazes(probe, stretch, part, from, to, wall)
     if grazes(probe, stretch, part, from, to, less) {
       touches_more_wall(moving, wall, less, probe.x, probe.y)
     }
