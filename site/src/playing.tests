@@ -1,7 +1,10 @@
 // Steps that the page tests share.
 import test_tabs { BrowserTab, css, open_tab, wait }
+import ./dispatch/lineup { Lineup }
+import ./dispatch/shift { Round, Shift }
 import ./rules/vector { Vector }
 import ./street/layout { Position }
+import ./words { letter }
 
 // Shift 5 opens with a bass that's 70 cm across and 184 cm long, and these cabs:
 //
@@ -52,5 +55,22 @@ pub fn play(tab: BrowserTab, keys: Str) {
     tab.press(key)
     tab.click("Skip ahead")
     tab.click(css(".onward"))
+  }
+}
+
+// Plays shift 5, which has every case, and looks at each fare once its answer has been picked. With
+// less motion, the film is at its end by then, and nothing is still moving.
+pub fn at_each_fare(look: fn(BrowserTab, Lineup)) {
+  tab = open_first_fare()
+  tab.set_reduced_motion(true)
+  var shift = Shift(5)
+  while not shift.is_over() {
+    lineup = shift.next_lineup()
+    pick = lineup.fare.answer
+    click_cab(tab, letter(pick))
+    look(tab, lineup)
+    shift.record(Round { lineup, pick })
+    tab.click(css(".onward"))
+    wait(1s)
   }
 }

@@ -1,7 +1,7 @@
 // Reads the picture back from the page, and holds it against the fare that was judged.
 import test_tabs { BoundingBox, BrowserTab, css, wait }
-import ../dispatch/shift { Round, Shift }
-import ../playing { click_cab, drawn_position, number_in, open_first_fare }
+import ../dispatch/shift { Shift }
+import ../playing { at_each_fare, click_cab, drawn_position, number_in, open_first_fare }
 import ../rules/vector { Vector }
 import ./cast { best_way }
 import ./tracing { true_reach, worst_error }
@@ -47,23 +47,6 @@ test "as it's played, the case and its trail are drawn only at poses of the stor
     expect drawn_position(tab, ".trail") == drawn_position(tab, ".bay[data-place='{place}']")
     shadow = drawn_position(tab, ".trail > :last-child")
     expect pose_number(way, shadow.at, shadow.radians) is not none
-  }
-}
-
-// Plays shift 5, which has every case, and looks at each fare once its answer has been picked. With
-// less motion, the film is at its end by then, and nothing is still moving.
-fn at_each_fare(look: fn(BrowserTab, Lineup)) {
-  tab = open_first_fare()
-  tab.set_reduced_motion(true)
-  var shift = Shift(5)
-  while not shift.is_over() {
-    lineup = shift.next_lineup()
-    pick = lineup.fare.answer
-    click_cab(tab, letter(pick))
-    look(tab, lineup)
-    shift.record(Round { lineup, pick })
-    tab.click(css(".onward"))
-    wait(1s)
   }
 }
 
