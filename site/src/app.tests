@@ -24,6 +24,13 @@ test "each cab is drawn at the size that it's judged by" {
   }
 }
 
+test "someone who can't see the street is told the same figures" {
+  expect open_first_fare().attribute(css(".street"), "aria-label")
+    == "The double bass, about 184 cm long and 70 cm wide. Cab S: door 88 cm, cabin 148 × 122 cm."
+      + " Cab M: door 85 cm, cabin 172 × 134 cm. Cab L: door 60 cm, cabin 196 × 146 cm."
+      + " Cab XL: door 92 cm, cabin 220 × 158 cm."
+}
+
 test "the case is drawn at the size that it's judged by" {
   // These are the arcs round the bass's body, which is 70 cm across, and round its scroll.
   outline = open_first_fare().attribute(css(".shell"), "d") else ""
@@ -86,6 +93,7 @@ test "the meter runs for eight seconds, and a fare that times out is replaced" {
   wait(7s)
   expect text_of(tab, ".prompt > *")
     == "Time's up. | M was the one. This fare doesn't count, and you'll get another."
+  expect text_of(tab, ".cab.watched strong") == "M"
   tab.click("Next fare")
   expect text_of(tab, ".progress span, .meter span") == "Fare 1 of 10 | Margin 10 cm | 8 s"
   expect tab.attribute(css(".street"), "aria-label") != cabs

@@ -1,4 +1,4 @@
-import test_tabs { css, open_tab, wait }
+import test_tabs { becomes_true, css, open_tab, wait }
 import ../playing { open_muted, open_shift, text_of }
 
 with test_tabs
@@ -11,6 +11,15 @@ test "the street demonstrates one case after another, and no meter runs" {
   expect tab.count(css(".case-harp")) == 1 and tab.is_focused("Hail a cab")
   tab.press("enter")
   expect text_of(tab, ".progress span, .meter span") == "Fare 1 of 10 | Margin 10 cm | 8 s"
+}
+
+test "the demonstration always ends with the door shut on the case" {
+  tab = open_shift()
+  for case in ["double_bass", "harp", "sousaphone"] {
+    expect becomes_true(10s, () => tab.count(css(".case-{case}")) == 1)
+    expect becomes_true(10s, () => tab.count(css(".door:not([width='0'])")) == 1)
+    expect tab.count(css(".case-{case}")) == 1
+  }
 }
 
 test "the slower meter is remembered, and really is slower" {

@@ -43,9 +43,11 @@ test "a fare can be watched again without changing the report, and a new shift s
   set_time_limit(120s)
   tab = finish("2 4 3 3 4 3 4 1 4 2")
   expect text_of(tab, "hgroup h2") == "Human tape measure"
+  expect tab.count(css("[data-fare='2'] .case-harp")) == 1
   tab.click(css("[data-fare='2']"))
   expect text_of(tab, ".progress span") == "Fare 2 of 10 | Margin 9 cm"
   expect tab.count(css(".case-harp")) == 1 and tab.is_visible("Spot on!")
+  expect text_of(tab, ".cab.watched strong") == "XL"
   tab.press("1")
   tab.click("See your report")
   expect text_of(tab, ".receipt dd") == "10 of 10 | 0 | 0 | 1 cm"
