@@ -89,11 +89,11 @@ test "the meter runs for eight seconds, and a fare that times out is replaced" {
   wait(7500ms)
   expect text_of(tab, ".meter span") == "1 s"
   wait(1s)
+  expect text_of(tab, ".cab.watched strong") == "M"
   tab.press("2")
   wait(7s)
   expect text_of(tab, ".prompt > *")
     == "Time's up. | M was the one. This fare doesn't count, and you'll get another."
-  expect text_of(tab, ".cab.watched strong") == "M"
   tab.click("Next fare")
   expect text_of(tab, ".progress span, .meter span") == "Fare 1 of 10 | Margin 10 cm | 8 s"
   expect tab.attribute(css(".street"), "aria-label") != cabs

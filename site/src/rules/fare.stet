@@ -62,9 +62,7 @@ spec fn could_lose(spare: Length, shape: Shape, cab: Cab, way: [Pose]) -> Bool {
 }
 
 spec fn is_all_it_has(spare: Length, cab: Cab, snug: Cab) -> Bool {
-  cab.door - spare == snug.door
-    or cab.length - spare == snug.length
-    or cab.depth - spare == snug.depth
+  spare == min(min(cab.door - snug.door, cab.length - snug.length), cab.depth - snug.depth)
 }
 
 spec fn is_smaller(cab: Cab, other: Cab) -> Bool {
