@@ -33,7 +33,7 @@ Where the brief is silent, the page does this:
 - The world is flat, so a case can't be tilted. It has to end up wholly inside the cabin.
 - "Smallest" goes by the cabin, which grows in length and depth from S to XL. Doors don't follow that
   order, so a larger cab can fail where a smaller one works.
-- The margin is what the right cab has to spare, and the least by which an impossible one misses.
+- The margin is what the right cab has to spare, and no impossible one misses by less.
   "Spare" is measured around the stored maneuver, so a better one might leave a little more.
 - A fare that runs out of time isn't scored, and another takes its place at the same margin. The
   meter stops while the tab is hidden.
@@ -45,34 +45,61 @@ Where the brief is silent, the page does this:
 ## What's proved
 
 These hold for every `Fare` that can exist, because the check that makes one is proved to be enough.
+The claims have their own definitions. They share with the check only the walls, which have a claim of
+their own, and the limits on clearance and turning, which tests pin down.
 
-- **A way in** starts on the pavement and ends in the cabin. No point of the case comes within 2 mm
-  of a wall, at any stored pose or anywhere on the straight slide from one to the next. The walls
-  leave no gap but the doorway, and each pose places the case to the nearest millimeter.
-- **A reason** is about a piece of this very case, and no exact turn and move beats it. The circle
-  can't be centered in the doorway, the triangle can't get its middle corner through, and the two
-  ends can't both be in the cabin.
+- **A way in** starts with the whole case on the pavement and ends with all of it in the cabin, to
+  the nearest millimeter. No point of the case comes within 2 mm of a wall, at any stored pose or on
+  the straight slide from one to the next. The walls leave no gap but the doorway.
+- **A true turn** from each pose to the next touches nothing either. That rests on three limits: the
+  2 mm, about a degree between poses, and a case that reaches at most 2 m from its origin. Loosen one
+  too far and the proof fails.
+- **Spare room** is really there. With that much taken off the door, the length and the depth, the
+  cab still has a way in. The figure is exactly what it has over the fare's snug cab, which is the
+  tightest that the case is known to get into.
+- **A reason** is about a piece of this very case. The piece is no smaller than its figure, and the
+  cab has no more room than its figure. No exact turn and move beats it, and a cab that's ruled out
+  has no way in at all, by any list of poses.
 - **The answer** fits, no smaller cab does, and the cabs stand in order of size.
 
-It's also proved that a pick is "spot on" just when it's the answer, that it's "too optimistic" just
-when its cab is ruled out, and that the result never leans toward a mistake that wasn't made.
+These are proved too:
 
-One step is plain reasoning and not proof: a case that gets in must at some moment have that circle
-or that corner on the door's line.
+- A fare's margin is 10 cm, less 1 for each fare that's been answered. The answer has just that to
+  spare, and no cab fits or misses by less. A timeout adds nothing to the answers.
+- A fare's instrument, at the size that's recorded for drawing it, has the shape that was judged.
+- The film of a cab that fits holds that cab's stored way, and no film holds a step that touches a
+  wall. While the case is going in, is in or has jammed, it's at one of those poses. The door shuts
+  only on a cab that fits, at its last pose.
+- A pick is "spot on" just when it's the answer, and "too optimistic" just when its cab is ruled out.
+  A miss is scored by that cab's shortfall, or by the most spare room that was passed up, and counts
+  for at most 10 cm. The result never leans toward a mistake that wasn't made.
+
+### Where the proofs stop
+
+- The rules and the margin are checked on every fare as it's made. The proofs say that a fare which
+  passes is right, and not that any passes. If twenty tries in a row were refused, the page would
+  report an error.
+- "No way in" means none as defined above, with its 2 mm of clearance.
+- Nothing says that the snug cab is the tightest possible, so a case may have more room than is shown.
+- The claims are about calls that return. The prover assumes that `Instrument.case` does.
+- No claim reaches the SVG, or the floats that turn a pose into a place on the street.
 
 ## What's only tested
 
-- That a fare is always found, that its margins are as stated, and that the spare room is really
-  there. If twenty tries in a row were refused, the page would report an error.
-- That a case which truly turns between poses, and doesn't slide straight, touches nothing either.
-  This and the reasons are compared with a plain model in floats.
-- The small helpers that the claims share with the code, such as what counts as inside a cabin, and
-  the arithmetic behind the figures that a reason prints.
-- All that the page draws and says, the meter, and the names that it gives to packers. The walk
-  across the pavement to the start of a way, and the lift into a measuring position, are only
-  pictures and aren't checked for collisions.
+- That a fare is always found, that its nearest miss isn't much wider than the margin, and that the
+  answer turns up in every place.
+- That a film goes through its poses in order, skips no stretch, and jams no earlier than it must.
+  For one fare's four cabs, each frame of the case going in is read back from the page.
+- That the picture is what's judged. Every case's outline is within 0.2 mm of its shape at every
+  size. Over one shift with all nine cases, Chromium lays out each case, doorway, post, wall and floor
+  within 0.5 mm, and each reason's tapes lie across what they measure. Chromium's boxes leave out
+  strokes, so no test would notice a style that gave a shell or a post a thick outline.
+- All that the page says, the meter, and the names that it gives to packers.
 
-The tests play the sounds but can't hear them.
+Ways and reasons are also compared with a plain model in floats.
+
+The walk across the pavement to the start of a way, and the lift into a measuring position, are only
+pictures and aren't checked for collisions. The tests play the sounds but can't hear them.
 
 ## Where things are
 
