@@ -1,5 +1,5 @@
 import test_tabs { css, wait }
-import ./playing { click_cab, number_in, open_first_fare, open_shift, text_of }
+import ./playing { click_cab, number_in, open_first_fare, open_shift, point_in, text_of }
 
 with test_tabs
 
@@ -62,6 +62,16 @@ test "a cab can be picked by its key, or on the street" {
   if each(true, false) { tab.press("2") } else { tab.click(css(".bay[data-place='1'] .floor")) }
   wait(7s)
   expect tab.is_visible("Spot on!")
+}
+
+test "a click on the back of L picks L, though XL's headlights shine on it" {
+  set_time_limit(120s)
+  tab = open_first_fare()
+  tab.set_reduced_motion(true)
+  point_in(tab, tab.bounding_box(css(".bay[data-place='2'] .paint")), 0.93, 0.13)
+  tab.pointer_down()
+  tab.pointer_up()
+  expect text_of(tab, ".cab.watched strong") == "L"
 }
 
 test "only the first pick counts" {

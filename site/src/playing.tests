@@ -1,5 +1,5 @@
 // Steps that the page tests share.
-import test_tabs { BrowserTab, css, open_tab, wait }
+import test_tabs { BoundingBox, BrowserTab, css, open_tab, wait }
 import ./dispatch/lineup { Lineup }
 import ./dispatch/shift { Round, Shift }
 import ./rules/vector { Vector }
@@ -32,6 +32,12 @@ pub fn open_first_fare() -> BrowserTab {
 pub fn click_cab(tab: BrowserTab, letter: Str) {
   place = ["S", "M", "L", "XL"].find(letter) else panic("there's no cab {letter}")
   tab.click(css(".cab:nth-child({place + 1})"))
+}
+
+// Points at whatever is on top, at these shares of the way across and down a box on the screen.
+pub fn point_in(tab: BrowserTab, box: BoundingBox, across: F64, down: F64) {
+  page = tab.bounding_box(css("main"))
+  tab.point_at(css("main"), box.x + box.width * across - page.x, box.y + box.height * down - page.y)
 }
 
 pub fn text_of(tab: BrowserTab, selector: Str) -> Text { tab.texts(css(selector)).join(" | ") }
