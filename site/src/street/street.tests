@@ -1,7 +1,9 @@
 // Reads the picture back from the page, and holds it against the fare that was judged.
 import test_tabs { BoundingBox, BrowserTab, css, wait }
 import ../dispatch/shift { Shift }
-import ../playing { at_each_fare, click_cab, drawn_position, number_in, open_first_fare }
+import ../playing {
+  at_each_fare, click_cab, drawn_position, number_in, open_first_fare, play, point_in,
+}
 import ../rules/vector { Vector }
 import ./cast { best_way }
 import ./tracing { true_reach, worst_error }
@@ -162,4 +164,25 @@ test "every cab's doorway, wall and cabin are drawn as they're judged, with noth
       }
     }
   })
+}
+
+test "wherever the pointer is on a cab, it's that cab which would be picked" {
+  set_time_limit(120s)
+
+  // The cabs stand closest together at the tightest margin.
+  tab = open_first_fare()
+  if each(false, true) {
+    play(tab, "1 1 1 1 1 1 1 1 1")
+    wait(1s)
+  }
+
+  tab.set_reduced_motion(true)
+  for place, body in tab.bounding_boxes(css(".paint")) {
+    for across in [0.04, 0.12, 0.5, 0.88, 0.96] {
+      for down in [0.1, 0.5, 0.9] {
+        point_in(tab, body, across, down)
+        expect tab.attribute(css(".bay:hover"), "data-place") == "{place}"
+      }
+    }
+  }
 }
