@@ -12,3 +12,6 @@
 .post, .trim { fill: #1b1a22; }
 .sign rect { fill: var(--sign, #1b1a22); transition: fill 0.3s; }
 .sign text { fill: white; font: 800 230px var(--font-sans); text-anchor: middle; }
+
+/* A beam falls on the cab in front, and mustn't take that cab's clicks. */
+.beam { pointer-events: none; }
