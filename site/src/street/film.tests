@@ -1,7 +1,8 @@
 import random
 import ../dispatch/instruments { Instrument }
 import ../dispatch/lineup { line_up }
-import ../dispatch/shift { Shift }
+import ../dispatch/shift { Round, Shift }
+import ../rules/vector { Vector, center }
 
 test "a film starts where the case waits, and ends at the end of the stored way" {
   lineup = Shift(5).next_lineup()
@@ -50,5 +51,23 @@ test "at 60 frames a second, a film goes through its way in order and skips no s
       expect done < way.size - 1
       expect poses_reached(lineup.fare.shape, offer.cab, way[done..]) == 1
     }
+  }
+}
+
+// Where a point of the case is at this moment, in the frame of the cab in this place.
+fn seen_from(layout: Layout, place: Place, still: Still, point: Vector) -> Vector {
+  bay = layout.bay(place)
+  (still.case.apply(point) - bay.at).turned_by(Vector.at_angle(-bay.radians))
+}
+
+test "an alphorn isn't swung through the side of its cab as it's carried to the door" {
+  var shift = Shift(5)
+  for _ in 0..7 { shift.record(Round { lineup: shift.next_lineup(), pick: 0 }) }
+  lineup = shift.next_lineup()
+  still = Film(lineup, 0).at(0.56)
+  expect lineup.passenger.instrument == :alphorn and still.scene == :carrying
+  for disc in lineup.fare.shape.discs() {
+    at = seen_from(Layout(lineup.fare), 0, still, center(disc))
+    expect at.y + F64(disc.radius) < -50.0
   }
 }
