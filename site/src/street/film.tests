@@ -71,3 +71,29 @@ test "an alphorn isn't swung through the side of its cab as it's carried to the 
     expect at.y + F64(disc.radius) < -50.0
   }
 }
+
+// The stored way answers for the cab that's tried, from its first pose on. This covers the rest.
+test "until it's lifted, a case touches no cab on its walk, nor the far row on its way in" {
+  set_time_limit(120s)
+  (instrument, seed) = (each(Instrument.all), each(0..10))
+  var rng = random.stream(seed, Int(instrument))
+  lineup = line_up(instrument, 10 + 10 * seed, edit rng)
+  (layout, discs) = (Layout(lineup.fare), lineup.fare.shape.discs())
+  for place in 0..4 {
+    film = Film(lineup, place)
+    var before = film.at(0.0)
+    for hundredth in 0..=(film.climax() * 100.0).ceil().to_int_clamped() {
+      still = film.at(F64(hundredth) / 100.0)
+      rows: List<Place> = if still.scene == :carrying { [0, 3] } else { [3 - place] }
+      for row in rows {
+        expect discs.all(
+          disc => seen_from(layout, row, still, center(disc)).y + F64(disc.radius) < -50.0
+        )
+      }
+
+      // Nor does it get past anything by jumping.
+      expect (still.case.at - before.case.at).length() < 80.0
+      before = still
+    }
+  }
+}
