@@ -1,6 +1,7 @@
 // Where the case and its owner are.
 import math { pi }
 import ../dispatch/lineup { Lineup }
+import ../dispatch/outline { Outline }
 import ../rules/fare { Fare }
 import ../rules/shape { Pose }
 import ../rules/vector { Vector, center }
@@ -18,6 +19,13 @@ pub fn best_way(fare: Fare) -> List<Pose> {
 // The case waits on a slant, so that it can't simply be held up against a door.
 pub fn waiting_position(lineup: Lineup) -> Position {
   Position { at: Vector {}, radians: F64(lineup.passenger.slant).to_radians() }
+}
+
+// A long case that's turning would swing into the cabs, so it's held back from the curb.
+pub fn kept_on_pavement(case: Position, outline: Outline, curb: F64) -> Position {
+  reach = outline.turned(case.radians).heights()
+  y = case.at.y.clamp(-curb - reach.low, curb - reach.high)
+  Position { ..case, at: Vector { ..case.at, y } }
 }
 
 // Where the musician holds the case, in its own frame. That's behind the end that goes in last.

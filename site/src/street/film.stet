@@ -1,9 +1,10 @@
 // What happens when the case is tried in one cab, as a film that can be stopped at any time.
 import ../dispatch/lineup { Lineup }
+import ../dispatch/outline { Outline }
 import ../rules/fare { Fare, Place }
 import ../rules/shape { Pose }
 import ../rules/way { is_clear_step, poses_reached }
-import ./cast { best_way, waiting_position }
+import ./cast { best_way, kept_on_pavement, waiting_position }
 import ./exhibit { Exhibit, exhibit }
 import ./layout { Layout, Position, position }
 
@@ -25,6 +26,8 @@ pub type Film {
   pub readonly exhibit: Exhibit?,  // This is none if the cab fits.
   waiting: Position,
   bay: Position,
+  outline: Outline,
+  curb: F64,
 }
 
 pub fn Film.new(lineup: Lineup, place: Place) -> Film {
@@ -41,6 +44,7 @@ pub fn Film.new(lineup: Lineup, place: Place) -> Film {
   claim if tried.verdict is :ruled_out(reason) { result.exhibit?.reason == reason }
 
   (fare, offer) = (lineup.fare, lineup.fare.offers[place])
+  layout = Layout(fare)
   Film {
     place,
     poses: attempt(fare, place),
@@ -50,7 +54,9 @@ pub fn Film.new(lineup: Lineup, place: Place) -> Film {
       none
     },
     waiting: waiting_position(lineup),
-    bay: Layout(fare).bay(place),
+    bay: layout.bay(place),
+    outline: Outline(fare.shape, 0.0),
+    curb: layout.curb,
   }
 }
 
@@ -84,7 +90,7 @@ pub fn Film.at(self, seconds: F64) -> Still {
 
   if seconds < carrying_seconds {
     case = @waiting.toward(@case_at(0), eased(seconds / carrying_seconds))
-    return Still { scene: :carrying, case, poses_done: 0 }
+    return Still { scene: :carrying, case: kept_on_pavement(case, @outline, @curb), poses_done: 0 }
   }
 
   // Only poses that were checked are drawn. They're too close together to need anything between.
