@@ -126,6 +126,14 @@ test "the next fare is tighter" {
   expect text_of(tab, ".progress span") == "Fare 2 of 10 | Margin 9 cm"
 }
 
+test "a double click on Skip ahead doesn't run on past the verdict" {
+  set_time_limit(120s)
+  tab = open_first_fare()
+  tab.press("1")
+  tab.double_click("Skip ahead")
+  expect text_of(tab, ".prompt h2") == "Too optimistic."
+}
+
 test "holding Enter doesn't run on from the verdict to the next fare" {
   tab = open_first_fare()
   tab.press("2")
