@@ -1,5 +1,5 @@
-import test_tabs { css, wait }
-import ./playing { click_cab, number_in, open_first_fare, open_shift, point_in, text_of }
+import test_tabs { BrowserTab, css, open_blank_tab, wait }
+import ./playing { click_cab, number_in, open_first_fare, open_shift, play, point_in, text_of }
 
 with test_tabs
 
@@ -132,6 +132,45 @@ test "a double click on Skip ahead doesn't run on past the verdict" {
   tab.press("1")
   tab.double_click("Skip ahead")
   expect text_of(tab, ".prompt h2") == "Too optimistic."
+}
+
+fn press_twice(tab: BrowserTab, target: Str, is_touch: Bool) {
+  wait(1s)
+  if not is_touch { return tab.double_click(target) }
+  tab.hover(target)
+  box = tab.bounding_box(target)
+  for _ in 0..2 {
+    tab.finger_down(css("main"), box.x + box.width / 2.0, box.y + box.height * 0.7)
+    tab.finger_up()
+    wait(100ms)
+  }
+}
+
+test "someone who presses everything twice sees every screen of a shift" {
+  set_time_limit(120s)
+  is_touch = each(false, true)
+  tab = open_blank_tab()
+  if is_touch { tab.add_touch_screen() }
+
+  // At this size, Play a new shift turns up where See your report was.
+  tab.resize(1280, 530)
+  tab.visit("/?shift=5")
+  tab.store(:local, "settings", `{"is_muted": true}`)
+  tab.set_frame_rate(10)
+  press_twice(tab, "Hail a cab", is_touch)
+  for fare in [1, 10] {
+    if fare == 10 { play(tab, "4 3 3 4 3 4 1 4") }
+    expect text_of(tab, ".count, .meter span") == "Fare {fare} of 10 | 8 s"
+    press_twice(tab, css(".cab:nth-child(2)"), is_touch)
+    expect text_of(tab, ".prompt p") == "Easy does it…"
+    press_twice(tab, "Skip ahead", is_touch)
+    expect text_of(tab, ".prompt h2") == "Spot on!"
+    press_twice(tab, css(".onward"), is_touch)
+  }
+
+  expect tab.is_visible("Human tape measure")
+  press_twice(tab, css("[data-fare='2']"), is_touch)
+  expect text_of(tab, ".count, .cab.watched strong") == "Fare 2 of 10 | XL"
 }
 
 test "holding Enter doesn't run on from the verdict to the next fare" {
