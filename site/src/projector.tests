@@ -15,7 +15,7 @@ test "nothing gives the verdict away until the case is in, or has jammed" {
   expect tab.count(css(".fits, .fails, .spot-on, .hopeful, .details, .controls")) == 0
   wait(4s)
   expect tab.count(css(".bay.fits")) == 2 and tab.count(css(".bay.fails")) == 2
-  expect tab.count(css(".spot-on, .hopeful")) == 1
+  expect tab.count(css(".spot-on, .hopeful")) == 1 and tab.is_focused("Next fare")
 }
 
 test "skipping ahead gives the verdict at once, with the door shut on a case that fits" {

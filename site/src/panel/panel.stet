@@ -15,7 +15,14 @@ pub view FarePanel() {
     for place, _ in game.lineup.fare.offers key place { <CabButton place={place}/> }
   </div>
   if game.phase is :reviewing(_) {
-    <button class="onward" class.quiet={not game.is_revealed} autofocus on.click={game.go_on()}>
+    // The key makes this a new button at the verdict, so Stet drops the rest of a double click.
+    <button
+      key={game.is_revealed}
+      class="onward"
+      class.quiet={not game.is_revealed}
+      autofocus
+      on.click={game.go_on()}
+    >
       if not game.is_revealed {
         "Skip ahead"
       } else if game.shift.is_over() {

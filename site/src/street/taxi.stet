@@ -14,7 +14,11 @@ pub view Taxi(cab: Cab, sign: Str, is_turned: Bool, shut: F64) {
 
   <g class="taxi">
     for i, y in [150.0, @depth - 150.0] key i {
-      <path class="beam" fill="url(#beam)" d="M {60.0 - nose} {y - 70.0} l -900 -130 v 400 l 900 -130 Z"/>
+      <path
+        class="beam"
+        fill="url(#beam)"
+        d="M {60.0 - nose} {y - 70.0} l -900 -130 v 400 l 900 -130 Z"
+      />
     }
     <rect
       class="shadow"
