@@ -194,6 +194,14 @@ test "on a phone, the street, the cabs and the meter are all in view at once" {
   expect not tab.overflows_horizontally(css("html"))
 }
 
+test "on a phone whose browser takes some of the screen, the meter is still in view" {
+  set_time_limit(120s)
+  tab = open_first_fare()
+  tab.resize(375, 553)
+  meter = tab.bounding_box(css(".meter"))
+  expect meter.y + meter.height <= 553.0
+}
+
 test "random play breaks nothing" {
   set_time_limit(120s)
   tab = open_first_fare()
