@@ -202,6 +202,38 @@ test "on a phone whose browser takes some of the screen, the meter is still in v
   expect meter.y + meter.height <= 553.0
 }
 
+fn is_in_view(tab: BrowserTab, selector: Str, width: Int, height: Int) -> Bool {
+  tab.bounding_boxes(css(selector)).all(box => {
+    box.x >= 0.0
+      and box.x + box.width <= F64(width) + 0.5
+      and box.y >= 0.0
+      and box.y + box.height <= F64(height) + 0.5
+  })
+}
+
+test "in any window, a fare is asked and answered with no scrolling, and no cab's button moves" {
+  set_time_limit(120s)
+
+  // The seventh fare has the longest question, and a timeout has the longest verdict.
+  tab = open_first_fare()
+  play(tab, "1 1 1 1 1 1")
+  for (width, height) in [
+    (320, 500), (375, 553), (390, 664), (360, 720), (430, 721), (760, 900),
+    (568, 280), (667, 330), (844, 340), (844, 400), (844, 401), (932, 430), (1024, 520),
+    (1024, 521),
+  ] {
+    tab.resize(width, height)
+    expect text_of(tab, ".prompt h2") == "Will the contrabass balalaika fit?"
+    expect is_in_view(tab, "header, .street, .progress, .prompt, .cab, .meter", width, height)
+    cabs = tab.bounding_boxes(css(".cab"))
+    wait(10s)
+    expect is_in_view(tab, "header, .street, .progress, .prompt, .cab, .onward", width, height)
+    expect tab.bounding_boxes(css(".cab")) == cabs
+    expect not tab.overflows_horizontally(css(".rank"))
+    tab.click("Next fare")
+  }
+}
+
 test "random play breaks nothing" {
   set_time_limit(120s)
   tab = open_first_fare()
