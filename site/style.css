@@ -79,8 +79,16 @@ button.onward:hover { filter: brightness(1.1); }
 
   main > header { padding: 0.8rem 0.5rem 0 1rem; }
   h1 { font-size: 1.05rem; }
-  .stage { height: min(84vw, 52dvh); }
+
+  /* The street leaves room for the panel, as far down as the meter or the button in its place. */
+  .stage { height: max(12rem, min(84vw, 52dvh, 100dvh - var(--needed, 24.5rem))); }
   .panel { gap: 0.6rem; padding: 0.7rem 1rem 1rem; overflow: visible; }
+}
+
+/* The panel is at its shortest here. panel.css has the same condition. */
+@media (max-width: 760px) and (max-height: 720px) and (orientation: portrait), (max-height: 400px) {
+  main { --needed: 18.5rem; }
+  button.onward { height: 2.75rem; }
 }
 
 /* Toasts keep clear of the panel's buttons. */

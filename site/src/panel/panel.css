@@ -70,3 +70,14 @@
   .tag { left: 0.3rem; padding: 0 0.35rem; font-size: 0.56rem; line-height: 0.9rem; }
   .cab strong { font-size: 1.3rem; }
 }
+
+/* The cabs' buttons go in one row, so that the meter stays in view. style.css has the same condition. */
+@media (max-width: 760px) and (max-height: 720px) and (orientation: portrait), (max-height: 400px) {
+  .prompt { min-height: 4.1rem; gap: 0.2rem; }
+  .prompt h2 { font-size: 1.15rem; }
+  .prompt p { font-size: 0.85rem; line-height: 1.3; }
+  .rank { grid-template-columns: repeat(4, minmax(0, 1fr)); gap: 0.35rem; }
+  .cab { padding: 0; white-space: normal; }
+  .cab small { font-size: 0.7rem; line-height: 1.1; }
+  .tag { left: 50%; padding: 0 0.25rem; letter-spacing: 0; white-space: nowrap; translate: -50%; }
+}
