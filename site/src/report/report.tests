@@ -85,3 +85,11 @@ test "on a phone, a fare from far down the report is watched from the top of the
   wait(1s)
   expect tab.bounding_box(css(".street")).y >= 0.0
 }
+
+test "in a short window, the packer's name isn't printed over the dial" {
+  set_time_limit(120s)
+  tab = finish("1 4 1 3 4 3 3 2 4 4")
+  tab.resize(844, 340)
+  dial = tab.bounding_box(css(".dial"))
+  expect dial.y + dial.height <= tab.bounding_box(css("hgroup")).y
+}
