@@ -1,5 +1,7 @@
 import test_tabs { BrowserTab, css, open_blank_tab, wait }
-import ./playing { click_cab, number_in, open_first_fare, open_shift, play, point_in, text_of }
+import ./playing {
+  click_cab, number_in, open_first_fare, open_shift, play, point_in, text_of, window_sizes,
+}
 
 with test_tabs
 
@@ -217,11 +219,7 @@ test "in any window, a fare is asked and answered with no scrolling, and no cab'
   // The seventh fare has the longest question, and a timeout has the longest verdict.
   tab = open_first_fare()
   play(tab, "1 1 1 1 1 1")
-  for (width, height) in [
-    (320, 500), (375, 553), (390, 664), (360, 720), (430, 721), (760, 900),
-    (568, 280), (667, 330), (844, 340), (844, 400), (844, 401), (932, 430), (1024, 520),
-    (1024, 521),
-  ] {
+  for (width, height) in window_sizes {
     tab.resize(width, height)
     expect text_of(tab, ".prompt h2") == "Will the contrabass balalaika fit?"
     expect is_in_view(tab, "header, .street, .progress, .prompt, .cab, .meter", width, height)

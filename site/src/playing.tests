@@ -22,6 +22,12 @@ pub fn open_muted(address: Str) -> BrowserTab {
   tab
 }
 
+// Phones held both ways and short laptop windows, on both sides of each break in the styles.
+pub const window_sizes: List<(Int, Int)> = [
+  (320, 500), (375, 553), (390, 664), (360, 720), (430, 721), (760, 900), (568, 280), (667, 330),
+  (844, 340), (844, 400), (844, 401), (932, 430), (1024, 520), (1024, 521),
+]
+
 pub fn open_first_fare() -> BrowserTab {
   tab = open_shift()
   tab.click("Hail a cab")

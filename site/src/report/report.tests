@@ -1,5 +1,5 @@
 import test_tabs { BrowserTab, css, wait }
-import ../playing { open_first_fare, play, text_of }
+import ../playing { open_first_fare, play, text_of, window_sizes }
 
 with test_tabs
 
@@ -92,4 +92,19 @@ test "in a short window, the packer's name isn't printed over the dial" {
   tab.resize(844, 340)
   dial = tab.bounding_box(css(".dial"))
   expect dial.y + dial.height <= tab.bounding_box(css("hgroup")).y
+}
+
+test "in any window, no part of the report lies over another, or is out of reach" {
+  set_time_limit(120s)
+  tab = finish("1 4 1 3 4 3 3 2 4 4")
+  for (width, height) in window_sizes {
+    tab.resize(width, height)
+    for column in [".report > *", ".panel > *"] {
+      parts = tab.bounding_boxes(css(column))
+      for i in 1..parts.size { expect parts[i - 1].y + parts[i - 1].height <= parts[i].y }
+    }
+
+    expect not tab.overflows_horizontally(css("html"))
+    for target in [css("[data-fare='10']"), "Play a new shift", css(".dial")] { tab.hover(target) }
+  }
 }
