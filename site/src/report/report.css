@@ -1,6 +1,7 @@
 .report {
   grid-area: stage;
   display: grid;
+  grid-auto-rows: max-content;
   align-content: safe center;
   justify-items: center;
   gap: 1.1rem;
@@ -53,7 +54,6 @@ li { margin: 0; }
 .receipt dd { margin: 0; color: var(--tone, white); font-size: 1rem; font-weight: 700; }
 .small-print { margin: 0; color: var(--muted-foreground); font-size: 0.85rem; }
 
-/* This stays well away from the button that led here, so that a double click can't lose the report. */
 .again { margin-top: auto; }
 
 @media (max-width: 760px) {
