@@ -33,6 +33,14 @@ test "someone who can't see the street is told the same figures" {
       + " Cab XL: door 92 cm, cabin 220 × 158 cm."
 }
 
+test "someone who can't see a winding case is told its whole width" {
+  tab = open_first_fare()
+  play(tab, "1 1 1")
+  expect (tab.attribute(css(".street"), "aria-label") else "").starts_with(
+    "The contrabass serpent, about 186 cm long and 69 cm wide."
+  )
+}
+
 test "the case is drawn at the size that it's judged by" {
   // These are the arcs round the bass's body, which is 70 cm across, and round its scroll.
   outline = open_first_fare().attribute(css(".shell"), "d") else ""
