@@ -1,5 +1,8 @@
 // Reads the picture back from the page, and holds it against the fare that was judged.
+import random
 import test_tabs { BoundingBox, BrowserTab, css, wait }
+import ../dispatch/instruments { Instrument }
+import ../dispatch/lineup { line_up }
 import ../dispatch/shift { Shift }
 import ../playing {
   at_each_fare, click_cab, drawn_position, number_in, open_first_fare, play, point_in,
@@ -185,4 +188,22 @@ test "wherever the pointer is on a cab, it's that cab which would be picked" {
       }
     }
   }
+}
+
+// How far the case reaches from one side to the other, in whole centimeters.
+fn breadth_in_cm(shape: Shape, along: Vector) -> Int {
+  mm = [along, -along].sum(
+    out => shape.parts.map(part => true_reach(part, out)).max() else panic("a case has parts")
+  )
+  (mm / 10.0).floor().to_int_clamped()
+}
+
+test "every case is described with the length and the width that it's drawn with" {
+  instrument = each(Instrument.all)
+  var rng = random.stream(each(0..3), Int(instrument))
+  lineup = line_up(instrument, 50, edit rng)
+  shape = lineup.fare.shape
+  (long, wide) = (breadth_in_cm(shape, Vector { x: 1.0 }), breadth_in_cm(shape, Vector { y: 1.0 }))
+  expect description(lineup)
+    .starts_with("The {instrument.title}, about {long} cm long and {wide} cm wide.")
 }
