@@ -28,12 +28,14 @@ test "each cab is drawn at the size that it's judged by" {
 
 test "someone who can't see the street is told the same figures" {
   expect open_first_fare().attribute(css(".street"), "aria-label")
-    == "The double bass, about 184 cm long and 70 cm wide. Cab S: door 88 cm, cabin 148 × 122 cm."
+    == "The double bass, about 184 cm long and 70 cm wide."
+      + " Its bulkiest piece is 70 cm across at its narrowest."
+      + " Cab S: door 88 cm, cabin 148 × 122 cm."
       + " Cab M: door 85 cm, cabin 172 × 134 cm. Cab L: door 60 cm, cabin 196 × 146 cm."
       + " Cab XL: door 92 cm, cabin 220 × 158 cm."
 }
 
-test "someone who can't see a winding case is told its whole width" {
+test "someone who can't see a winding case is told its whole width, and its girth" {
   tab = open_first_fare()
   play(tab, "1 1 1")
   expect (tab.attribute(css(".street"), "aria-label") else "").starts_with(

@@ -37,6 +37,13 @@ pub fn Shape.length(self) -> Int {
     - (discs.map(it => it.x - it.radius).min() else 0)
 }
 
+// From side to side along its own y axis.
+pub fn Shape.width(self) -> Int {
+  discs = @discs()
+  (discs.map(it => it.y + it.radius).max() else 0)
+    - (discs.map(it => it.y - it.radius).min() else 0)
+}
+
 // A cosine or a sine of 1 is stored as this.
 pub const unit = 10_000
 

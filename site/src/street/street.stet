@@ -115,7 +115,9 @@ view Trail(shape: Shape, poses: [Pose], done: Size) {
 // For someone who can't see the picture, this has the figures that could be judged from it.
 fn description(lineup: Lineup) -> Text {
   shape = lineup.fare.shape
-  var text = "The {lineup.passenger.instrument.title}, about {cm(shape.length() / 10 * 10)} long and {cm(girth(shape))} wide."
+  (long, wide) = (cm(shape.length() / 10 * 10), cm(shape.width() / 10 * 10))
+  var text = "The {lineup.passenger.instrument.title}, about {long} long and {wide} wide."
+  text.add(" Its bulkiest piece is {cm(girth(shape))} across at its narrowest.")
   for place, offer in lineup.fare.offers {
     text.add(" Cab {letter(place)}: {cab_figures(offer.cab)}.")
   }
