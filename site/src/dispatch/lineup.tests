@@ -144,3 +144,23 @@ test "in a plain model, a cab that's ruled out is too small at every angle" {
     expect never_lies_flat or is_always_wider
   }
 }
+
+// The claims would allow any two discs, and any figure that isn't too large.
+test "in a plain model, the length that's given as from end to end is the case's longest" {
+  set_time_limit(120s)
+  instrument = each(Instrument.all.filter(it => it.pinch != :door))
+  var rng = random.new(1)
+  fare = propose(Passenger { instrument }, each(10, 100), 3, edit rng) else panic("no fare")
+  discs = fare.shape.discs()
+  longest = List.filled_by(1800, tenths => breadth(discs, (F64(tenths) / 10.0).to_radians())).max()
+    else panic("there are angles")
+  lengths = fare.offers.filter_map(offer => {
+    if offer.verdict is :ruled_out(reason) and reason.gauge is :span(_, _) {
+      reason.needs
+    } else {
+      none
+    }
+  })
+
+  expect not lengths.is_empty() and lengths.all(it => -0.01 <= longest - F64(it) < 10.0)
+}
