@@ -17,6 +17,22 @@ in Chromium. It needs Node 22.15 or later to build.
     stet test           # runs the tests
     stet release        # writes the site to site/dist
 
+## Questions for the owner
+
+The brief doesn't settle these.
+
+1. **Should a reload keep the shift?** It loses one that's under way, and a finished report too. So
+   does a phone that drops the tab while the challenge is being sent. The picks could be saved.
+2. **Should a friend's link follow the sender's timeouts?** It gives the fares as they were first
+   offered, so after a timeout the two players are scored on different cabs for that fare, though
+   the page says "the same fares". The link could carry the timeouts.
+3. **Should "spare" say "at least"?** It's measured around the stored maneuver. At a case's usual
+   size, that needs 1 to 5 cm more than the simple measurement does, so a better maneuver might
+   leave up to that much more. If so, the last fares are looser than their margin, and caution is
+   undercounted. No cab's label of fitting or not depends on it.
+4. **Should Next fare wait a moment after the verdict?** It takes the place of Skip ahead, so one
+   late click or Enter goes on to the next fare. A pause would stop that, and slow a quick player.
+
 ## The rules that it keeps
 
 1. Every cab that's labeled possible has a stored, collision-free way in.
@@ -34,13 +50,12 @@ Where the brief is silent, the page does this:
 - "Smallest" goes by the cabin, which grows in length and depth from S to XL. Doors don't follow that
   order, so a larger cab can fail where a smaller one works.
 - The margin is what the right cab has to spare, and no impossible one misses by less.
-  "Spare" is measured around the stored maneuver, so a better one might leave a little more.
 - A fare that runs out of time isn't scored, and another takes its place at the same margin. The
   meter stops while the tab is hidden.
 - Picking a cab that's too small counts its shortfall as optimism. Passing up a cab that fits counts
   its spare room as caution. The result is the average over ten fares, with no miss counting for
   more than 10 cm.
-- The browser keeps the sound and meter settings. A reload loses the shift that's under way.
+- The browser keeps the sound and meter settings, and nothing else.
 
 ## What's proved
 
@@ -67,8 +82,8 @@ These are proved too:
 - A fare's margin is 10 cm, less 1 for each fare that's been answered. The answer has just that to
   spare, and no cab fits or misses by less. A timeout adds nothing to the answers.
 - A fare's instrument, at the size that's recorded for drawing it, has the shape that was judged.
-- The film of a cab that fits holds that cab's stored way, and no film holds a step that touches a
-  wall. While the case is going in, is in or has jammed, it's at one of those poses. The door shuts
+- The film of a cab that fits holds that cab's stored way, and no step between a film's poses touches
+  a wall. While the case is going in, is in or has jammed, it's at one of those poses. The door shuts
   only on a cab that fits, at its last pose.
 - A pick is "spot on" just when it's the answer, and "too optimistic" just when its cab is ruled out.
   A miss is scored by that cab's shortfall, or by the most spare room that was passed up, and counts
@@ -81,6 +96,8 @@ These are proved too:
   report an error.
 - "No way in" means none as defined above, with its 2 mm of clearance.
 - Nothing says that the snug cab is the tightest possible, so a case may have more room than is shown.
+- A reason's figures are only proved to err in the cab's favor, so a shortfall is a least value.
+- The claim on a miss takes its 10 cm from the code, and a test pins that down.
 - The claims are about calls that return. The prover assumes that `Instrument.case` does.
 - No claim reaches the SVG, or the floats that turn a pose into a place on the street.
 
@@ -90,16 +107,21 @@ These are proved too:
   answer turns up in every place.
 - That a film goes through its poses in order, skips no stretch, and jams no earlier than it must.
   For one fare's four cabs, each frame of the case going in is read back from the page.
+- That the case touches no cab on its walk to the start of a way, nor the far row on its way in.
+- That a reason's figures are within a centimeter of what they measure.
 - That the picture is what's judged. Every case's outline is within 0.2 mm of its shape at every
   size. Over one shift with all nine cases, Chromium lays out each case, doorway, post, wall and floor
   within 0.5 mm, and each reason's tapes lie across what they measure. Chromium's boxes leave out
   strokes, so no test would notice a style that gave a shell or a post a thick outline.
+- That a click on a cab picks that cab, and that a double click or tap goes on by only one screen.
+- That a fare needs no scrolling and the report doesn't overlap, in fourteen windows down to
+  320 by 500 and 568 by 280.
 - All that the page says, the meter, and the names that it gives to packers.
 
 Ways and reasons are also compared with a plain model in floats.
 
-The walk across the pavement to the start of a way, and the lift into a measuring position, are only
-pictures and aren't checked for collisions. The tests play the sounds but can't hear them.
+A case that has jammed is drawn faintly and lifted over the walls to be measured, so that isn't
+checked for collisions. The tests play the sounds but can't hear them.
 
 ## Where things are
 
