@@ -26,11 +26,7 @@ The brief doesn't settle these.
 2. **Should a friend's link follow the sender's timeouts?** It gives the fares as they were first
    offered, so after a timeout the two players are scored on different cabs for that fare, though
    the page says "the same fares". The link could carry the timeouts.
-3. **Should "spare" say "at least"?** It's measured around the stored maneuver. At a case's usual
-   size, that needs 1 to 5 cm more than the simple measurement does, so a better maneuver might
-   leave up to that much more. If so, the last fares are looser than their margin, and caution is
-   undercounted. No cab's label of fitting or not depends on it.
-4. **Should Next fare wait a moment after the verdict?** It takes the place of Skip ahead, so one
+3. **Should Next fare wait a moment after the verdict?** It takes the place of Skip ahead, so one
    late click or Enter goes on to the next fare. A pause would stop that, and slow a quick player.
 
 ## The rules that it keeps
@@ -50,6 +46,10 @@ Where the brief is silent, the page does this:
 - "Smallest" goes by the cabin, which grows in length and depth from S to XL. Doors don't follow that
   order, so a larger cab can fail where a smaller one works.
 - The margin is what the right cab has to spare, and no impossible one misses by less.
+- Spare room is a least value, and the sentence under a cab says "at least". It's measured around
+  the stored maneuver, and at a case's usual size a better one might leave up to 1 to 5 cm more. The
+  buttons and the scoring use the figure as it stands.
+- A case that has jammed is drawn faintly, and lifted over the walls to be measured.
 - A fare that runs out of time isn't scored, and another takes its place at the same margin. The
   meter stops while the tab is hidden.
 - Picking a cab that's too small counts its shortfall as optimism. Passing up a cab that fits counts
@@ -120,8 +120,7 @@ These are proved too:
 
 Ways and reasons are also compared with a plain model in floats.
 
-A case that has jammed is drawn faintly and lifted over the walls to be measured, so that isn't
-checked for collisions. The tests play the sounds but can't hear them.
+The lift of a jammed case isn't checked for collisions. The tests play the sounds but can't hear them.
 
 ## Where things are
 

@@ -34,8 +34,18 @@ test "any other cab can be watched afterward, which leaves the verdict as it was
   click_cab(tab, "XL")
   expect text_of(tab, ".details h3") == "Cab XL door 92 cm, cabin 220 × 158 cm"
   expect text_of(tab, ".why")
-    == "It turns in without touching a thing, and would still do so if the door and the cabin were 21 cm smaller."
+    == "It turns in without touching a thing, with at least 21 cm to spare: it would still do so if the door and the cabin were that much smaller."
   expect tab.is_visible("Too optimistic.") and tab.count(css(".progress .waiting")) == 9
+}
+
+test "the sentence under a cab gives its spare room as a least value, and its button doesn't" {
+  tab = open_first_fare()
+  click_cab(tab, "M")
+  tab.click("Skip ahead")
+  expect text_of(tab, ".details h3") == "Cab M door 85 cm, cabin 172 × 134 cm"
+  expect text_of(tab, ".why")
+    == "It turns in without touching a thing, with at least 10 cm to spare: it would still do so if the door and the cabin were that much smaller."
+  expect text_of(tab, ".cab.watched small") == "Fits, 10 cm spare"
 }
 
 test "a film can be wound back, paused and played again" {

@@ -49,7 +49,7 @@ pub fn label(verdict: Verdict) -> Text {
 
 pub fn explanation(verdict: Verdict) -> Text {
   reason = match verdict {
-    :fits(_, spare) => return "It turns in without touching a thing, and would still do so if the door and the cabin were {cm(spare)} smaller."
+    :fits(_, spare) => return "It turns in without touching a thing, with at least {cm(spare)} to spare: it would still do so if the door and the cabin were that much smaller."
     :ruled_out(it) => it
   }
 
