@@ -1,4 +1,4 @@
-import test_tabs { BrowserTab, css, open_blank_tab, wait }
+import test_tabs { BrowserTab, becomes_true, css, open_blank_tab, wait }
 import ./playing {
   click_cab, number_in, open_first_fare, open_shift, play, point_in, text_of, window_sizes,
 }
@@ -144,6 +144,19 @@ test "a double click on Skip ahead doesn't run on past the verdict" {
   tab.press("1")
   tab.double_click("Skip ahead")
   expect text_of(tab, ".prompt h2") == "Too optimistic."
+}
+
+test "a late click or Enter that was meant for Skip ahead doesn't lose the verdict" {
+  is_click = each(true, false)
+  tab = open_first_fare()
+  tab.press("1")
+  expect becomes_true(7s, () => tab.is_visible("Too optimistic."))
+  wait(100ms)
+  if is_click { tab.click("Next fare") } else { tab.press("enter") }
+  expect text_of(tab, ".count, .prompt h2") == "Fare 1 of 10 | Too optimistic."
+  wait(500ms)
+  if is_click { tab.click("Next fare") } else { tab.press("enter") }
+  expect text_of(tab, ".count, .prompt h2") == "Fare 2 of 10 | Will the harp fit?"
 }
 
 fn press_twice(tab: BrowserTab, target: Str, is_touch: Bool) {
