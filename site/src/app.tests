@@ -159,6 +159,59 @@ test "a late click or Enter that was meant for Skip ahead doesn't lose the verdi
   expect text_of(tab, ".count, .prompt h2") == "Fare 2 of 10 | Will the harp fit?"
 }
 
+type Press = click | tap | enter | space
+
+fn press_onward(tab: BrowserTab, press: Press) {
+  match press {
+    :click => tab.click(css(".onward"))
+    :tap => tab.tap(css(".onward"))
+    :enter | :space => tab.press(press.name)
+  }
+}
+
+test "every verdict that comes by itself stays for half a second, however it's pressed" {
+  set_time_limit(120s)
+  tab = open_first_fare()
+  for round in 0..10 {
+    tab.press("{1 + round % 4}")
+    expect becomes_true(7s, () => tab.count(css(".details")) == 1)
+    verdict = text_of(tab, ".count, .prompt > *")
+    for pause in [0ms, 200ms, 200ms] {
+      wait(pause)
+      for press in Press.all {
+        press_onward(tab, press)
+        expect text_of(tab, ".count, .prompt > *") == verdict
+        expect tab.is_focused(if round < 9 { "Next fare" } else { "See your report" })
+      }
+    }
+
+    wait(150ms)
+    press_onward(tab, Press.all[round % 4])
+    expect tab.count(css(if round < 9 { ".meter" } else { ".report" })) == 1
+    wait(1s)
+  }
+}
+
+test "there's no wait after Skip ahead, or in a film that comes after the verdict" {
+  tab = open_first_fare()
+  match each("skipped", "another cab", "timed out") {
+    "skipped" => {
+      tab.press("1")
+      tab.click("Skip ahead")
+    }
+    "another cab" => {
+      tab.press("1")
+      tab.click("Skip ahead")
+      tab.press("2")
+      expect becomes_true(7s, () => tab.count(css(".door:not([width='0'])")) == 1)
+    }
+    else => expect becomes_true(15s, () => tab.count(css(".door:not([width='0'])")) == 1)
+  }
+
+  tab.click("Next fare")
+  expect tab.count(css(".meter")) == 1
+}
+
 fn press_twice(tab: BrowserTab, target: Str, is_touch: Bool) {
   wait(1s)
   if not is_touch { return tab.double_click(target) }
