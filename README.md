@@ -26,8 +26,6 @@ The brief doesn't settle these.
 2. **Should a friend's link follow the sender's timeouts?** It gives the fares as they were first
    offered, so after a timeout the two players are scored on different cabs for that fare, though
    the page says "the same fares". The link could carry the timeouts.
-3. **Should Next fare wait a moment after the verdict?** It takes the place of Skip ahead, so one
-   late click or Enter goes on to the next fare. A pause would stop that, and slow a quick player.
 
 ## The rules that it keeps
 
@@ -50,6 +48,9 @@ Where the brief is silent, the page does this:
   the stored maneuver, and at a case's usual size a better one might leave up to 1 to 5 cm more. The
   buttons and the scoring use the figure as it stands.
 - A case that has jammed is drawn faintly, and lifted over the walls to be measured.
+- When a film reaches its verdict by itself, Next fare and See your report ignore clicks, taps and
+  keys for half a second, and keep the focus. There's no wait after Skip ahead or a timeout, nor for
+  someone who has asked for less motion, whose pick brings the verdict at once.
 - A fare that runs out of time isn't scored, and another takes its place at the same margin. The
   meter stops while the tab is hidden.
 - Picking a cab that's too small counts its shortfall as optimism. Passing up a cab that fits counts
@@ -114,6 +115,7 @@ These are proved too:
   within 0.5 mm, and each reason's tapes lie across what they measure. Chromium's boxes leave out
   strokes, so no test would notice a style that gave a shell or a post a thick outline.
 - That a click on a cab picks that cab, and that a double click or tap goes on by only one screen.
+- The half second after a verdict.
 - That a fare needs no scrolling and the report doesn't overlap, in fourteen windows down to
   320 by 500 and 568 by 280.
 - All that the page says, the meter, and the names that it gives to packers.

@@ -25,9 +25,7 @@ pub var arrivals = 0
 
 pub var seconds_left = 0.0
 
-// After a timeout there's no suspense to keep.
-pub live is_revealed =
-  @phase == :reviewing(none) or (@phase is :reviewing(_) and projector.has_told)
+pub live is_revealed = @phase is :reviewing(_) and projector.has_told
 
 // A friend's link names the shift that they played.
 pub fn linked_number() -> ShiftNumber? { ShiftNumber.of(try (try router.query("shift")).to_int()) }
@@ -40,7 +38,7 @@ pub fn start() {
 }
 
 pub fn go_on() {
-  if @phase is not :reviewing(_) { return }
+  if @phase is not :reviewing(_) or projector.has_just_told { return }
   if not @is_revealed { return projector.skip_to_end() }
   if @shift.is_over() { @phase = :finished } else { call_cabs() }
 }
@@ -99,5 +97,6 @@ task run_meter {
 
   @shift.time_out()
   projector.show(@lineup, @lineup.fare.answer)
+  projector.tell()  // There's no suspense to keep.
   @phase = :reviewing(none)
 }

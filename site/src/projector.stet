@@ -4,13 +4,19 @@ import ./frames { next_tick, prefers_stillness }
 import ./rules/fare { Place }
 import ./street/film { Film }
 
+// Next fare takes the place of Skip ahead, so for this long a press may have been meant for that.
+const reaction_time = 500ms
+
 pub var film: Film? = none
 pub var seconds = 0.0
 pub var is_playing = false
 
-// Whether a film has reached its climax since the street was cleared. Until then, the page keeps
-// the verdict to itself.
+// Whether the verdict is out. The page keeps it to itself from when the street is cleared until a
+// film reaches its climax, or there's a call of `tell`.
 pub var has_told = false
+
+// Whether a film has only just given the verdict, and by itself.
+pub var has_just_told = false
 
 pub fn show(lineup: Lineup, place: Place) {
   @film = Film(lineup, place)
@@ -18,6 +24,8 @@ pub fn show(lineup: Lineup, place: Place) {
   @is_playing = true
   if prefers_stillness() { skip_to_end() }
 }
+
+pub fn tell() { @has_told = true }
 
 pub fn clear() {
   @film = none
@@ -56,6 +64,15 @@ task roll {
   var last = await Window.next_frame()
   loop {
     passed = await next_tick(edit last)
+    was_secret = not @has_told
     move_to(@seconds + passed)
+    if was_secret and @has_told { @has_just_told = true }
   }
+}
+
+task let_it_sink_in {
+  run while @has_just_told
+
+  await sleep(reaction_time)
+  @has_just_told = false
 }
