@@ -15,8 +15,8 @@ import ./words { letter }
 pub fn open_shift() -> BrowserTab { open_muted("/?shift=5") }
 
 // Sound would move a test from the simulated browser to Chromium, which is much slower.
-pub fn open_muted(address: Str) -> BrowserTab {
-  tab = open_tab(address)
+pub fn open_muted(address: Str, browser: Str = "tab") -> BrowserTab {
+  tab = open_tab(address, browser: browser)
   tab.store(:local, "settings", `{"is_muted": true}`)
   tab.set_frame_rate(10)
   tab
@@ -68,6 +68,23 @@ pub fn play(tab: BrowserTab, keys: Str) {
     tab.click("Skip ahead")
     tab.click(css(".onward"))
   }
+}
+
+// Lets the meter run out, and goes on to the replacement.
+pub fn run_out(tab: BrowserTab) {
+  wait(10s)
+  tab.click("Next fare")
+}
+
+// The case and the four cabs that are on the street, with their figures.
+pub fn fare_on(tab: BrowserTab) -> Text {
+  tab.attribute(css(".street"), "aria-label") else panic("the street has no label")
+}
+
+// The address in a report's challenge, without its site.
+pub fn challenge_link(tab: BrowserTab) -> Text {
+  tab.click("Challenge a friend")
+  "/?{(tab.copied() else "").cut('?').1 else panic("no link was copied")}"
 }
 
 // Plays shift 5, which has every case, and looks at each fare once its answer has been picked. With
