@@ -81,6 +81,12 @@ pub fn fare_on(tab: BrowserTab) -> Text {
   tab.attribute(css(".street"), "aria-label") else panic("the street has no label")
 }
 
+// A receipt has no line for timeouts unless there were some.
+pub fn timeouts_on(tab: BrowserTab) -> Int {
+  line = tab.texts(css(".receipt div", showing: "Ran out of time")).first() else return 0
+  (line.strip_prefix("Ran out of time ") else "").to_int() else panic("{line} has no count")
+}
+
 // The address in a report's challenge, without its site.
 pub fn challenge_link(tab: BrowserTab) -> Text {
   tab.click("Challenge a friend")

@@ -1,5 +1,8 @@
+import random
 import test_tabs { css }
-import ../playing { challenge_link, fare_on, open_first_fare, open_muted, play, run_out, text_of }
+import ../playing {
+  challenge_link, fare_on, open_first_fare, open_muted, play, run_out, text_of, timeouts_on,
+}
 
 with test_tabs
 
@@ -25,4 +28,37 @@ test "a friend gets the replacements that the sender answered, and none of their
   play(friend, "4 4 3 4 1 4 2")
   expect text_of(friend, ".receipt div")
     == "Spot on 10 of 10 | Too optimistic 0 | Too careful 0 | Tightest fit found 1 cm"
+}
+
+test "down a chain of friends, each is first offered just what the last was scored on" {
+  set_time_limit(120s)
+  var rng = random.new(each(1, 2))
+  var link = "/?shift={rng.below(1_000_000)}", scored_on = List<Text>()
+  for player in ["first", "second", "third"] {
+    tab = open_muted(link, browser: player)
+    tab.set_frame_rate(4)
+    tab.click("Hail a cab")
+    var answered = List<Text>(), timeouts = 0
+    for round in 0..10 {
+      if player != "first" { expect fare_on(tab) == scored_on[round] }
+      var seen = List<Text>()
+      while player != "third" and rng.chance(0.35) {
+        seen.push(fare_on(tab))
+        run_out(tab)
+        expect not seen.has(fare_on(tab))
+      }
+
+      timeouts += seen.size
+      answered.push(fare_on(tab))
+      play(tab, "{1 + rng.below(4)}")
+    }
+
+    expect timeouts_on(tab) == timeouts
+    next_link = challenge_link(tab)
+
+    // The third player's picks are their own, so the link says nothing of anyone's.
+    if player == "third" { expect next_link == link }
+    (link, scored_on) = (next_link, answered)
+    tab.close()
+  }
 }
