@@ -23,9 +23,6 @@ The brief doesn't settle these.
 
 1. **Should a reload keep the shift?** It loses one that's under way, and a finished report too. So
    does a phone that drops the tab while the challenge is being sent. The picks could be saved.
-2. **Should a friend's link follow the sender's timeouts?** It gives the fares as they were first
-   offered, so after a timeout the two players are scored on different cabs for that fare, though
-   the page says "the same fares". The link could carry the timeouts.
 
 ## The rules that it keeps
 
@@ -56,6 +53,9 @@ Where the brief is silent, the page does this:
 - Picking a cab that's too small counts its shortfall as optimism. Passing up a cab that fits counts
   its spare room as caution. The result is the average over ten fares, with no miss counting for
   more than 10 cm.
+- A challenge link offers the ten fares that its sender answered. `?shift=5` names the fares that
+  shift 5 offers first, and `?shift=5.1.0.0.2.0.0.0.0.0.0` says which replacement to take for each.
+  It has no picks, and the friend starts with no timeouts. One that can't be read is no link.
 - The browser keeps the sound and meter settings, and nothing else.
 
 ## What's proved
@@ -82,6 +82,8 @@ These are proved too:
 
 - A fare's margin is 10 cm, less 1 for each fare that's been answered. The answer has just that to
   spare, and no cab fits or misses by less. A timeout adds nothing to the answers.
+- The numbers that a link is written from give exactly the cases and cabs that were scored, in order,
+  and they're read back from the link unchanged. A pick doesn't change them.
 - A fare's instrument, at the size that's recorded for drawing it, has the shape that was judged.
 - The film of a cab that fits holds that cab's stored way, and no step between a film's poses touches
   a wall. While the case is going in, is in or has jammed, it's at one of those poses. The door shuts

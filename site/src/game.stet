@@ -1,7 +1,8 @@
 // The state of the game, and the moves that change it.
 import router
+import ./dispatch/docket { Docket }
 import ./dispatch/lineup { Lineup }
-import ./dispatch/shift { Round, Shift, ShiftNumber }
+import ./dispatch/shift { Shift }
 import ./frames { next_tick }
 import ./projector
 import ./rules/fare { Place }
@@ -14,10 +15,10 @@ const arrival = 900ms
 pub type Phase = welcome | arriving | choosing | reviewing(pick: Place?) | finished
 
 pub var phase = Phase.welcome
-pub var shift = Shift(linked_number() else random_number())
+pub var shift = Shift(linked_docket() else random_docket())
 
 // The fare on the street, and which of the shift's rounds it belongs to.
-pub var lineup: Lineup = @shift.next_lineup()
+pub var lineup: Lineup = @shift.docket.lineup(0)
 pub var round = 0
 
 // This counts every set of cabs that has pulled up, so that a view can tell one from the next.
@@ -27,13 +28,13 @@ pub var seconds_left = 0.0
 
 pub live is_revealed = @phase is :reviewing(_) and projector.has_told
 
-// A friend's link names the shift that they played.
-pub fn linked_number() -> ShiftNumber? { ShiftNumber.of(try (try router.query("shift")).to_int()) }
+// A friend's link names the fares that they answered.
+pub fn linked_docket() -> Docket? { Docket.read(try router.query("shift")) }
 
-fn random_number() -> ShiftNumber { Random.below(1_000_000) }
+fn random_docket() -> Docket { Docket(Random.below(1_000_000)) }
 
 pub fn start() {
-  if @phase == :finished { @shift = Shift(random_number()) }
+  if @phase == :finished { @shift = Shift(random_docket()) }
   if @phase is :welcome | :finished { call_cabs() }
 }
 
@@ -56,7 +57,7 @@ pub fn revisit(index: Int) {
 
 fn call_cabs() {
   projector.clear()
-  @lineup = @shift.next_lineup()
+  @lineup = @shift.ask()
   @round = @shift.rounds.size
   @arrivals += 1
   @seconds_left = F64(settings.seconds_to_choose)
@@ -71,7 +72,7 @@ fn scroll_to_street() { Window.scroll_to("top") }
 // any.
 pub fn choose(place: Place) {
   if @phase == :choosing {
-    @shift.record(Round { lineup: @lineup, pick: place })
+    @shift.answer(place)
     @phase = :reviewing(place)
     projector.show(@lineup, place)
   } else if @is_revealed {

@@ -1,7 +1,7 @@
 // Steps that the page tests share.
 import test_tabs { BoundingBox, BrowserTab, css, open_tab, wait }
+import ./dispatch/docket { Docket, fare_count }
 import ./dispatch/lineup { Lineup }
-import ./dispatch/shift { Round, Shift }
 import ./rules/vector { Vector }
 import ./street/layout { Position }
 import ./words { letter }
@@ -98,13 +98,10 @@ pub fn challenge_link(tab: BrowserTab) -> Text {
 pub fn at_each_fare(look: fn(BrowserTab, Lineup)) {
   tab = open_first_fare()
   tab.set_reduced_motion(true)
-  var shift = Shift(5)
-  while not shift.is_over() {
-    lineup = shift.next_lineup()
-    pick = lineup.fare.answer
-    click_cab(tab, letter(pick))
+  for round in 0..fare_count {
+    lineup = Docket(5).lineup(round)
+    click_cab(tab, letter(lineup.fare.answer))
     look(tab, lineup)
-    shift.record(Round { lineup, pick })
     tab.click(css(".onward"))
     wait(1s)
   }

@@ -1,11 +1,10 @@
 fn answer_rightly(edit shift: Shift) {
-  lineup = shift.next_lineup()
-  pick = lineup.fare.answer
-  shift.record(Round { lineup, pick })
+  lineup = shift.ask()
+  shift.answer(lineup.fare.answer)
 }
 
 test "the right cab has less to spare with every fare, from 10 cm down to 1" {
-  var shift = Shift(each(0, 4321, 999_999))
+  var shift = Shift(Docket(each(0, 4321, 999_999)))
   while not shift.is_over() { answer_rightly(edit shift) }
   spares = shift.rounds.map(round => match round.lineup.fare.offers[round.pick].verdict {
     :fits(_, spare) => spare
@@ -16,18 +15,13 @@ test "the right cab has less to spare with every fare, from 10 cm down to 1" {
   expect shift.outcomes() == List.filled(10, Outcome.spot_on)
 }
 
-test "the bass comes first and last, and every other case once" (number: ShiftNumber) {
-  order = running_order(number)
-  expect order.size == fare_count and order[0] == :double_bass and order[9] == :double_bass
-  expect Set.of(order).size == Instrument.all.size
-}
-
-test "a timeout brings a new fare, and leaves the later ones as a friend would get them" {
-  var prompt = Shift(7), slow = Shift(7)
+test "a timeout brings a new fare, and leaves the later ones as they were" {
+  var prompt = Shift(Docket(7)), slow = Shift(Docket(7))
+  _ = slow.ask()
   slow.time_out()
   expect slow.rounds.is_empty() and slow.timeouts == 1
-  expect slow.next_lineup().fare.offers != prompt.next_lineup().fare.offers
   answer_rightly(edit prompt)
   answer_rightly(edit slow)
-  expect slow.next_lineup().fare.offers == prompt.next_lineup().fare.offers
+  expect slow.rounds[0].lineup.fare.offers != prompt.rounds[0].lineup.fare.offers
+  expect slow.ask().fare.offers == prompt.ask().fare.offers
 }

@@ -1,6 +1,6 @@
 // The panel beside the street, while a fare is being asked or answered.
 import widgets/shortcuts { KeyCaps }
-import ../dispatch/shift { fare_count, margin_at }
+import ../dispatch/docket { fare_count, margin_at }
 import ../game
 import ../projector
 import ../rules/fare { Place }

@@ -1,5 +1,5 @@
 // The panel before a shift starts.
-import ../dispatch/shift { fare_count, margin_at }
+import ../dispatch/docket { fare_count, margin_at }
 import ../game
 import ../settings
 import ../words { cm }
@@ -14,7 +14,7 @@ pub view Welcome() {
     "Over {fare_count} fares the margin shrinks from {cm(margin_at(0))} to {cm(margin_at(fare_count - 1))}, "
     "and then you'll learn how optimistic a packer you are."
   </p>
-  if game.linked_number() is not none {
+  if game.linked_docket() is not none {
     <p class="invitation">"You'll get the same fares as whoever sent you this link."</p>
   }
   <button class="onward" autofocus on.click={game.start()}>"Hail a cab"</button>

@@ -38,7 +38,23 @@ test "the slower meter is remembered, and really is slower" {
 test "a link that names no real shift is treated as no link" {
   set_time_limit(120s)
   expect open_shift().count(css(".invitation")) == 1
-  tab = open_muted("/?shift={each("", "bass", "-1", "1000000", "99999999999999999999999")}")
+  code = each(
+    "",
+    "bass",
+    "-1",
+    "1000000",
+    "99999999999999999999999",
+    "5.",
+    "5.1.0.0.2",
+    "5.1.0.0.2.0.0.0.0.0.",
+    "5.1.0.0.2.0.0.0.0.0.0.0",
+    "5.-1.0.0.2.0.0.0.0.0.0",
+    "5.x.0.0.2.0.0.0.0.0.0",
+    "5.1000000000.0.0.0.0.0.0.0.0.0",
+    "1000000.1.0.0.2.0.0.0.0.0.0",
+  )
+
+  tab = open_muted("/?shift={code}")
   expect tab.count(css(".invitation")) == 0
   tab.click("Hail a cab")
   expect tab.is_visible("Will the double bass fit?")

@@ -1,5 +1,6 @@
 // The end of a shift: how optimistic a packer the player is, and the fares that show it.
-import ../dispatch/shift { Round, fare_count, margin_at }
+import ../dispatch/docket { fare_count, margin_at }
+import ../dispatch/shift { Round }
 import ../game
 import ../panel/welcome { PaceSwitch }
 import ../rules/score { hits, lean, packer, worst_miss }

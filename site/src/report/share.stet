@@ -2,11 +2,12 @@
 import browser
 import icons { Icon }
 import widgets/toasts
-import ../dispatch/shift { Shift, fare_count }
+import ../dispatch/docket { fare_count }
+import ../dispatch/shift { Shift }
 import ../rules/score { Outcome, hits, packer }
 
 pub view ShareButton(shift: Shift) {
-  var link = "{window.origin}{window.location.pathname}?shift={shift.number}"
+  var link = "{window.origin}{window.location.pathname}?shift={shift.docket.code()}"
   var was_refused = false
 
   action share() {

@@ -62,3 +62,12 @@ test "down a chain of friends, each is first offered just what the last was scor
     tab.close()
   }
 }
+
+test "even the last draw that a link can name has a replacement, which can be sent on" {
+  set_time_limit(120s)
+  tab = open_muted("/?shift=999999{".999999999".repeat(10)}")
+  tab.click("Hail a cab")
+  run_out(tab)
+  play(tab, "1 1 1 1 1 1 1 1 1 1")
+  expect challenge_link(tab) == "/?shift=999999.0{".999999999".repeat(9)}"
+}

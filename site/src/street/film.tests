@@ -1,11 +1,11 @@
 import random
+import ../dispatch/docket { Docket }
 import ../dispatch/instruments { Instrument }
 import ../dispatch/lineup { line_up }
-import ../dispatch/shift { Round, Shift }
 import ../rules/vector { Vector, center }
 
 test "a film starts where the case waits, and ends at the end of the stored way" {
-  lineup = Shift(5).next_lineup()
+  lineup = Docket(5).lineup(0)
   place = each(1, 3)
   film = Film(lineup, place)
   :fits(way, _) = lineup.fare.offers[place].verdict else panic("the cab doesn't fit")
@@ -17,7 +17,7 @@ test "a film starts where the case waits, and ends at the end of the stored way"
 }
 
 test "the door stays open until the case is in, and never shuts on one that's jammed" {
-  lineup = Shift(5).next_lineup()
+  lineup = Docket(5).lineup(0)
   expect Film(lineup, 1).at(Film(lineup, 1).climax() - 0.01).shut == 0.0
   film = Film(lineup, each(0, 2))
   expect film.at(film.climax()).scene == :jammed and film.at(film.seconds()).shut == 0.0
@@ -61,9 +61,7 @@ fn seen_from(layout: Layout, place: Place, still: Still, point: Vector) -> Vecto
 }
 
 test "an alphorn isn't swung through the side of its cab as it's carried to the door" {
-  var shift = Shift(5)
-  for _ in 0..7 { shift.record(Round { lineup: shift.next_lineup(), pick: 0 }) }
-  lineup = shift.next_lineup()
+  lineup = Docket(5).lineup(7)
   still = Film(lineup, 0).at(0.56)
   expect lineup.passenger.instrument == :alphorn and still.scene == :carrying
   for disc in lineup.fare.shape.discs() {

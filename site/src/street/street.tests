@@ -1,9 +1,9 @@
 // Reads the picture back from the page, and holds it against the fare that was judged.
 import random
 import test_tabs { BoundingBox, BrowserTab, css, wait }
+import ../dispatch/docket { Docket }
 import ../dispatch/instruments { Instrument }
 import ../dispatch/lineup { line_up }
-import ../dispatch/shift { Shift }
 import ../playing {
   at_each_fare, click_cab, drawn_position, number_in, open_first_fare, play, point_in,
 }
@@ -34,7 +34,7 @@ fn pose_of_case(tab: BrowserTab, place: Place, way: [Pose]) -> Int? {
 
 test "as it's played, the case and its trail are drawn only at poses of the stored way" {
   set_time_limit(120s)
-  (place, fare) = (each(0..4), Shift(5).next_lineup().fare)
+  (place, fare) = (each(0..4), Docket(5).lineup(0).fare)
   way = if fare.offers[place].verdict is :fits(own, _) { own } else { best_way(fare) }
   tab = open_first_fare()
   tab.set_frame_rate(40)
