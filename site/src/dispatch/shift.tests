@@ -25,3 +25,12 @@ test "a timeout brings a new fare, and leaves the later ones as they were" {
   expect slow.rounds[0].lineup.fare.offers != prompt.rounds[0].lineup.fare.offers
   expect slow.ask().fare.offers == prompt.ask().fare.offers
 }
+
+test "a replacement isn't the fare that has just been given away" {
+  // The ninth fare's first two draws are the same marimba, with the same four cabs.
+  var shift = Shift(Docket(47116))
+  for _ in 0..8 { answer_rightly(edit shift) }
+  cabs = shift.ask().fare.offers.map(offer => offer.cab)
+  shift.time_out()
+  expect shift.ask().fare.offers.map(offer => offer.cab) != cabs
+}
