@@ -19,7 +19,7 @@ test "a timeout brings a new fare, and leaves the later ones as they were" {
   var prompt = Shift(Docket(7)), slow = Shift(Docket(7))
   _ = slow.ask()
   slow.time_out()
-  expect slow.rounds.is_empty() and slow.timeouts == 1
+  expect slow.rounds.is_empty() and slow.timeouts() == 1
   answer_rightly(edit prompt)
   answer_rightly(edit slow)
   expect slow.rounds[0].lineup.fare.offers != prompt.rounds[0].lineup.fare.offers

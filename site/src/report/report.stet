@@ -49,8 +49,8 @@ pub view ReportPanel() {
     <div class="careful">
       <dt>"Too careful"</dt><dd>{@outcomes.count(it => it is :careful(_))}</dd>
     </div>
-    if game.shift.timeouts > 0 {
-      <div><dt>"Ran out of time"</dt><dd>{game.shift.timeouts}</dd></div>
+    if game.shift.timeouts() > 0 {
+      <div><dt>"Ran out of time"</dt><dd>{game.shift.timeouts()}</dd></div>
     }
     if @outcomes.find_last_where(it => it is :spot_on) is some(round) {
       <div><dt>"Tightest fit found"</dt><dd>{words.cm(margin_at(round))}</dd></div>
