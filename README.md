@@ -48,8 +48,8 @@ Where the brief is silent, the page does this:
 - When a film reaches its verdict by itself, Next fare and See your report ignore clicks, taps and
   keys for half a second, and keep the focus. There's no wait after Skip ahead or a timeout, nor for
   someone who has asked for less motion, whose pick brings the verdict at once.
-- A fare that runs out of time isn't scored, and another takes its place at the same margin. The
-  meter stops while the tab is hidden.
+- A fare that runs out of time isn't scored, and another takes its place at the same margin. That
+  never has the cabs of one that it replaces. The meter stops while the tab is hidden.
 - Picking a cab that's too small counts its shortfall as optimism. Passing up a cab that fits counts
   its spare room as caution. The result is the average over ten fares, with no miss counting for
   more than 10 cm.
@@ -84,6 +84,8 @@ These are proved too:
   spare, and no cab fits or misses by less. A timeout adds nothing to the answers.
 - The numbers that a link is written from give exactly the cases and cabs that were scored, in order,
   and they're read back from the link unchanged. A pick doesn't change them.
+- Nobody is asked or scored on the cabs of a fare that they've left unanswered at that margin, in
+  that shift. Until the time runs out, each fare is the one that the link named.
 - A fare's instrument, at the size that's recorded for drawing it, has the shape that was judged.
 - The film of a cab that fits holds that cab's stored way, and no step between a film's poses touches
   a wall. While the case is going in, is in or has jammed, it's at one of those poses. The door shuts

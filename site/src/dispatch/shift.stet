@@ -44,9 +44,17 @@ pub fn Shift.ask(edit self) -> Lineup {
   require not @is_over() and @asked is none
   claim has_margin(result.fare, 100 - 10 * @rounds.size)
   claim @asked == result and @rounds == old @rounds and @missed == old @missed
-  claim @docket == old @docket
 
-  lineup = @docket.lineup(@rounds.size)
+  // Until its time has run out once, a round's fare is the one that the link named.
+  claim if not @missed.any(it => it.round == @rounds.size) { @docket == old @docket }
+
+  round = @rounds.size
+  var lineup = @docket.lineup(round)
+  while @missed.has(sight(round, lineup)) {
+    @docket.redraw(round)
+    lineup = @docket.lineup(round)
+  }
+
   @asked = lineup
   lineup
 }
