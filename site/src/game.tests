@@ -1,5 +1,9 @@
+import random { Rng }
 import test_tabs { BrowserTab, css, wait }
-import ./playing { challenge_link, fare_on, open_first_fare, play, text_of, timeouts_on }
+import ./playing {
+  challenge_link, fare_on, open_first_fare, open_muted, play, text_of, timeouts_on,
+}
+import ./words { letter }
 
 with test_tabs
 
@@ -47,4 +51,58 @@ test "a fare that's left unanswered is one timeout, however often the page is re
   expect fare_on(tab).contains("Cab S: door 67 cm, cabin 120 × 109 cm.")
   play(tab, "1 1 1 1 1 1 1")
   expect timeouts_on(tab) == 1
+}
+
+// Leaves the page, and comes back to it in one of the ways that a player might.
+fn come_back(tab: BrowserTab, link: Str, edit rng: Rng) -> BrowserTab {
+  if rng.chance(0.5) {
+    tab.reload()
+    return tab
+  }
+
+  tab.close()
+  open_muted(if rng.chance(0.5) { link } else { "/" })
+}
+
+test "wherever a shift is left, no answer is lost or changed, and no fare is asked twice" {
+  set_time_limit(120s)
+  var rng = random.new(each(0..4))
+  link = "/?shift={rng.below(1_000_000)}{if rng.chance(0.5) { ".1".repeat(10) } else { "" }}"
+  var tab = open_muted(link)
+  tab.click("Hail a cab")
+  var seen = List<Text>(), answers = List<(Text, Text)>()
+  while answers.size < 10 {
+    expect text_of(tab, ".count, .meter span") == "Fare {answers.size + 1} of 10 | 8 s"
+    fare = fare_on(tab)
+    expect not seen.has(fare)
+    seen.push(fare)
+
+    // It's left as the cabs pull up, on the meter, after a timeout, in the film or at the verdict.
+    stage = rng.below(6)
+    wait([0s, 3s, 10s, 1s, 1s, 1s][stage])
+    if stage >= 3 {
+      place = rng.below(4)
+      tab.press("{place + 1}")
+      answers.push((fare, letter(place)))
+    }
+
+    if stage >= 4 { tab.click("Skip ahead") }
+    if stage == 5 {
+      tab.click(css(".onward"))
+      continue
+    }
+
+    for _ in 0..=rng.below(2) { tab = come_back(tab, link, edit rng) }
+    if answers.size < 10 { tab.click("Carry on") }
+  }
+
+  (report, challenge) = (text_of(tab, ".report, .receipt"), challenge_link(tab))
+  tab = come_back(tab, link, edit rng)
+  expect text_of(tab, ".report, .receipt") == report and challenge_link(tab) == challenge
+  expect timeouts_on(tab) == seen.size - 10
+  for index, answer in answers {
+    tab.click(css("[data-fare='{index + 1}']"))
+    expect (fare_on(tab), text_of(tab, ".cab.watched strong")) == answer
+    tab.click("See your report")
+  }
 }
