@@ -7,7 +7,7 @@ shrinks from 10 cm to 1 cm, and the page tells you how optimistic a packer you a
 
 Click a cab, or press 1 to 4. Afterward, choose any cab to watch it being tried, and drag the slider
 to wind the maneuver by hand. There's a switch for 20 seconds a fare, and the report has a link that
-gives a friend the same fares.
+gives a friend the same fares. A reload or a closed tab doesn't lose your shift.
 
 It's HTML and SVG, written in Stet. Stet's pages are experimental, and this one has been tried only
 in Chromium. It needs Node 22.15 or later to build.
@@ -16,13 +16,6 @@ in Chromium. It needs Node 22.15 or later to build.
     stet prove          # proves the claims
     stet test           # runs the tests
     stet release        # writes the site to site/dist
-
-## Questions for the owner
-
-The brief doesn't settle these.
-
-1. **Should a reload keep the shift?** It loses one that's under way, and a finished report too. So
-   does a phone that drops the tab while the challenge is being sent. The picks could be saved.
 
 ## The rules that it keeps
 
@@ -56,7 +49,25 @@ Where the brief is silent, the page does this:
 - A challenge link offers the ten fares that its sender answered. `?shift=5` names the fares that
   shift 5 offers first, and `?shift=5.1.0.0.2.0.0.0.0.0.0` says which replacement to take for each.
   It has no picks, and the friend starts with no timeouts. One that can't be read is no link.
-- The browser keeps the sound and meter settings, and nothing else.
+- The browser keeps the sound and meter settings, and the latest shift.
+
+### The kept shift
+
+A reload never loses or changes an answer, and never lets you answer a fare that you've seen.
+
+- With a shift under way, the first screen says which fare is next, and offers Carry on and Play a
+  new shift. No meter runs until one is chosen. Once all ten are answered, it opens on the report.
+- A pick counts from the moment that it's made. A fare that was shown and left unanswered is one
+  timeout, even if its cabs were still pulling up.
+- A link to other fares offers those, and the kept shift goes only when another is begun. The link
+  that a shift began from, and the one that it would send, both open the kept shift.
+- The link leaves the address bar once a shift is begun, so that a reload can't start it over.
+- If what's kept is damaged, the page starts afresh. There's no checksum, so an edit by hand that
+  leaves a possible shift isn't noticed.
+- If a save fails, the game plays on and says nothing. The older copy is dropped, since it would lead
+  back to fares that have been seen, so a reload starts afresh unless a later save works.
+- With two tabs, the last to save wins, even if it's behind. A tab saves as it shows a fare, and at a
+  pick. A browser that's killed outright may lose its last saves.
 
 ## What's proved
 
@@ -86,6 +97,8 @@ These are proved too:
   and they're read back from the link unchanged. A pick doesn't change them.
 - Nobody is asked or scored on the cabs of a fare that they've left unanswered at that margin, in
   that shift. Until the time runs out, each fare is the one that the link named.
+- A shift that's resumed from its bookmark has the same fares, picks and timeouts, and one more
+  timeout if a fare was showing. Its fares are made afresh, as a link's are, so all of the above holds.
 - A fare's instrument, at the size that's recorded for drawing it, has the shape that was judged.
 - The film of a cab that fits holds that cab's stored way, and no step between a film's poses touches
   a wall. While the case is going in, is in or has jammed, it's at one of those poses. The door shuts
@@ -103,7 +116,8 @@ These are proved too:
 - Nothing says that the snug cab is the tightest possible, so a case may have more room than is shown.
 - A reason's figures are only proved to err in the cab's favor, so a shortfall is a least value.
 - The claim on a miss takes its 10 cm from the code, and a test pins that down.
-- The claims are about calls that return. The prover assumes that `Instrument.case` does.
+- The claims are about calls that return. The prover assumes that `Instrument.case` and
+  `Docket.lineup` do. The search for an unseen replacement isn't proved to end.
 - No claim reaches the SVG, or the floats that turn a pose into a place on the street.
 
 ## What's only tested
@@ -119,6 +133,9 @@ These are proved too:
   within 0.5 mm, and each reason's tapes lie across what they measure. Chromium's boxes leave out
   strokes, so no test would notice a style that gave a shell or a post a thick outline.
 - That a click on a cab picks that cab, and that a double click or tap goes on by only one screen.
+- That the page writes and reads a link's numbers, saves the bookmark at the right moments, and
+  chooses rightly between a link and the kept shift. Damage, full storage and two tabs are tested too.
+- That an old link keeps its fares, which is tested on shift 5.
 - The half second after a verdict.
 - That a fare needs no scrolling and the report doesn't overlap, in fourteen windows down to
   320 by 500 and 568 by 280.
@@ -137,6 +154,7 @@ The lift of a jammed case isn't checked for collisions. The tests play the sound
 | street/ | The SVG scene, and the film of each attempt |
 | panel/, report/ | The controls, and the report at the end |
 | game.stet, projector.stet | The state of the game, and of the film that's playing |
+| kept.stet, settings.stet | What the browser keeps |
 
 The page uses Stet's look, icons, shortcuts and toasts. It leaves out extra/zoomable, since the game
 moves the camera and a drag or a double click would fight with picking a cab. It leaves out

@@ -308,6 +308,16 @@ test "in any window, a fare is asked and answered with no scrolling, and no cab'
   }
 }
 
+test "in any window, a player who comes back can carry on with no scrolling" {
+  set_time_limit(120s)
+  tab = open_first_fare()
+  tab.reload()
+  for (width, height) in window_sizes {
+    tab.resize(width, height)
+    expect is_in_view(tab, ".bookmark, .onward:not(.quiet)", width, height)
+  }
+}
+
 test "random play breaks nothing" {
   set_time_limit(120s)
   tab = open_first_fare()

@@ -1,9 +1,10 @@
 // The state of the game, and the moves that change it.
 import router
-import ./dispatch/docket { Docket }
+import ./dispatch/docket { Docket, fare_count }
 import ./dispatch/lineup { Lineup }
-import ./dispatch/shift { Shift }
+import ./dispatch/shift { Bookmark, Shift }
 import ./frames { next_tick }
+import ./kept
 import ./projector
 import ./rules/fare { Place }
 import ./settings
@@ -15,7 +16,9 @@ const arrival = 900ms
 pub type Phase = welcome | arriving | choosing | reviewing(pick: Place?) | finished
 
 pub var phase = Phase.welcome
-pub var shift = Shift(linked_docket() else random_docket())
+
+// Nothing reads this, or the fare below, until a shift has been begun or carried on.
+pub var shift = Shift(Docket(0))
 
 // The fare on the street, and which of the shift's rounds it belongs to.
 pub var lineup: Lineup = @shift.docket.lineup(0)
@@ -28,19 +31,50 @@ pub var seconds_left = 0.0
 
 pub live is_revealed = @phase is :reviewing(_) and projector.has_told
 
-// A friend's link names the fares that they answered.
-pub fn linked_docket() -> Docket? { Docket.read(try router.query("shift")) }
+// A friend's link names the fares that they answered. It's on offer unless it's for the kept shift.
+pub live invitation = link_to_other_fares()
 
-fn random_docket() -> Docket { Docket(Random.below(1_000_000)) }
+// Otherwise the page offers the kept shift, if there is one.
+pub live bookmark: Bookmark? = if @invitation is none { kept.bookmark } else { none }
+
+fn link_to_other_fares() -> Docket? {
+  link = try Docket.read(try router.query("shift"))
+  if kept.bookmark is some(it) and it.is_for(link) { none } else { link }
+}
 
 pub fn start() {
-  if @phase == :finished { @shift = Shift(random_docket()) }
-  if @phase is :welcome | :finished { call_cabs() }
+  if @phase is not (:welcome | :finished) { return }
+  @shift = Shift(@invitation else Docket(Random.below(1_000_000)))
+  call_cabs()
+}
+
+pub fn carry_on() {
+  if @phase != :welcome { return }
+  @shift = Shift.resume(@bookmark else return) else return kept.forget()
+  take_next_step()
+}
+
+// This runs as the page opens, and also if another tab finishes the shift.
+task reopen_report {
+  run while @phase == :welcome and @bookmark?.answered() == fare_count
+
+  carry_on()
+}
+
+// A link is used up once the first screen has gone. If it stayed in the address, a reload during a
+// later shift would offer its fares again.
+task drop_link {
+  run while @phase != :welcome
+
+  if router.query("shift") is not none { router.replace("?") }
 }
 
 pub fn go_on() {
   if @phase is not :reviewing(_) or projector.has_just_told { return }
-  if not @is_revealed { return projector.skip_to_end() }
+  if @is_revealed { take_next_step() } else { projector.skip_to_end() }
+}
+
+fn take_next_step() {
   if @shift.is_over() { @phase = :finished } else { call_cabs() }
 }
 
@@ -52,12 +86,14 @@ pub fn revisit(index: Int) {
   @round = index
   @phase = :reviewing(played.pick)
   projector.show(@lineup, played.pick)
+  projector.tell()
   scroll_to_street()
 }
 
 fn call_cabs() {
   projector.clear()
   @lineup = @shift.ask()
+  kept.save(@shift)
   @round = @shift.rounds.size
   @arrivals += 1
   @seconds_left = F64(settings.seconds_to_choose)
@@ -73,6 +109,7 @@ fn scroll_to_street() { Window.scroll_to("top") }
 pub fn choose(place: Place) {
   if @phase == :choosing {
     @shift.answer(place)
+    kept.save(@shift)
     @phase = :reviewing(place)
     projector.show(@lineup, place)
   } else if @is_revealed {
@@ -96,7 +133,7 @@ task run_meter {
     @seconds_left = max(@seconds_left - passed, 0.0)
   }
 
-  @shift.time_out()
+  @shift.time_out()  // The bookmark has counted this since the fare was shown.
   projector.show(@lineup, @lineup.fare.answer)
   projector.tell()  // There's no suspense to keep.
   @phase = :reviewing(none)

@@ -1,7 +1,8 @@
 import random { Rng }
-import test_tabs { BrowserTab, css, wait }
+import test_tabs { BrowserTab, css, role, wait }
 import ./playing {
-  challenge_link, fare_on, open_first_fare, open_muted, play, text_of, timeouts_on,
+  challenge_link, fare_on, open_first_fare, open_muted, open_shift, play, run_out, text_of,
+  timeouts_on,
 }
 import ./words { letter }
 
@@ -17,7 +18,7 @@ test "a pick counts though the page is reloaded in its film, and the last one le
   wait(1s)
   tab.reload()
   expect offer_on(tab)
-    == "Your shift is under way: fare 2 of 10 is next. | Carry on | Play a new shift"
+    == "Your shift is under way. Fare 2 of 10 is next. | Carry on | Play a new shift"
   expect tab.is_focused("Carry on")
   tab.click("Carry on")
   expect text_of(tab, ".progress span") == "Fare 2 of 10 | Margin 9 cm"
@@ -105,4 +106,148 @@ test "wherever a shift is left, no answer is lost or changed, and no fare is ask
     expect (fare_on(tab), text_of(tab, ".cab.watched strong")) == answer
     tab.click("See your report")
   }
+}
+
+fn under_way(next: Int) -> Text {
+  "Your shift is under way. Fare {next} of 10 is next. | Carry on | Play a new shift"
+}
+
+const invited = "You'll get the same fares as whoever sent you this link. | Hail a cab"
+
+// Answers one fare, and stops at its verdict.
+fn answer(tab: BrowserTab, key: Str) {
+  wait(1s)
+  tab.press(key)
+  tab.click("Skip ahead")
+}
+
+test "a new shift that's begun after a link's is kept like any other" {
+  set_time_limit(120s)
+  tab = open_first_fare()
+  if each(true, false) { play(tab, "2 4 3 3 4 3 4 1 4 2") } else { tab.visit("/?shift=5") }
+  tab.click("Play a new shift")
+  expect not fare_on(tab).contains("Cab M: door 85 cm, cabin 172 × 134 cm.")
+  answer(tab, "1")
+  tab.reload()
+  expect offer_on(tab) == under_way(2)
+  tab.click("Carry on")
+  expect text_of(tab, ".progress span") == "Fare 2 of 10 | Margin 9 cm"
+  expect tab.address() == "/"
+
+  // The old link is to other fares now.
+  tab.visit("/?shift=5")
+  expect offer_on(tab) == invited
+}
+
+test "a link to other fares is offered, and the kept shift goes only when that's begun" {
+  set_time_limit(120s)
+  tab = open_first_fare()
+  play(tab, "2 4")
+  answer(tab, "3")
+  for link in ["/?shift=6", "/?shift=5.0.0.0.0.0.0.0.0.0.1"] {
+    tab.visit(link)
+    tab.reload()
+    expect offer_on(tab) == invited
+  }
+
+  for address in ["/?shift=6.1", "/"] {
+    tab.visit(address)
+    expect offer_on(tab) == under_way(4)
+  }
+
+  tab.click("Carry on")
+  expect fare_on(tab).starts_with("The contrabass serpent, about 186 cm long")
+  tab.visit("/?shift=6")
+  tab.click("Hail a cab")
+  tab.visit("/")
+  expect offer_on(tab) == under_way(1)
+}
+
+test "a sender's own link opens their report, and another's is offered in its place" {
+  set_time_limit(120s)
+  tab = open_first_fare()
+  run_out(tab)
+  play(tab, "1 4 3 3 4 3 4 1 4 2")
+  tab.visit(challenge_link(tab))
+  expect tab.is_visible("Human tape measure") and timeouts_on(tab) == 1
+  tab.visit("/?shift=6")
+  expect offer_on(tab) == invited
+}
+
+test "if what's kept is damaged, the page starts afresh" {
+  set_time_limit(120s)
+  tab = open_first_fare()
+  run_out(tab)
+  play(tab, "1 4")
+  answer(tab, "3")
+  whole = tab.stored(:local, "shift") else panic("the shift is kept")
+  for damaged in [
+    whole.first_bytes(whole.size / 2),
+    "",
+    "\{}",
+    whole.replace(`"picks":[0,`, `"picks":[4,`),
+    whole.replace(`"picks":[0,`, `"picks":[0,0,0,0,0,0,0,0,0,`),
+    whole.replace(`"draws":[1,`, `"draws":[`),
+    whole.replace(`"draws":[1,`, `"draws":[-1,`),
+    whole.replace(`"missed"`, `"mussed"`),
+  ] {
+    tab.store(:local, "shift", damaged)
+    tab.visit("/")
+    expect offer_on(tab) == "Hail a cab" and tab.texts(role(:alert)).all(it => it.is_blank())
+  }
+
+  // This one can be read, but has a pick for the fare that ran out of time.
+  tab.store(:local, "shift", whole.replace(`"draws":[1,`, `"draws":[0,`))
+  tab.click("Carry on")
+  expect offer_on(tab) == "Hail a cab"
+  tab.click("Hail a cab")
+  answer(tab, "1")
+  tab.reload()
+  expect offer_on(tab) == under_way(2)
+}
+
+test "with storage full, a shift still plays, and a reload doesn't lead back into it" {
+  set_time_limit(120s)
+  tab = open_shift()
+  is_full_at_first = each(true, false)
+  tab.set_storage_full(is_full_at_first)
+  tab.click("Hail a cab")
+  play(tab, "2 4 3")
+  tab.set_storage_full(true)
+  play(tab, "3 4 3 4 1 4 2")
+  expect tab.is_visible("Human tape measure") and tab.texts(role(:alert)).all(it => it.is_blank())
+  expect challenge_link(tab) == "/?shift=5"
+  tab.reload()
+  expect offer_on(tab) == "Hail a cab" and tab.browser_messages().is_empty()
+}
+
+test "with two tabs, each plays on undisturbed, and the last to save wins" {
+  set_time_limit(120s)
+  (first, second) = (open_first_fare(), open_muted("/?shift=6"))
+  second.click("Hail a cab")
+  play(first, "2 4")
+  answer(second, "1")
+  expect text_of(first, ".count") == "Fare 3 of 10" and text_of(second, ".count") == "Fare 1 of 10"
+  third = open_muted("/")
+  expect offer_on(third) == under_way(2)
+  answer(first, "3")
+  expect offer_on(third) == under_way(4)
+  second.reload()
+  expect offer_on(second) == under_way(4)
+
+  // A first screen that has been left open follows the shift to its end.
+  first.click("Next fare")
+  play(first, "3 4 3 4 1 4 2")
+  expect third.is_visible("Human tape measure")
+}
+
+test "once there's room again, the whole shift is kept" {
+  tab = open_shift()
+  tab.set_storage_full(true)
+  tab.click("Hail a cab")
+  play(tab, "2")
+  tab.set_storage_full(false)
+  answer(tab, "4")
+  tab.reload()
+  expect offer_on(tab) == under_way(3)
 }

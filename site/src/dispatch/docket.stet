@@ -1,4 +1,5 @@
 // Names ten fares in a few numbers, from which they can be made again.
+import json { Json }
 import random
 import ./instruments { Instrument }
 import ./lineup { Lineup, Margin, has_margin, line_up }
@@ -12,8 +13,9 @@ pub type ShiftNumber = Int where 0 <= it < 1_000_000
 pub type Draw = Int where 0 <= it < draw_count
 const draw_count = 1_000_000_000
 
-// Links have been sent out, so the same docket must always give the same fares.
+// Links and browsers hold these, so the same docket must always give the same fares.
 pub data Docket { number: ShiftNumber, draws: List<Draw> } where draws.size == fare_count
+pub Docket is Json
 
 pub fn Docket.new(number: ShiftNumber) -> Docket {
   Docket { number, draws: List.filled(fare_count, 0) }

@@ -1,4 +1,5 @@
 // One game: ten fares, each with a tighter margin than the last.
+import json { Json }
 import ../rules/cab { Cab }
 import ../rules/fare { Place }
 import ../rules/score { Outcome, judge }
@@ -11,6 +12,7 @@ pub fn Round.outcome(self) -> Outcome { judge(@lineup.fare, @pick) }
 
 // What a player would know a fare again by. Two draws now and then give the same cabs.
 data Sight { round: Size, cabs: List<Cab> }
+Sight is Json
 
 fn sight(round: Size, lineup: Lineup) -> Sight {
   Sight { round, cabs: lineup.fare.offers.map(offer => offer.cab) }
@@ -19,6 +21,7 @@ fn sight(round: Size, lineup: Lineup) -> Sight {
 // A fare that runs out of time says nothing about the player, so it's only noted in `missed`, and
 // another takes its place on the docket.
 pub type Shift {
+  opening: Docket,  // This is the docket as it was before any timeouts.
   pub readonly docket: Docket,
   pub readonly rounds: List<Round> = [],
   missed: List<Sight> = [],
@@ -32,7 +35,7 @@ pub type Shift {
   claim every index, round in @rounds { not @missed.has(sight(index, round.lineup)) }
   claim if @asked is some(lineup) { not @missed.has(sight(@rounds.size, lineup)) }
 
-pub fn Shift.new(take docket: Docket) -> Shift { Shift { docket } }
+pub fn Shift.new(take docket: Docket) -> Shift { Shift { opening: docket, docket } }
 
 pub fn Shift.is_over(self) -> Bool { @rounds.size == fare_count }
 
@@ -75,4 +78,48 @@ pub fn Shift.time_out(edit self) {
 
   @missed.push(sight(@rounds.size, @asked.take() else panic("no fare is being asked")))
   @docket.redraw(@rounds.size)
+}
+
+// What the browser keeps of a shift. It has no verdicts or ways in, so each fare that comes back is
+// made and checked afresh.
+pub type Bookmark { opening: Docket, docket: Docket, picks: List<Place>, missed: List<Sight> }
+  where picks.size <= fare_count
+
+pub Bookmark is Json
+
+pub fn Bookmark.answered(self) -> Size { @picks.size }
+
+// Whether this is the link that the shift began from, or the one that it would send.
+pub fn Bookmark.is_for(self, link: Docket) -> Bool { link == @opening or link == @docket }
+
+// The shift as it would stand if the player left now.
+pub fn Shift.bookmark(self) -> Bookmark {
+  // No answer is lost or changed. A fare that's showing is one more timeout, and so can't come
+  // back.
+  claim Shift.resume(result) returns _
+    and Shift.resume(result) is some(resumed)
+    and resumed.rounds == @rounds
+    and if @asked is some(lineup) {
+      resumed.missed == @missed + [sight(@rounds.size, lineup)]
+    } else {
+      resumed.missed == @missed and resumed.docket == @docket
+    }
+
+  var left = copy self
+  if @asked is not none { left.time_out() }
+  picks = @rounds.map(round => round.pick)
+  Bookmark { opening: @opening, docket: left.docket, picks, missed: left.missed }
+}
+
+// This is none for a bookmark that no shift could have left.
+pub fn Shift.resume(bookmark: Bookmark) -> Shift? {
+  Bookmark { opening, docket, picks, missed } = bookmark
+  var rounds = List<Round>()
+  for index, pick in picks {
+    lineup = docket.lineup(index)
+    if missed.has(sight(index, lineup)) { return none }
+    rounds.push(Round { lineup, pick })
+  }
+
+  Shift { opening, docket, rounds, missed }
 }

@@ -2,7 +2,7 @@ h2 { margin: auto 0 0.3rem; font: 700 2.3rem / 1.08 var(--font-heading); }
 em { display: block; color: var(--taxi); }
 p { margin: 0; color: #c5c8d4; font-size: 1.02rem; line-height: 1.5; }
 strong { color: white; }
-.invitation { color: var(--good); }
+.invitation, .bookmark { color: var(--good); }
 label { color: #c5c8d4; font-weight: 400; }
 .onward { margin-top: 0.4rem; }
 .onward + label { margin-bottom: auto; }

@@ -6,6 +6,19 @@ import ../words { cm }
 
 pub view Welcome() {
   <h2>"Four cabs. One musician. " <em>"Far too much instrument."</em></h2>
+  if game.bookmark is some(bookmark) {
+    <p class="bookmark">
+      "Your shift is under way. Fare {bookmark.answered() + 1} of {fare_count} is next."
+    </p>
+    <button class="onward" autofocus on.click={game.carry_on()}>"Carry on"</button>
+    <button class="onward quiet" on.click={game.start()}>"Play a new shift"</button>
+  } else {
+    <Introduction/>
+  }
+  <PaceSwitch/>
+}
+
+view Introduction() {
   <p>
     "You have {settings.seconds_to_choose} seconds to pick the " <strong>"smallest cab"</strong>
     " that will take the case. It has to turn through the door, and then lie flat inside."
@@ -14,11 +27,10 @@ pub view Welcome() {
     "Over {fare_count} fares the margin shrinks from {cm(margin_at(0))} to {cm(margin_at(fare_count - 1))}, "
     "and then you'll learn how optimistic a packer you are."
   </p>
-  if game.linked_docket() is not none {
+  if game.invitation is not none {
     <p class="invitation">"You'll get the same fares as whoever sent you this link."</p>
   }
   <button class="onward" autofocus on.click={game.start()}>"Hail a cab"</button>
-  <PaceSwitch/>
 }
 
 pub view PaceSwitch() {

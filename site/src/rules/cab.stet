@@ -1,5 +1,6 @@
 // A cab, seen from above. Its cabin runs from (0, 0) to (length, depth). The side that faces the
 // curb is just below y = 0, and the doorway in it runs from x = 0 to x = door.
+import json { Json }
 import ./shape { Disc, Length, Mm }
 
 pub const wall_thickness = 50
@@ -8,6 +9,7 @@ pub const wall_thickness = 50
 const far = 20_000
 
 pub data Cab { door: Length, length: Length, depth: Length }
+pub Cab is Json
 
 // A solid rectangle, with its edges.
 pub data Wall { min_x: Mm, max_x: Mm, min_y: Mm, max_y: Mm }

@@ -1,0 +1,18 @@
+// The latest shift, which the browser keeps between visits.
+import storage
+import ./dispatch/shift { Bookmark, Shift }
+
+const key = "shift"
+
+live saved = storage.slot<Bookmark?>(key, none, shows_notice: false)
+
+pub live bookmark = @saved.value
+
+pub fn save(shift: Shift) {
+  @saved.set(shift.bookmark())
+
+  // An older bookmark would lead back to fares that have been seen since.
+  if @saved.has_failed { forget() }
+}
+
+pub fn forget() { _ = Storage.set(:local, key, none) }
