@@ -14,7 +14,7 @@ in Chromium. It needs Node 22.15 or later to build.
 
     stet run --watch    # serves it at http://127.0.0.1:8080
     stet prove          # proves the claims
-    stet test           # runs the tests
+    stet test --scripts # runs the tests, and checks the built site's styles
     stet release        # writes the site to site/dist
 
 ## The rules that it keeps
@@ -130,8 +130,14 @@ These are proved too:
 - That a reason's figures are within a centimeter of what they measure.
 - That the picture is what's judged. Every case's outline is within 0.2 mm of its shape at every
   size. Over one shift with all nine cases, Chromium lays out each case, doorway, post, wall and floor
-  within 0.5 mm, and each reason's tapes lie across what they measure. Chromium's boxes leave out
-  strokes, so no test would notice a style that gave a shell or a post a thick outline.
+  within 0.5 mm, and each reason's tapes lie across what they measure.
+- That no shell, post or wall has a stroke, which Chromium's boxes would leave out. test/strokes.stet
+  reads the built site's styles, and refuses a stroke on any selector but its list of decorations. A
+  page test looks for one in the first fare's markup. Neither sees pixels, so they'd miss:
+  - a decoration's stroke that's made so wide that it spills over a shell or into a doorway;
+  - a decoration's class that's put on a judged shape, or on a group that holds one;
+  - an outline, a shadow, a filter, a mask or a marker, or a color that hides a shape;
+  - a style sheet that's added as the page runs.
 - That a click on a cab picks that cab, and that a double click or tap goes on by only one screen.
 - That the page writes and reads a link's numbers, saves the bookmark at the right moments, and
   chooses rightly between a link and the kept shift. Damage, full storage and two tabs are tested too.

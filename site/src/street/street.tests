@@ -169,6 +169,13 @@ test "every cab's doorway, wall and cabin are drawn as they're judged, with noth
   })
 }
 
+// test/strokes.stet checks the style sheets.
+test "the markup gives nothing on the street a stroke of its own" {
+  tab = open_first_fare()
+  expect tab.count(css(".shell, .post")) == 9
+  expect tab.count(css(".stage [stroke], .stage [style*='stroke']")) == 0
+}
+
 test "wherever the pointer is on a cab, it's that cab which would be picked" {
   set_time_limit(120s)
 
