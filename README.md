@@ -53,7 +53,8 @@ Where the brief is silent, the page does this:
 
 ### The kept shift
 
-A reload never loses or changes an answer, and never lets you answer a fare that you've seen.
+A reload never loses or changes an answer, and never lets you answer a fare that you've seen, so long
+as the browser can save and there's one tab.
 
 - With a shift under way, the first screen says which fare is next, and offers Carry on and Play a
   new shift. No meter runs until one is chosen. Once all ten are answered, it opens on the report.
@@ -62,8 +63,8 @@ A reload never loses or changes an answer, and never lets you answer a fare that
 - A link to other fares offers those, and the kept shift goes only when another is begun. The link
   that a shift began from, and the one that it would send, both open the kept shift.
 - The link leaves the address bar once a shift is begun, so that a reload can't start it over.
-- If what's kept is damaged, the page starts afresh. There's no checksum, so an edit by hand that
-  leaves a possible shift isn't noticed.
+- If what's kept is damaged, the page starts afresh. There's no checksum, so a changed digit that
+  still reads as a shift isn't noticed.
 - If a save fails, the game plays on and says nothing. The older copy is dropped, since it would lead
   back to fares that have been seen, so a reload starts afresh unless a later save works.
 - With two tabs, the last to save wins, even if it's behind. A tab saves as it shows a fare, and at a
@@ -96,9 +97,11 @@ These are proved too:
 - The numbers that a link is written from give exactly the cases and cabs that were scored, in order,
   and they're read back from the link unchanged. A pick doesn't change them.
 - Nobody is asked or scored on the cabs of a fare that they've left unanswered at that margin, in
-  that shift. Until the time runs out, each fare is the one that the link named.
+  that shift. A friend starts with no timeouts, and each fare is the one that their link named until
+  its own time runs out.
 - A shift that's resumed from its bookmark has the same fares, picks and timeouts, and one more
-  timeout if a fare was showing. Its fares are made afresh, as a link's are, so all of the above holds.
+  timeout if a fare was showing. Its fares are made afresh, as a link's are, so all of the above
+  holds.
 - A fare's instrument, at the size that's recorded for drawing it, has the shape that was judged.
 - The film of a cab that fits holds that cab's stored way, and no step between a film's poses touches
   a wall. While the case is going in, is in or has jammed, it's at one of those poses. The door shuts
@@ -113,9 +116,12 @@ These are proved too:
   passes is right, and not that any passes. If twenty tries in a row were refused, the page would
   report an error.
 - "No way in" means none as defined above, with its 2 mm of clearance.
-- Nothing says that the snug cab is the tightest possible, so a case may have more room than is shown.
+- Nothing says that the snug cab is the tightest possible, so a case may have more room than is
+  shown.
 - A reason's figures are only proved to err in the cab's favor, so a shortfall is a least value.
 - The claim on a miss takes its 10 cm from the code, and a test pins that down.
+- The claim on unseen fares shares with the code the helper that lists a fare's cabs. A test has a
+  shift whose first two draws are alike.
 - The claims are about calls that return. The prover assumes that `Instrument.case` and
   `Docket.lineup` do. The search for an unseen replacement isn't proved to end.
 - No claim reaches the SVG, or the floats that turn a pose into a place on the street.
@@ -129,8 +135,8 @@ These are proved too:
 - That the case touches no cab on its walk to the start of a way, nor the far row on its way in.
 - That a reason's figures are within a centimeter of what they measure.
 - That the picture is what's judged. Every case's outline is within 0.2 mm of its shape at every
-  size. Over one shift with all nine cases, Chromium lays out each case, doorway, post, wall and floor
-  within 0.5 mm, and each reason's tapes lie across what they measure.
+  size. Over one shift with all nine cases, Chromium lays out each case, doorway, post, wall and
+  floor within 0.5 mm, and each reason's tapes lie across what they measure.
 - That no shell, post or wall has a stroke, which Chromium's boxes would leave out. test/strokes.stet
   reads the built site's styles, and refuses a stroke on any selector but its list of decorations. A
   page test looks for one in the first fare's markup. Neither sees pixels, so they'd miss:
@@ -140,7 +146,8 @@ These are proved too:
   - a style sheet that's added as the page runs.
 - That a click on a cab picks that cab, and that a double click or tap goes on by only one screen.
 - That the page writes and reads a link's numbers, saves the bookmark at the right moments, and
-  chooses rightly between a link and the kept shift. Damage, full storage and two tabs are tested too.
+  chooses rightly between a link and the kept shift. Damage, full storage and two tabs are tested
+  too.
 - That an old link keeps its fares, which is tested on shift 5.
 - The half second after a verdict.
 - That a fare needs no scrolling and the report doesn't overlap, in fourteen windows down to

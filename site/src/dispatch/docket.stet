@@ -52,6 +52,10 @@ pub spec fn Docket.gives(self, round: Int, lineup: Lineup) -> Bool {
   0 <= round < fare_count and @lineup(round) returns _ and @lineup(round) == lineup
 }
 
+pub spec fn Docket.differs_only_at(self, round: Int, other: Docket) -> Bool {
+  @number == other.number and every i in 0..fare_count { i == round or @draws[i] == other.draws[i] }
+}
+
 pub fn Docket.redraw(edit self, round: Int) { @draws[round] = (@draws[round] + 1) % draw_count }
 
 // What follows `?shift=` in a link: "5", or with replacements "5.1.0.0.2.0.0.0.0.0.0".
@@ -70,6 +74,7 @@ pub fn Docket.code(self) -> Text {
   code
 }
 
+// Whether the parts between a code's dots are just these numbers.
 spec fn spells(parts: [[u8]], number: Int, draws: [Draw]) -> Bool {
   parts.size == 1 + draws.size
     and parsed_int(parts[0]) == some(number)

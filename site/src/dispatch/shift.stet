@@ -35,7 +35,12 @@ pub type Shift {
   claim every index, round in @rounds { not @missed.has(sight(index, round.lineup)) }
   claim if @asked is some(lineup) { not @missed.has(sight(@rounds.size, lineup)) }
 
-pub fn Shift.new(take docket: Docket) -> Shift { Shift { opening: docket, docket } }
+pub fn Shift.new(take docket: Docket) -> Shift {
+  // A friend starts on the sender's fares, with none of their timeouts.
+  claim result.docket == docket and result.rounds.is_empty() and result.timeouts() == 0
+
+  Shift { opening: docket, docket }
+}
 
 pub fn Shift.is_over(self) -> Bool { @rounds.size == fare_count }
 
@@ -50,6 +55,7 @@ pub fn Shift.ask(edit self) -> Lineup {
 
   // Until its time has run out once, a round's fare is the one that the link named.
   claim if not @missed.any(it => it.round == @rounds.size) { @docket == old @docket }
+  claim @docket.differs_only_at(@rounds.size, old @docket)
 
   round = @rounds.size
   var lineup = @docket.lineup(round)
@@ -75,6 +81,7 @@ pub fn Shift.answer(edit self, pick: Place) {
 pub fn Shift.time_out(edit self) {
   claim @rounds == old @rounds and @timeouts() == old @timeouts() + 1
   claim old @asked is some(lineup) and @missed == old @missed + [sight(@rounds.size, lineup)]
+  claim @docket.differs_only_at(@rounds.size, old @docket)
 
   @missed.push(sight(@rounds.size, @asked.take() else panic("no fare is being asked")))
   @docket.redraw(@rounds.size)
@@ -99,6 +106,7 @@ pub fn Shift.bookmark(self) -> Bookmark {
   claim Shift.resume(result) returns _
     and Shift.resume(result) is some(resumed)
     and resumed.rounds == @rounds
+    and resumed.docket.differs_only_at(@rounds.size, @docket)
     and if @asked is some(lineup) {
       resumed.missed == @missed + [sight(@rounds.size, lineup)]
     } else {
@@ -111,7 +119,7 @@ pub fn Shift.bookmark(self) -> Bookmark {
   Bookmark { opening: @opening, docket: left.docket, picks, missed: left.missed }
 }
 
-// This is none for a bookmark that no shift could have left.
+// This is none if the bookmark has a pick for a fare that timed out, which only damage can do.
 pub fn Shift.resume(bookmark: Bookmark) -> Shift? {
   Bookmark { opening, docket, picks, missed } = bookmark
   var rounds = List<Round>()
