@@ -38,9 +38,9 @@ Where the brief is silent, the page does this:
   the stored maneuver, and at a case's usual size a better one might leave up to 1 to 5 cm more. The
   buttons and the scoring use the figure as it stands.
 - A case that has jammed is drawn faintly, and lifted over the walls to be measured.
-- When a film reaches its verdict by itself, Next fare and See your report ignore clicks, taps and
-  keys for half a second, and keep the focus. There's no wait after Skip ahead or a timeout, nor for
-  someone who has asked for less motion, whose pick brings the verdict at once.
+- When a film reaches its verdict by itself, or time runs out, Next fare and See your report ignore
+  clicks, taps and keys for half a second, and keep the focus. There's no wait after Skip ahead, nor
+  after the pick of someone who has asked for less motion, which brings the verdict at once.
 - A fare that runs out of time isn't scored, and another takes its place at the same margin. That
   never has the cabs of one that it replaces. The meter stops while the tab is hidden.
 - Picking a cab that's too small counts its shortfall as optimism. Passing up a cab that fits counts
@@ -50,6 +50,36 @@ Where the brief is silent, the page does this:
   shift 5 offers first, and `?shift=5.1.0.0.2.0.0.0.0.0.0` says which replacement to take for each.
   It has no picks, and the friend starts with no timeouts. One that can't be read is no link.
 - The browser keeps the sound and meter settings, and the latest shift.
+
+### Trying it yourself
+
+Once a fare's verdict is out, the cab that you're watching offers Try it yourself. Three more rules
+hold there:
+
+4. In your hands, the case never touches or passes through a wall, and never gets into a cab that's
+   labeled impossible.
+5. Every cab that's labeled possible can be loaded with the keys.
+6. No fare can be tried before its verdict, and no try changes a pick, a timeout, your title or the
+   link.
+
+- If the film is paused with the case going in or jammed, you take over just there. At any other
+  moment, even if the case is in with the door still open, it starts on the pavement by the door.
+- Drag the case, and turn it about its middle by the handle. Arrow keys move it 1 cm, the way they
+  point on the screen, and Q and E turn it 1°. With Shift, the steps are 1 mm and 0.1°.
+- A blocked move goes as far as it can, with a stored way's 2 mm of clearance, and the spots that
+  stop it are marked. A drag slides along a wall. A key or a turn doesn't.
+- The case keeps between two chalk lines and off the far row of cabs. The side of the cab counts as
+  going on past both its ends.
+- Undo takes back one drag or key press. A held key is one press, and a move that got nowhere isn't
+  one. Start again begins a new try on the pavement, with nothing to undo.
+- Choosing a cab, Show me, going on or reloading ends the try. A click on the street's picture of the
+  cab that's being tried does nothing, since it's likely to be a miss at the case.
+- As soon as the whole case is inside, the door shuts, and your maneuver becomes the film. After a
+  takeover, that begins with the part that you watched.
+- A fare counts as loaded by hand once, when its smallest working cab is loaded from the pavement. A
+  fare that timed out, a larger cab and a takeover don't count, and the page gives the first of those
+  reasons that applies. A takeover stays one until Start again, even if you back all the way out.
+- The count is kept with the shift as soon as it's earned. The link doesn't carry it.
 
 ### The kept shift
 
