@@ -192,6 +192,22 @@ test "every verdict that comes by itself stays for half a second, however it's p
   }
 }
 
+test "a timeout's verdict stays for half a second too, with or without motion" {
+  set_time_limit(120s)
+  tab = open_first_fare()
+  if each(false, true) { tab.set_reduced_motion(true) }
+  expect becomes_true(9s, () => tab.is_visible("Time's up."))
+  for pause in [100ms, 300ms] {
+    wait(pause)
+    for press in [Press.enter, :click] { press_onward(tab, press) }
+    expect tab.is_visible("Time's up.") and tab.is_focused("Next fare")
+  }
+
+  wait(150ms)
+  tab.press("enter")
+  expect tab.is_visible("Will the double bass fit?")
+}
+
 test "there's no wait after Skip ahead, or in a film that comes after the verdict" {
   tab = open_first_fare()
   match each("skipped", "another cab", "timed out") {

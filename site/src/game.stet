@@ -135,6 +135,6 @@ task run_meter {
 
   @shift.time_out()  // The bookmark has counted this since the fare was shown.
   projector.show(@lineup, @lineup.fare.answer)
-  projector.tell()  // There's no suspense to keep.
+  projector.tell_unasked()  // There's no suspense to keep.
   @phase = :reviewing(none)
 }

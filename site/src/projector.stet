@@ -4,7 +4,7 @@ import ./frames { next_tick, prefers_stillness }
 import ./rules/fare { Place }
 import ./street/film { Film }
 
-// Next fare takes the place of Skip ahead, so for this long a press may have been meant for that.
+// For this long after a verdict turns up, a press may have been meant for what was there before.
 const reaction_time = 500ms
 
 pub var film: Film? = none
@@ -15,7 +15,7 @@ pub var is_playing = false
 // film reaches its climax, or there's a call of `tell`.
 pub var has_told = false
 
-// Whether a film has only just given the verdict, and by itself.
+// Whether the verdict has only just come, and without being asked for.
 pub var has_just_told = false
 
 pub fn show(lineup: Lineup, place: Place) {
@@ -26,6 +26,8 @@ pub fn show(lineup: Lineup, place: Place) {
 }
 
 pub fn tell() { @has_told = true }
+
+pub fn tell_unasked() { (@has_told, @has_just_told) = (true, true) }
 
 pub fn clear() {
   @film = none
