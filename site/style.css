@@ -85,9 +85,10 @@ button.onward:hover { filter: brightness(1.1); }
   .panel { gap: 0.6rem; padding: 0.7rem 1rem 1rem; overflow: visible; }
 }
 
-/* The panel is at its shortest here. panel.css has the same condition. */
+/* The panel is at its shortest here. panel.css and welcome.css have the same condition. */
 @media (max-width: 760px) and (max-height: 720px) and (orientation: portrait), (max-height: 400px) {
   main { --needed: 18.5rem; }
+  main:has(.introduction) { --needed: 21rem; }
   button.onward { height: 2.75rem; }
 }
 

@@ -1,6 +1,7 @@
 import test_tabs { BrowserTab, becomes_true, css, open_blank_tab, wait }
 import ./playing {
-  click_cab, number_in, open_first_fare, open_shift, play, point_in, text_of, window_sizes,
+  click_cab, number_in, open_first_fare, open_muted, open_shift, play, point_in, text_of,
+  window_sizes,
 }
 
 with test_tabs
@@ -321,6 +322,16 @@ test "in any window, a fare is asked and answered with no scrolling, and no cab'
     expect tab.bounding_boxes(css(".cab")) == cabs
     expect not tab.overflows_horizontally(css(".rank"))
     tab.click("Next fare")
+  }
+}
+
+test "on a phone, a first visit has Hail a cab in view, with or without a link" {
+  set_time_limit(120s)
+  tab = open_muted(each("/", "/?shift=5"))
+  for (width, height) in [(375, 553), (390, 664), (360, 720), (430, 721)] {
+    tab.resize(width, height)
+    expect text_of(tab, ".onward") == "Hail a cab"
+    expect is_in_view(tab, "header, .street, .panel > p, .onward", width, height)
   }
 }
 

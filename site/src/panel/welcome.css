@@ -11,3 +11,10 @@ label { color: #c5c8d4; font-weight: 400; }
   h2 { font-size: 1.55rem; }
   p { font-size: 0.95rem; line-height: 1.4; }
 }
+
+/* Hail a cab has to be in view with no scrolling. style.css has the same condition. */
+@media (max-width: 760px) and (max-height: 720px) and (orientation: portrait), (max-height: 400px) {
+  h2 { margin-bottom: 0; font-size: 1.25rem; }
+  p { font-size: 0.85rem; line-height: 1.3; }
+  .onward { margin-top: 0; }
+}

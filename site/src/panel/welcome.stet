@@ -19,7 +19,7 @@ pub view Welcome() {
 }
 
 view Introduction() {
-  <p>
+  <p class="introduction">
     "You have {settings.seconds_to_choose} seconds to pick the " <strong>"smallest cab"</strong>
     " that will take the case. It has to turn through the door, and then lie flat inside."
   </p>
