@@ -8,13 +8,13 @@ import ./turning {
 
 // The two ends of a way, as the claims mean them. They share nothing with the checks below. A part
 // is stretched round its discs, so it's wherever all three of them are.
-spec fn lies_on_pavement(shape: Shape, pose: Pose) -> Bool {
+pub spec fn lies_on_pavement(shape: Shape, pose: Pose) -> Bool {
   every part in shape.parts {
     every disc in [part.a, part.b, part.c] { pose.rounded(disc).y + disc.radius < -wall_thickness }
   }
 }
 
-spec fn lies_in_cabin(shape: Shape, cab: Cab, pose: Pose) -> Bool {
+pub spec fn lies_in_cabin(shape: Shape, cab: Cab, pose: Pose) -> Bool {
   every part in shape.parts {
     every disc in [part.a, part.b, part.c] {
       pose.rounded(disc).x - disc.radius >= 0
@@ -25,13 +25,13 @@ spec fn lies_in_cabin(shape: Shape, cab: Cab, pose: Pose) -> Bool {
   }
 }
 
-fn is_outside(shape: Shape, pose: Pose) -> Bool {
+pub fn is_outside(shape: Shape, pose: Pose) -> Bool {
   claim result == lies_on_pavement(shape, pose)
 
   shape.parts.all(part => pose.place_part(part).discs().all(is_on_pavement))
 }
 
-fn is_inside(shape: Shape, cab: Cab, pose: Pose) -> Bool {
+pub fn is_inside(shape: Shape, cab: Cab, pose: Pose) -> Bool {
   claim result == lies_in_cabin(shape, cab, pose)
 
   shape.parts.all(part => pose.place_part(part).discs().all(disc => cab.holds(disc)))
@@ -55,7 +55,7 @@ pub spec fn is_way_in(shape: Shape, cab: Cab, poses: [Pose]) -> Bool {
     and every i in 1..poses.size { is_clear_step(shape, cab, poses[i - 1], poses[i]) }
 }
 
-fn can_step(shape: Shape, cab: Cab, from: Pose, to: Pose) -> Bool {
+pub fn can_step(shape: Shape, cab: Cab, from: Pose, to: Pose) -> Bool {
   claim if result { is_clear_step(shape, cab, from, to) }
 
   if not is_small_turn(from, to) { return false }
