@@ -1,7 +1,7 @@
 // Where everything stands. The musician waits on an island of pavement at the origin, with two cabs
 // along each of its curbs, so that all four are about as near. Distances are still in millimeters.
 import math { pi, tau }
-import ../rules/cab { Cab }
+import ../rules/cab { Cab, wall_thickness }
 import ../rules/fare { Fare, Place }
 import ../rules/shape { Pose }
 import ../rules/vector { Vector }
@@ -70,6 +70,9 @@ pub fn Layout.bay(self, place: Place) -> Position {
     Position { at: Vector { x: x - middle, y: @curb + gutter } }
   }
 }
+
+// From the side of one row of cabs to the side of the other.
+pub fn Layout.between_rows(self) -> F64 { 2.0 * (@curb + gutter - F64(wall_thickness)) }
 
 pub fn Layout.overview(self) -> Camera {
   (top, bottom) = (F64(@cabs[1].depth), F64(@cabs[3].depth))

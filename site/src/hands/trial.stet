@@ -1,0 +1,59 @@
+// One try at loading a cab by hand, with its moves to undo. It's all in that cab's frame.
+import ../dispatch/lineup { Lineup }
+import ../rules/fare { Place }
+import ../rules/route { Route }
+import ../rules/shape { Pose }
+import ./steering
+import ./yard { Yard, pose_by_door }
+
+pub type Trial {
+  pub readonly route: Route,
+  pub readonly is_taken_over: Bool,
+  move_starts: List<Size>,  // How many poses the route had as each move began.
+}
+
+pub fn Trial.from_pavement(lineup: Lineup, place: Place) -> Trial {
+  Trial {
+    route: route_along([pose_by_door(lineup, place)], lineup, place),
+    is_taken_over: false,
+    move_starts: [1],
+  }
+}
+
+// Goes on from the last of the poses that a film has been through.
+pub fn Trial.taking_over(lineup: Lineup, place: Place, shown: [Pose]) -> Trial {
+  route = route_along(shown, lineup, place)
+  Trial { move_starts: [route.poses.size], route, is_taken_over: true }
+}
+
+// This stops short if the case gets in before the last pose.
+fn route_along(poses: [Pose], lineup: Lineup, place: Place) -> Route {
+  var route = Route.starting_at(poses[0], lineup.fare, place, Yard(lineup.fare, place).fence())
+    else panic("the case doesn't start on the pavement")
+  for pose in poses[1..] {
+    if not route.step(pose) and not route.is_in() { panic("a film leaves the yard") }
+  }
+
+  route
+}
+
+// Whatever is done from now until the next call is one move, for `undo`.
+pub fn Trial.begin_move(edit self) {
+  if @move_starts.last() != @route.poses.size { @move_starts.push(@route.poses.size) }
+}
+
+pub fn Trial.can_undo(self) -> Bool { @route.poses.size > @move_starts[0] }
+
+// A move that got nowhere is passed over.
+pub fn Trial.undo(edit self) {
+  latest = @move_starts.find_last_where(size => size < @route.poses.size) else return
+  @route.rewind(@move_starts[latest])
+  @move_starts.truncate(latest + 1)
+}
+
+pub fn Trial.push(edit self, x: Int, y: Int) { _ = steering.push(edit @route, x, y) }
+
+pub fn Trial.turn(edit self, notches: Int) {
+  zero = @route.poses[@move_starts[0] - 1].radians()
+  _ = steering.turn(edit @route, notches, zero)
+}
