@@ -1,15 +1,19 @@
 // One try at loading a cab by hand, with its moves to undo. It's all in that cab's frame.
 import ../dispatch/lineup { Lineup }
+import ../rules/clearance { clearance }
 import ../rules/fare { Place }
 import ../rules/route { Route }
 import ../rules/shape { Pose }
+import ../rules/vector { Vector }
+import ./contacts { contacts }
 import ./steering
 import ./yard { Yard, pose_by_door }
 
 pub type Trial {
   pub readonly route: Route,
   pub readonly is_taken_over: Bool,
-  move_starts: List<Size>,  // How many poses the route had as each move began.
+  pub readonly stops: List<Vector> = [],  // The spots that stopped the latest move.
+  move_starts: List<Size>,                // How many poses the route had as each move began.
 }
 
 pub fn Trial.from_pavement(lineup: Lineup, place: Place) -> Trial {
@@ -49,11 +53,37 @@ pub fn Trial.undo(edit self) {
   latest = @move_starts.find_last_where(size => size < @route.poses.size) else return
   @route.rewind(@move_starts[latest])
   @move_starts.truncate(latest + 1)
+  @stops = []
 }
 
-pub fn Trial.push(edit self, x: Int, y: Int) { _ = steering.push(edit @route, x, y) }
+pub fn Trial.push(edit self, x: Int, y: Int) {
+  refused = steering.push(edit @route, x, y)
+  @stops = spots_against(@route, refused)
+}
+
+// Takes the case's middle as near to (x, y) as it will slide.
+pub fn Trial.drag(edit self, x: Int, y: Int) {
+  refused = steering.drag(edit @route, x, y)
+  @stops = spots_against(@route, refused)
+}
 
 pub fn Trial.turn(edit self, notches: Int) {
   zero = @route.poses[@move_starts[0] - 1].radians()
-  _ = steering.turn(edit @route, notches, zero)
+  refused = steering.turn(edit @route, notches, zero)
+  @stops = spots_against(@route, refused)
+}
+
+// Spots that are closer together than this get one mark.
+const mark_spacing = 60.0
+
+fn spots_against(route: Route, refused: [Pose]) -> List<Vector> {
+  var spots = List<Vector>()
+  for pose in refused {
+    // The check errs a little on the safe side. A wall that's merely alongside is a whole 3 mm off.
+    for contact in contacts(route, pose, F64(clearance) + 0.9) {
+      if spots.all(it => (it - contact.spot).length() > mark_spacing) { spots.push(contact.spot) }
+    }
+  }
+
+  spots
 }
