@@ -39,6 +39,7 @@ main > header {
 h1 { margin: 0; color: var(--taxi); font-size: 1.25rem; }
 
 .stage { grid-area: stage; position: relative; min-height: 0; }
+.stage.trying { display: grid; grid-template: minmax(0, 1fr) auto / minmax(0, 1fr); }
 
 .panel {
   grid-area: panel;
@@ -81,7 +82,11 @@ button.onward:hover { filter: brightness(1.1); }
   h1 { font-size: 1.05rem; }
 
   /* The street leaves room for the panel, as far down as the meter or the button in its place. */
-  .stage { height: max(12rem, min(84vw, 52dvh, 100dvh - var(--needed, 24.5rem))); }
+  .stage { --height: max(12rem, min(84vw, 52dvh, 100dvh - var(--needed, 24.5rem))); height: var(--height); }
+
+  /* A try needs all the room that it can get, so it takes that of the shift's progress. */
+  .stage.trying { height: calc(var(--height) + 2.8rem); }
+  .stage.trying + .panel .progress { display: none; }
   .panel { gap: 0.6rem; padding: 0.7rem 1rem 1rem; overflow: visible; }
 }
 

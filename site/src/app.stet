@@ -7,11 +7,14 @@ import ./game
 import ./panel/controls { Controls }
 import ./panel/panel { FarePanel }
 import ./panel/sound_button { SoundButton }
+import ./panel/try_bar { TryBar }
 import ./panel/welcome { Welcome }
 import ./projector
 import ./report/report { Report, ReportPanel }
 import ./rules/fare { Place, cab_count }
 import ./street/street { Street }
+import ./street/grips { Grips }
+import ./trying
 import ./words { letter }
 
 const config = site.Config { base: "./" }
@@ -29,6 +32,7 @@ view Page() {
     // A key that's held down mustn't run on through the next question.
     if key.repeat and key.key is "Enter" | "1" | "2" | "3" | "4" { return key.prevent_default() }
     if @listener.press(key, @cab_keys) is some(place) { game.choose(place) }
+    if @listener.press(key, trying.keys) is some(nudge) { trying.press(nudge, key.repeat) }
   }
 
   <main class="dark" on.keydown={press(event)}>
@@ -50,15 +54,19 @@ view Page() {
 }
 
 view Stage() {
-  <div class="stage">
+  <div class="stage" class.trying={trying.yard is not none}>
     <Street
       key={game.arrivals}
       lineup={game.lineup}
       film={projector.film}
       seconds={projector.seconds}
       is_labeled={game.is_revealed}
+      yard={trying.yard}
+      held={trying.held}
       on.choose={game.choose(value)}
-    />
-    if game.is_revealed { <Controls/> }
+    >
+      if trying.yard is some(yard) { <Grips yard={yard}/> }
+    </Street>
+    if trying.yard is not none { <TryBar/> } else if game.is_revealed { <Controls/> }
   </div>
 }

@@ -8,6 +8,7 @@ import ./kept
 import ./projector
 import ./rules/fare { Place }
 import ./settings
+import ./trying
 
 // No pick is taken while the cabs pull up, so the second half of a double click can't make one.
 const arrival = 900ms
@@ -75,6 +76,7 @@ pub fn go_on() {
 }
 
 fn take_next_step() {
+  trying.end()
   if @shift.is_over() { @phase = :finished } else { call_cabs() }
 }
 
@@ -102,7 +104,7 @@ fn call_cabs() {
 }
 
 // On a phone, the player may have scrolled down to read.
-fn scroll_to_street() { Window.scroll_to("top") }
+pub fn scroll_to_street() { Window.scroll_to("top") }
 
 // The first cab that's chosen is the player's answer. Once they've had the verdict, they can watch
 // any.
@@ -113,6 +115,7 @@ pub fn choose(place: Place) {
     @phase = :reviewing(place)
     projector.show(@lineup, place)
   } else if @is_revealed {
+    trying.end()
     projector.show(@lineup, place)
   }
 }

@@ -2,6 +2,7 @@
 import test_tabs { BoundingBox, BrowserTab, css, open_tab, wait }
 import ./dispatch/docket { Docket, fare_count }
 import ./dispatch/lineup { Lineup }
+import ./rules/shape { Pose }
 import ./rules/vector { Vector }
 import ./street/layout { Position }
 import ./words { letter }
@@ -40,6 +41,20 @@ pub fn click_cab(tab: BrowserTab, letter: Str) {
   tab.click(css(".cab:nth-child({place + 1})"))
 }
 
+// Answers the first fare with this key, and stops at the verdict.
+pub fn reveal_with(key: Str) -> BrowserTab {
+  tab = open_first_fare()
+  tab.press(key)
+  tab.click("Skip ahead")
+  tab
+}
+
+// Starts a try from the pavement.
+pub fn try_cab(tab: BrowserTab, letter: Str) {
+  click_cab(tab, letter)
+  tab.click("Try it yourself")
+}
+
 // Points at whatever is on top, at these shares of the way across and down a box on the screen.
 pub fn point_in(tab: BrowserTab, box: BoundingBox, across: F64, down: F64) {
   page = tab.bounding_box(css("main"))
@@ -58,6 +73,13 @@ pub fn drawn_position(tab: BrowserTab, selector: Str) -> Position {
   text = tab.attribute(css(selector), "transform") else ""
   numbers = text.replace("(", " ").replace(")", " ").words().list().filter_map(it => it.to_float())
   Position { at: Vector { x: numbers[0], y: numbers[1] }, radians: numbers[2].to_radians() }
+}
+
+// Where the case is drawn, in the frame of the cab in this place.
+pub fn pose_on_page(tab: BrowserTab, place: Int) -> Pose {
+  (case, bay) = (drawn_position(tab, ".luggage"), drawn_position(tab, ".bay[data-place='{place}']"))
+  at = (case.at - bay.at).turned_by(Vector.at_angle(-bay.radians))
+  Pose(at.x, at.y, case.radians - bay.radians)
 }
 
 // Answers each fare in turn with these keys. Shift 5's answers are 2 4 3 3 4 3 4 1 4 2.

@@ -41,6 +41,8 @@ pub fn step_back() {
   @is_playing = false
 }
 
+pub fn pause() { @is_playing = false }
+
 pub fn wind_to(to: F64) {
   @is_playing = false
   move_to(to)

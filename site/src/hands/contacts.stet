@@ -32,7 +32,9 @@ fn at_discs(part: Part, walls: [Wall], gap: F64) -> List<Contact> {
       }
 
       off = center(disc) - spot
-      if off.length() <= F64(disc.radius) + gap { found.push(Contact { spot, out: off.direction() }) }
+      if off.length() <= F64(disc.radius) + gap {
+        found.push(Contact { spot, out: off.direction() })
+      }
     }
   }
 
@@ -64,7 +66,9 @@ fn rim(disc: Disc, facing: Vector) -> Vector { center(disc) + facing * F64(disc.
 fn corners(wall: Wall) -> [Vector; 4] {
   (left, right, near, far) = (F64(wall.min_x), F64(wall.max_x), F64(wall.min_y), F64(wall.max_y))
   [
-    Vector { x: left, y: near }, Vector { x: right, y: near }, Vector { x: left, y: far },
+    Vector { x: left, y: near },
+    Vector { x: right, y: near },
+    Vector { x: left, y: far },
     Vector { x: right, y: far },
   ]
 }

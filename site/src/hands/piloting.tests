@@ -5,7 +5,8 @@ import ../rules/fare { Place }
 import ../rules/shape { Pose }
 import ./trial { Trial }
 
-// In the cab's frame, in millimeters and tenths of a degree. A key's is 1 or 10 of just one of them.
+// In the cab's frame, in millimeters and tenths of a degree. A key's is 1 or 10 of just one of
+// them.
 pub data Stroke { x: Int = 0, y: Int = 0, turn: Int = 0 }
 
 pub fn strike(edit trial: Trial, stroke: Stroke) {

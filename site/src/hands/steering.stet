@@ -68,8 +68,9 @@ pub fn drag(edit route: Route, x: Int, y: Int) -> List<Pose> {
   loop {
     if push(edit route, x - route.end().x, y - route.end().y).is_empty() { return [] }
     from = route.end()
-    around = [(1, 0), (-1, 0), (0, 1), (0, -1), (1, 1), (1, -1), (-1, 1), (-1, -1)]
-      .map(((right, down)) => Pose { ..from, x: from.x + right, y: from.y + down })
+    around = [(1, 0), (-1, 0), (0, 1), (0, -1), (1, 1), (1, -1), (-1, 1), (-1, -1)].map(
+      ((right, down)) => Pose { ..from, x: from.x + right, y: from.y + down }
+    )
     nudges = nearer(around, from, x, y)
     if not step_to_any(edit route, slides(route, x, y) + nudges) { return nudges }
   }
@@ -103,7 +104,8 @@ fn slides(route: Route, x: Int, y: Int) -> List<Pose> {
     var steps = List<Pose>()
     for along in surfaces {
       slide = along * (if along.dot(pull) < 0.0 { -length } else { length })
-      (left, top) = (from.x + slide.x.floor().to_int_clamped(), from.y + slide.y.floor().to_int_clamped())
+      (left, top) =
+        (from.x + slide.x.floor().to_int_clamped(), from.y + slide.y.floor().to_int_clamped())
       for (right, down) in [(0, 0), (1, 0), (0, 1), (1, 1)] {
         steps.push(Pose { ..from, x: left + right, y: top + down })
       }

@@ -3,21 +3,29 @@ import ../dispatch/lineup { Lineup }
 import ../rules/cab { Wall, wall_thickness }
 import ../rules/fare { Fare, Place }
 import ../rules/shape { Pose }
+import ../rules/vector { Vector }
 import ../street/cast { waiting_position }
-import ../street/layout { Layout }
+import ../street/layout { Camera, Layout, Position, camera_on }
 
 // The case can lie along the cab on either side of the door, with this much to spare.
 const elbow_room = 300
 
-// It runs from x = `left` to x = `right`, and the far row of cabs is at y = `back`.
-pub data Yard { left: Int, right: Int, back: Int }
+// The picture goes on this far past the yard.
+const border = 130
+
+// It runs from x = `left` to x = `right`, and from the far row of cabs at y = `back` to the end of
+// the cabin at y = `front`. `bay` is where that frame is on the street.
+pub data Yard { left: Int, right: Int, back: Int, front: Int, bay: Position }
 
 pub fn Yard.new(fare: Fare, place: Place) -> Yard {
+  (cab, layout) = (fare.offers[place].cab, Layout(fare))
   reach = fare.shape.length() + elbow_room
   Yard {
     left: -reach,
-    right: fare.offers[place].cab.door + reach,
-    back: -wall_thickness - Layout(fare).between_rows().to_int_clamped(),
+    right: max(cab.door + reach, cab.length),
+    back: -wall_thickness - layout.between_rows().to_int_clamped(),
+    front: cab.depth,
+    bay: layout.bay(place),
   }
 }
 
@@ -29,6 +37,14 @@ pub fn Yard.fence(self) -> List<Wall> {
     Wall { min_x: @right, max_x: @right + wall_thickness, min_y: beyond, max_y: 0 },
     Wall { min_x: @left, max_x: @right, min_y: beyond, max_y: @back },
   ]
+}
+
+// It takes in the whole yard, and stays still, so that the case keeps under the pointer.
+pub fn Yard.camera(self) -> Camera {
+  middle = Vector { x: F64(@left + @right), y: F64(@back + @front) } / 2.0
+  size = Vector { x: F64(@right - @left + 2 * border), y: F64(@front - @back + 2 * border) }
+  camera = camera_on(@bay.apply(middle), size.x, size.y)
+  Camera { ..camera, size: size * camera.zoom }
 }
 
 // Opposite the door, at the slant that it waited at, and far enough out to be turned right round.

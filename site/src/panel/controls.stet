@@ -1,6 +1,7 @@
 // The buttons and the slider that lie over the street while a film is showing.
 import icons { Icon }
 import ../projector
+import ../trying
 
 const slider_steps = 1000
 
@@ -25,8 +26,11 @@ pub view Controls() {
       value={at}
       on.input={projector.wind_to(film.seconds() * (F64(value) / F64(slider_steps)))}
     />
-    <button class="ghost" on.click={projector.step_back()}>
-      <Icon name={icons.zoom_out}/>"All cabs"
+    <button class="ghost back" on.click={projector.step_back()}>
+      <Icon name={icons.zoom_out}/><span>"All cabs"</span>
+    </button>
+    <button class="offer" on.click={trying.begin()}>
+      <Icon name={icons.hand}/>"Try it yourself"
     </button>
   </div>
 }

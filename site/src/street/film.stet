@@ -105,6 +105,12 @@ pub fn Film.at(self, seconds: F64) -> Still {
   @ending_at(seconds)
 }
 
+// The poses that the case has been through, if it's going in or has jammed at this moment.
+pub fn Film.way_so_far(self, seconds: F64) -> [Pose]? {
+  still = @at(seconds)
+  if still.scene is :threading | :jammed { @poses[..=still.poses_done] } else { none }
+}
+
 fn Film.ending_at(self, seconds: F64) -> Still {
   (since, last) = (seconds - @climax(), @poses.size - 1)
   stopped = Still { scene: :jammed, case: @case_at(last), poses_done: last }

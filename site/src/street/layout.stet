@@ -14,7 +14,7 @@ pub const tail = 360.0
 const gutter = 130.0
 
 // The size of the picture that the camera fills.
-pub const frame = Vector { x: 1200.0, y: 1000.0 }
+const frame = Vector { x: 1200.0, y: 1000.0 }
 
 // A pose for drawing, in floats.
 pub data Position { at: Vector, radians: F64 = 0.0 }
@@ -42,9 +42,10 @@ pub fn Position.transform(self) -> Text {
   "translate({@at.x.to_fixed(1)} {@at.y.to_fixed(1)}) rotate({@radians.to_degrees().to_fixed(2)})"
 }
 
-pub data Camera { center: Vector, zoom: F64 }
+// `size` is the part of the frame that has to be in view.
+pub data Camera { center: Vector, zoom: F64, size: Vector = frame }
 
-fn camera_on(center: Vector, width: F64, height: F64) -> Camera {
+pub fn camera_on(center: Vector, width: F64, height: F64) -> Camera {
   Camera { center, zoom: min(frame.x / width, frame.y / height) }
 }
 

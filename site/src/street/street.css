@@ -14,6 +14,11 @@
 .trail { fill: rgb(200 110 20 / 0.14); pointer-events: none; transition: opacity 0.6s; }
 .trail.faded { opacity: 0.45; }
 
+.hands-on { touch-action: none; }
+.hands-on .camera { transition-duration: 0.25s; }
+.bay.tried { --paint: var(--taxi); cursor: default; }
+.chalk { fill: white; opacity: 0.55; }
+
 .jolted { animation: jolt 0.35s; }
 @keyframes jolt { 20% { translate: 8px 26px; } 50% { translate: -4px -10px; } 75% { translate: 0 6px; } }
 

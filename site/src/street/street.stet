@@ -1,30 +1,49 @@
 // The picture of a fare. Everything in it is drawn to one scale.
 import ../dispatch/lineup { Lineup }
+import ../hands/yard { Yard }
 import ../rules/fare { Offer, Place }
+import ../rules/cab { wall_thickness }
 import ../rules/measure { girth }
 import ../rules/shape { Pose, Shape }
 import ../words { cab_figures, cm, letter }
 import ./case_art { Case }
 import ./cast { grip, musician_position, waiting_position }
 import ./film { Film, Scene, Still }
-import ./layout { Camera, Layout, frame, is_turned, position }
+import ./layout { Camera, Layout, is_turned, position }
 import ./paths { shape_path }
 import ./scenery { Musician, Scenery }
 import ./tape { Tapes }
 import ./taxi { Taxi }
 
 // With a film, the camera closes in on its cab, and the case is wherever it is at `seconds`.
-pub view Street(lineup: Lineup, film: Film?, seconds: F64, is_labeled: Bool, on.choose: Place) {
+// During a try it takes in that cab's yard instead, where the case may be `held` by the player.
+// The children are drawn over the case.
+pub view Street(
+  lineup: Lineup,
+  film: Film?,
+  seconds: F64,
+  is_labeled: Bool,
+  yard: Yard? = none,
+  held: Pose? = none,
+  children: view(),
+  on.choose: Place,
+) {
   live layout = Layout(lineup.fare)
   live hold = grip(lineup.fare)
   live label = description(lineup)
-  live still = film.map(it => it.at(seconds))
-  live case = @still?.case else waiting_position(lineup)
-  live camera = camera_for(@layout, film?.place, @still?.scene)
+  live still = if held is none { film.map(it => it.at(seconds)) } else { none }
+  live case = if held is some(pose) and yard is some(it) {
+    it.bay.place(position(pose))
+  } else {
+    @still?.case else waiting_position(lineup)
+  }
+
+  live camera = yard?.camera() else camera_for(@layout, film?.place, @still?.scene)
 
   <svg
     class="street"
-    viewBox="{-frame.x / 2.0} {-frame.y / 2.0} {frame.x} {frame.y}"
+    class.hands-on={yard is not none}
+    viewBox="{-@camera.size.x / 2.0} {-@camera.size.y / 2.0} {@camera.size.x} {@camera.size.y}"
     role="img"
     aria-label={@label}
   >
@@ -33,6 +52,7 @@ pub view Street(lineup: Lineup, film: Film?, seconds: F64, is_labeled: Bool, on.
       style.transform="scale({@camera.zoom}) translate({-@camera.center.x}px, {-@camera.center.y}px)"
     >
       <Scenery curb={@layout.curb}/>
+      if yard is some(it) { <Chalk yard={it}/> }
       for place, offer in lineup.fare.offers key place {
         <Bay
           offer={offer}
@@ -40,10 +60,12 @@ pub view Street(lineup: Lineup, film: Film?, seconds: F64, is_labeled: Bool, on.
           still={if film?.place == place { @still } else { none }}
           is_labeled={is_labeled}
           transform={@layout.bay(place).transform()}
-          on.click={on.choose(place)}
+          class.tried={yard is not none and film?.place == place}
+          // A click on the cab that's being tried is more likely to be a miss at the case.
+          on.click={if yard is none or film?.place != place { on.choose(place) }}
         />
       }
-      if film is some(it) {
+      if held is none and film is some(it) {
         <g
           class="trail"
           class.faded={@still?.scene != :threading}
@@ -52,10 +74,12 @@ pub view Street(lineup: Lineup, film: Film?, seconds: F64, is_labeled: Bool, on.
           <Trail shape={lineup.fare.shape} poses={it.poses} done={@still?.poses_done else 0}/>
         </g>
       }
-      <Musician
-        position={musician_position(@case, @hold, @layout.curb)}
-        is_carrying={film is not none}
-      />
+      if held is none {
+        <Musician
+          position={musician_position(@case, @hold, @layout.curb)}
+          is_carrying={film is not none}
+        />
+      }
       <g
         class="luggage"
         class.lifted={@still?.scene is some(:lifting | :measured)}
@@ -68,6 +92,7 @@ pub view Street(lineup: Lineup, film: Film?, seconds: F64, is_labeled: Bool, on.
           <Tapes exhibit={exhibit} is_turned={is_turned(it.place)}/>
         </g>
       }
+      children()
     </g>
   </svg>
 }
@@ -100,6 +125,15 @@ view Bay(offer: Offer, place: Place, still: Still?, is_labeled: Bool, ...g) {
         />
       </g>
     </g>
+  </g>
+}
+
+// A line across the pavement at each end of the yard.
+view Chalk(yard: Yard) {
+  <g class="chalk" transform={yard.bay.transform()}>
+    for x in [yard.left - 30, yard.right] {
+      <rect x={x} y={yard.back} width="30" height={-wall_thickness - yard.back}/>
+    }
   </g>
 }
 

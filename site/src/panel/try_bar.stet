@@ -1,0 +1,33 @@
+// What's under the street during a try. It doesn't lie over the picture, so it can't hide the case.
+import icons { Icon }
+import ../game
+import ../trying
+
+pub view TryBar() {
+  trial = trying.trial else return
+
+  <div
+    class="try"
+    role="group"
+    aria-label="Your try"
+    aria-describedby="try-says"
+    tabindex="-1"
+    autofocus
+  >
+    <p id="try-says" role="status">
+      "Drag the case, and turn it by its handle. Or use the arrow keys, and Q and E. Shift makes smaller steps."
+    </p>
+    <div class="buttons">
+      // A disabled button would drop the focus.
+      <button class="ghost" aria-disabled={not trial.can_undo()} on.click={trying.undo()}>
+        <Icon name={icons.undo_2}/>"Undo"
+      </button>
+      <button class="ghost" on.click={trying.start_again()}>
+        <Icon name={icons.rotate_ccw}/>"Start again"
+      </button>
+      <button class="ghost" on.click={game.choose(trial.route.place)}>
+        <Icon name={icons.play}/>"Show me"
+      </button>
+    </div>
+  </div>
+}

@@ -1,0 +1,78 @@
+// The player's own try at the cab that they're watching.
+import widgets/shortcuts { Command }
+import ./game
+import ./hands/trial { Trial }
+import ./hands/yard { Yard }
+import ./projector
+import ./rules/shape { Pose }
+import ./street/layout { is_turned }
+
+pub var trial: Trial? = none
+
+pub live yard: Yard? = if @trial is none { none } else { watched_yard() }
+
+// Where the case is, for as long as it's in the player's hands.
+pub live held: Pose? = @trial?.route.end()
+
+fn watched_yard() -> Yard? { Yard(game.lineup.fare, try projector.film?.place) }
+
+pub fn begin() {
+  film = projector.film else return
+  if not projector.is_playing and film.way_so_far(projector.seconds) is some(shown) {
+    taken = Trial.taking_over(game.lineup, film.place, shown)
+
+    // A way ends with a last push, by when there's nothing left to take over.
+    if not taken.route.is_in() { return take_hold(taken) }
+  }
+
+  start_again()
+}
+
+pub fn start_again() {
+  take_hold(Trial.from_pavement(game.lineup, projector.film?.place else return))
+}
+
+fn take_hold(take fresh: Trial) {
+  if not game.is_revealed { return }
+  projector.pause()
+  @trial = fresh
+  game.scroll_to_street()
+}
+
+pub fn end() { @trial = none }
+
+pub fn undo() {
+  if edit @trial is some(it) { it.undo() }
+}
+
+// What a key does on the screen, in millimeters or in tenths of a degree clockwise.
+pub data Nudge { right: Int = 0, down: Int = 0, turn: Int = 0 }
+
+pub live keys: List<Command<Nudge>> = if @trial is none {
+  []
+} else {
+  keys_for("", 10) + keys_for("shift+", 1)
+}
+
+fn keys_for(modifier: Str, size: Int) -> List<Command<Nudge>> {
+  [
+    Command { id: Nudge { right: -size }, label: "Move left", keys: "{modifier}left" },
+    Command { id: Nudge { right: size }, label: "Move right", keys: "{modifier}right" },
+    Command { id: Nudge { down: -size }, label: "Move up", keys: "{modifier}up" },
+    Command { id: Nudge { down: size }, label: "Move down", keys: "{modifier}down" },
+    Command { id: Nudge { turn: -size }, label: "Turn counterclockwise", keys: "{modifier}q" },
+    Command { id: Nudge { turn: size }, label: "Turn clockwise", keys: "{modifier}e" },
+  ]
+}
+
+// A held key's repeats belong to its first press.
+pub fn press(nudge: Nudge, is_repeat: Bool) {
+  edit it = @trial else return
+  sense = if is_turned(it.route.place) { -1 } else { 1 }
+  if not is_repeat { it.begin_move() }
+  if nudge.turn == 0 {
+    it.push(sense * nudge.right, sense * nudge.down)
+  } else {
+    it.turn(nudge.turn)
+  }
+}

@@ -1,0 +1,145 @@
+import test_tabs { BrowserTab, css, wait }
+import ./playing {
+  click_cab, drawn_position, open_first_fare, play, pose_on_page, reveal_with, text_of, try_cab,
+}
+import ./rules/vector { Vector }
+
+with test_tabs
+
+fn case_at(tab: BrowserTab) -> Text { tab.attribute(css(".luggage"), "transform") else "" }
+
+fn is_offered(tab: BrowserTab) -> Bool { tab.is_visible("Try it yourself") }
+
+test "no fare can be tried before its verdict, and then every cab can" {
+  tab = open_first_fare()
+  waiting = case_at(tab)
+  for key in ["right", "down", "shift+up", "q", "e"] { tab.press(key) }
+  expect not is_offered(tab) and case_at(tab) == waiting
+  tab.press("1")
+  wait(1s)
+  filmed = case_at(tab)
+  for key in ["right", "down", "shift+up", "q", "e"] { tab.press(key) }
+  expect not is_offered(tab) and case_at(tab) == filmed
+  tab.click("Skip ahead")
+  for letter in ["S", "M", "L", "XL"] {
+    try_cab(tab, letter)
+    expect tab.count(css(".try")) == 1 and tab.count(css(".meter")) == 0
+    expect text_of(tab, ".prompt h2, .cab.watched strong") == "Too optimistic. | {letter}"
+  }
+
+  expect text_of(tab, ".details h3") == "Cab XL door 92 cm, cabin 220 × 158 cm"
+  expect text_of(tab, ".cab.watched small") == "Fits, 21 cm spare"
+}
+
+// Whether a key moves the case by so many millimeters, and so many degrees clockwise.
+fn does(tab: BrowserTab, key: Str, right: F64, down: F64, degrees: F64) -> Bool {
+  before = drawn_position(tab, ".luggage")
+  tab.press(key)
+  after = drawn_position(tab, ".luggage")
+  (after.at - before.at - Vector { x: right, y: down }).length() < 0.01
+    and (after.radians - before.radians).to_degrees().is_near(degrees, 0.015)
+}
+
+test "keys go the way they point on the screen in either row, and Undo takes each one back" {
+  tab = reveal_with("1")
+  try_cab(tab, each("S", "L"))
+  start = case_at(tab)
+  expect does(tab, "right", 10.0, 0.0, 0.0) and does(tab, "shift+left", -1.0, 0.0, 0.0)
+  expect does(tab, "e", 0.0, 0.0, 1.0)
+  for _ in 0..3 {
+    expect case_at(tab) != start and tab.attribute("Undo", "aria-disabled") == "false"
+    tab.click("Undo")
+  }
+
+  expect case_at(tab) == start and tab.attribute("Undo", "aria-disabled") == "true"
+  for (shift, mm, degrees) in [("", 10.0, 1.0), ("shift+", 1.0, 0.1)] {
+    expect does(tab, "{shift}left", -mm, 0.0, 0.0) and does(tab, "{shift}right", mm, 0.0, 0.0)
+    expect does(tab, "{shift}up", 0.0, -mm, 0.0) and does(tab, "{shift}down", 0.0, mm, 0.0)
+    expect does(tab, "{shift}q", 0.0, 0.0, -degrees) and does(tab, "{shift}e", 0.0, 0.0, degrees)
+  }
+
+  expect does(tab, "alt+left", 0.0, 0.0, 0.0) and does(tab, "ctrl+e", 0.0, 0.0, 0.0)
+}
+
+test "a held key repeats until a wall stops it, which is marked, and is one press to undo" {
+  tab = reveal_with("1")
+  try_cab(tab, "L")
+  start = pose_on_page(tab, 2)
+  tab.key_down("down")
+  for _ in 0..4 { tab.key_repeat("down") }
+  expect pose_on_page(tab, 2).y == start.y + 50 and tab.count(css(".stop")) == 0
+  for _ in 0..100 { tab.key_repeat("down") }
+  tab.key_up("down")
+  expect tab.count(css(".stop")) == 1
+  tab.click("Undo")
+  expect pose_on_page(tab, 2) == start and tab.count(css(".stop")) == 0
+}
+
+test "a film that's paused with the case going in or jammed is taken over just there" {
+  (letter, wound) = each(("M", "500"), ("XL", "400"), ("S", "400"), ("S", "700"), ("L", "550"))
+  tab = reveal_with("1")
+  try_cab(tab, letter)
+  on_pavement = case_at(tab)
+  tab.click("Show me")
+  tab.type("Wind the maneuver", wound)
+  paused = case_at(tab)
+  expect tab.count(css(".jolted")) == (if wound is "700" | "550" { 1 } else { 0 })
+  tab.click("Try it yourself")
+  expect case_at(tab) == paused and paused != on_pavement
+
+  // Undo stops where the player took over.
+  for key in ["up", "down"] { tab.press(key) }
+  for _ in 0..3 { tab.click("Undo") }
+  expect case_at(tab) == paused
+  tab.click("Start again")
+  expect case_at(tab) == on_pavement and tab.attribute("Undo", "aria-disabled") == "true"
+}
+
+test "at any other moment, a try starts on the pavement, opposite the door" {
+  // It's being carried, is in with the door open, is shut in, is being lifted, or is measured.
+  (letter, wound) =
+    each(("M", "100"), ("M", "830"), ("M", "1000"), ("S", "900"), ("S", "1000"), ("M", "playing"))
+  tab = reveal_with("1")
+  click_cab(tab, letter)
+  if wound == "playing" { wait(2s) } else { tab.type("Wind the maneuver", wound) }
+  tab.click("Try it yourself")
+  wait(5s)
+  pose = pose_on_page(tab, if letter == "S" { 0 } else { 1 })
+  expect (pose.x, pose.y) == (if letter == "S" { 440 } else { 425 }, -1181)
+  expect tab.count(css(".tapes, .lifted, .trail, .door:not([width='0'])")) == 0
+}
+
+test "Show me, choosing a cab, going on and reloading each end the try" {
+  tab = reveal_with("1")
+  try_cab(tab, "M")
+  tab.press("up")
+  match each("Show me", "Next fare", "button", "key", "reload") {
+    "button" => click_cab(tab, "M")
+    "key" => tab.press("4")
+    "reload" => tab.reload()
+    label => tab.click(label)
+  }
+
+  drawn = case_at(tab)
+  tab.press("up")
+  expect tab.count(css(".try")) == 0 and case_at(tab) == drawn
+  expect drawn.starts_with("translate(0.0 0.0)")
+}
+
+test "a timeout and a fare from the report can be tried too" {
+  set_time_limit(120s)
+  tab = open_first_fare()
+  wait(9s)
+  tab.click("Try it yourself")
+  expect does(tab, "right", 10.0, 0.0, 0.0) and tab.is_visible("Time's up.")
+  tab.click("Next fare")
+  play(tab, "1 1 1 1 1 1 1 1 1 1")
+  report = text_of(tab, ".report, .receipt")
+  tab.click(css("[data-fare='2']"))
+  tab.click("Try it yourself")
+  expect does(tab, "right", 10.0, 0.0, 0.0)
+  tab.click("See your report")
+  expect text_of(tab, ".report, .receipt") == report
+  tab.click(css("[data-fare='3']"))
+  expect tab.count(css(".try")) == 0 and is_offered(tab)
+}
