@@ -120,6 +120,11 @@ pub fn choose(place: Place) {
   }
 }
 
+pub fn step_back() {
+  trying.end()
+  projector.step_back()
+}
+
 task pull_up {
   run while @phase == :arriving
 

@@ -2,6 +2,7 @@
 import ./dispatch/lineup { Lineup }
 import ./frames { next_tick, prefers_stillness }
 import ./rules/fare { Place }
+import ./rules/route { Route }
 import ./street/film { Film }
 
 // For this long after a verdict turns up, a press may have been meant for what was there before.
@@ -18,9 +19,17 @@ pub var has_told = false
 // Whether the verdict has only just come, and without being asked for.
 pub var has_just_told = false
 
-pub fn show(lineup: Lineup, place: Place) {
-  @film = Film(lineup, place)
-  @seconds = 0.0
+pub fn show(lineup: Lineup, place: Place) { play(Film(lineup, place), 0.0) }
+
+// The player has got the case in, so there's only the door left to shut.
+pub fn show_own(lineup: Lineup, route: Route) {
+  own = Film.along(route, lineup)
+  play(own, own.climax())
+}
+
+fn play(take reel: Film, from: F64) {
+  @film = reel
+  @seconds = from
   @is_playing = true
   if prefers_stillness() { skip_to_end() }
 }

@@ -7,12 +7,17 @@ import ./projector
 import ./rules/shape { Pose }
 import ./street/layout { is_turned }
 
+// Once the case is in, the try lasts for as long as its own film is showing.
 pub var trial: Trial? = none
 
 pub live yard: Yard? = if @trial is none { none } else { watched_yard() }
 
 // Where the case is, for as long as it's in the player's hands.
-pub live held: Pose? = @trial?.route.end()
+pub live held: Pose? = if @trial is some(it) and not it.route.is_in() {
+  it.route.end()
+} else {
+  none
+}
 
 fn watched_yard() -> Yard? { Yard(game.lineup.fare, try projector.film?.place) }
 
@@ -41,13 +46,12 @@ fn take_hold(take fresh: Trial) {
 
 pub fn end() { @trial = none }
 
-pub fn undo() {
-  if edit @trial is some(it) { it.undo() }
-}
+pub fn undo() { move(it => it.undo()) }
 
 // What a key does on the screen, in millimeters or in tenths of a degree clockwise.
 pub data Nudge { right: Int = 0, down: Int = 0, turn: Int = 0 }
 
+// These stay on once the case is in, so that a press too many doesn't scroll the page.
 pub live keys: List<Command<Nudge>> = if @trial is none {
   []
 } else {
@@ -67,12 +71,19 @@ fn keys_for(modifier: Str, size: Int) -> List<Command<Nudge>> {
 
 // A held key's repeats belong to its first press.
 pub fn press(nudge: Nudge, is_repeat: Bool) {
-  edit it = @trial else return
-  sense = if is_turned(it.route.place) { -1 } else { 1 }
-  if not is_repeat { it.begin_move() }
-  if nudge.turn == 0 {
-    it.push(sense * nudge.right, sense * nudge.down)
-  } else {
-    it.turn(nudge.turn)
-  }
+  sense = if is_turned(@trial?.route.place else return) { -1 } else { 1 }
+  move(it => {
+    if not is_repeat { it.begin_move() }
+    if nudge.turn == 0 {
+      it.push(sense * nudge.right, sense * nudge.down)
+    } else {
+      it.turn(nudge.turn)
+    }
+  })
+}
+
+fn move(make: fn(edit Trial)) {
+  if @held is none { return }
+  if edit @trial is some(it) { make(edit it) }
+  if @trial is some(it) and it.route.is_in() { projector.show_own(game.lineup, it.route) }
 }

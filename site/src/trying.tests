@@ -1,6 +1,10 @@
 import test_tabs { BrowserTab, css, wait }
+import ./dispatch/docket { Docket }
+import ./hands/piloting { follow, stored_way }
+import ./hands/trial { Trial }
 import ./playing {
-  click_cab, drawn_position, open_first_fare, play, pose_on_page, reveal_with, text_of, try_cab,
+  click_cab, drawn_position, keys_into, number_in, press_all, open_first_fare, play, pose_on_page,
+  reveal_with, text_of, try_cab,
 }
 import ./rules/vector { Vector }
 
@@ -142,4 +146,59 @@ test "a timeout and a fare from the report can be tried too" {
   expect text_of(tab, ".report, .receipt") == report
   tab.click(css("[data-fare='3']"))
   expect tab.count(css(".try")) == 0 and is_offered(tab)
+}
+
+// The page rounds an angle to a hundredth of a degree.
+fn is_drawn_as(pose: Pose, drawn: Pose) -> Bool {
+  (pose.x, pose.y) == (drawn.x, drawn.y)
+    and (pose.cos - drawn.cos).abs() + (pose.sin - drawn.sin).abs() <= 3
+}
+
+test "keys alone load a cab with 1 cm to spare, and the film is then the player's own" {
+  set_time_limit(120s)
+  lineup = Docket(5).lineup(9)
+  tab = open_first_fare()
+  play(tab, "1 1 1 1 1 1 1 1 1")
+  wait(1s)
+  tab.press("1")
+  tab.click("Skip ahead")
+  try_cab(tab, "M")
+  expect text_of(tab, ".details h3") == "Cab M door 73 cm, cabin 165 × 115 cm"
+
+  // This detour is undone.
+  tab.key_down("left")
+  for _ in 0..60 { tab.key_repeat("left") }
+  tab.key_up("left")
+  tab.click("Undo")
+  presses = keys_into(lineup, 1)
+  press_all(tab, presses[..presses.size - 1])
+  expect not tab.has_text(css(".try"), "You got it in.")
+  press_all(tab, presses[presses.size - 1..] + ["up", "down", "down"])
+  wait(1s)
+  expect text_of(tab, ".try strong") == "You got it in."
+  expect number_in(tab, ".bay[data-place='1'] .door", "width").is_near(730.0, 0.01)
+
+  // The same keys, with no detour, make this route.
+  var expected = Trial.from_pavement(lineup, 1)
+  _ = follow(edit expected, stored_way(lineup, 1))
+  tab.click("Play")
+  var rest = expected.route.poses[..], frames = 0
+  while tab.is_visible("Pause") {
+    wait(100ms)
+    if tab.count(css(".trail:not(.faded)")) == 0 { continue }
+    drawn = pose_on_page(tab, 1)
+    index = rest.find_where(it => is_drawn_as(it, drawn)) else panic("the film has left the route")
+    (rest, frames) = (rest[index..], frames + 1)
+  }
+
+  expect frames > 50 and is_drawn_as(expected.route.end(), pose_on_page(tab, 1))
+  tab.type("Wind the maneuver", "500")
+  tab.press_in("Wind the maneuver", "left")
+  expect tab.value("Wind the maneuver") == "495" and tab.is_visible("You got it in.")
+
+  // Cab S is 1 cm short. Its door's middle is 5 mm further along.
+  try_cab(tab, "S")
+  expect text_of(tab, ".details h3") == "Cab S door 72 cm, cabin 160 × 113 cm"
+  press_all(tab, List<Text>.filled(5, "shift+left") + presses)
+  expect not tab.has_text(css(".try"), "You got it in.") and tab.is_visible("Undo")
 }

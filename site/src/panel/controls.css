@@ -28,3 +28,5 @@ button { border-radius: 99px; }
   .back span { position: absolute; width: 1px; overflow: hidden; clip-path: inset(50%); }
   .offer :global(svg) { display: none; }
 }
+
+:global(.try) .controls { position: static; width: 100%; padding-block: 0; background: none; }

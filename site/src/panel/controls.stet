@@ -1,5 +1,6 @@
-// The buttons and the slider that lie over the street while a film is showing.
+// The buttons and the slider that lie over the street, or under a try's, while a film is showing.
 import icons { Icon }
+import ../game
 import ../projector
 import ../trying
 
@@ -24,9 +25,11 @@ pub view Controls() {
       max={slider_steps}
       step="5"
       value={at}
+      // After a try, the page would take the slider's keys.
+      on.keydown={if event.key.starts_with("Arrow") { event.stop_propagation() }}
       on.input={projector.wind_to(film.seconds() * (F64(value) / F64(slider_steps)))}
     />
-    <button class="ghost back" on.click={projector.step_back()}>
+    <button class="ghost back" on.click={game.step_back()}>
       <Icon name={icons.zoom_out}/><span>"All cabs"</span>
     </button>
     <button class="offer" on.click={trying.begin()}>

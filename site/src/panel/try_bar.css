@@ -1,6 +1,7 @@
 .try { display: grid; gap: 0.2rem; padding: 0.6rem 0.5rem; background: #1f2230; container-type: inline-size; }
 .try:focus-visible { outline: none; }
 p { display: grid; align-content: center; min-height: 2.5em; margin: 0; color: #c5c8d4; line-height: 1.25; text-align: center; }
+strong { color: var(--good); font-size: 1.15em; line-height: 1.05; }
 .buttons { display: flex; justify-content: center; gap: 0.4rem; }
 button { border-radius: 99px; touch-action: manipulation; }
 

@@ -2,10 +2,9 @@
 import icons { Icon }
 import ../game
 import ../trying
+import ./controls { Controls }
 
 pub view TryBar() {
-  trial = trying.trial else return
-
   <div
     class="try"
     role="group"
@@ -15,19 +14,29 @@ pub view TryBar() {
     autofocus
   >
     <p id="try-says" role="status">
-      "Drag the case, and turn it by its handle. Or use the arrow keys, and Q and E. Shift makes smaller steps."
+      if trying.held is none {
+        <strong>"You got it in."</strong>
+      } else {
+        "Drag the case, and turn it by its handle. Or use the arrow keys, and Q and E. Shift makes smaller steps."
+      }
     </p>
-    <div class="buttons">
-      // A disabled button would drop the focus.
-      <button class="ghost" aria-disabled={not trial.can_undo()} on.click={trying.undo()}>
-        <Icon name={icons.undo_2}/>"Undo"
-      </button>
-      <button class="ghost" on.click={trying.start_again()}>
-        <Icon name={icons.rotate_ccw}/>"Start again"
-      </button>
-      <button class="ghost" on.click={game.choose(trial.route.place)}>
-        <Icon name={icons.play}/>"Show me"
-      </button>
-    </div>
+    if trying.held is none { <Controls/> } else { <Buttons/> }
+  </div>
+}
+
+view Buttons() {
+  trial = trying.trial else return
+
+  <div class="buttons">
+    // A disabled button would drop the focus.
+    <button class="ghost" aria-disabled={not trial.can_undo()} on.click={trying.undo()}>
+      <Icon name={icons.undo_2}/>"Undo"
+    </button>
+    <button class="ghost" on.click={trying.start_again()}>
+      <Icon name={icons.rotate_ccw}/>"Start again"
+    </button>
+    <button class="ghost" on.click={game.choose(trial.route.place)}>
+      <Icon name={icons.play}/>"Show me"
+    </button>
   </div>
 }

@@ -2,8 +2,9 @@
 import ../dispatch/lineup { Lineup }
 import ../dispatch/outline { Outline }
 import ../rules/fare { Fare, Place }
+import ../rules/route { Route }
 import ../rules/shape { Pose }
-import ../rules/way { is_clear_step, poses_reached }
+import ../rules/way { is_clear_step, is_way_in, poses_reached }
 import ./cast { best_way, kept_on_pavement, waiting_position }
 import ./exhibit { Exhibit, exhibit }
 import ./layout { Layout, Position, position }
@@ -58,6 +59,15 @@ pub fn Film.new(lineup: Lineup, place: Place) -> Film {
     outline: Outline(fare.shape, 0.0),
     curb: layout.curb,
   }
+}
+
+// The player's own way in.
+pub fn Film.along(route: Route, lineup: Lineup) -> Film {
+  require route.is_in()
+  claim result.place == route.place and result.poses == route.poses and result.exhibit is none
+  claim is_way_in(route.fare.shape, route.fare.offers[route.place].cab, result.poses)
+
+  Film { ..Film(lineup, route.place), poses: route.poses, exhibit: none }
 }
 
 // A cab that fits is shown its stored way. Any other is tried with the answer's, until that jams.

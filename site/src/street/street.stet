@@ -141,7 +141,8 @@ view Chalk(yard: Yard) {
 view Trail(shape: Shape, poses: [Pose], done: Size) {
   live outline = shape_path(shape)
 
-  for index in 90..done by 45 {
+  // A player's own way may be far longer than a stored one.
+  for index in 90..done by max(45, poses.size / 20) {
     <path d={@outline} transform={position(poses[index]).transform()}/>
   }
 }
