@@ -11,6 +11,7 @@ const decorations: List<Text> = [
   ".crease", ".checks",  // A cab's hood and trunk
   ".joint", ".curb", ".lane", ".manhole", ".sleeve", ".scarf",  // Scenery
   ".berth", ".tape path", ".tape path.halo", ".tape rect", ".overrun", ".pinch",  // Measuring
+  ".orbit", ".knob-arrow",  // The handle for turning a case
   ".band",  // The report's dial
 ]
 

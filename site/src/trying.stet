@@ -1,11 +1,13 @@
 // The player's own try at the cab that they're watching.
 import widgets/shortcuts { Command }
 import ./game
+import ./hands/steering { notch }
 import ./hands/trial { Trial }
 import ./hands/yard { Yard }
 import ./projector
-import ./rules/shape { Pose }
-import ./street/layout { is_turned }
+import ./rules/shape { Pose, nearest }
+import ./rules/vector { Vector }
+import ./street/layout { is_turned, position, short_way_round }
 
 // Once the case is in, the try lasts for as long as its own film is showing.
 pub var trial: Trial? = none
@@ -40,13 +42,16 @@ pub fn start_again() {
 fn take_hold(take fresh: Trial) {
   if not game.is_revealed { return }
   projector.pause()
-  @trial = fresh
+  (@trial, @drag) = (fresh, none)
   game.scroll_to_street()
 }
 
 pub fn end() { @trial = none }
 
-pub fn undo() { move(it => it.undo()) }
+pub fn undo() {
+  @drag = none
+  move(it => it.undo())
+}
 
 // What a key does on the screen, in millimeters or in tenths of a degree clockwise.
 pub data Nudge { right: Int = 0, down: Int = 0, turn: Int = 0 }
@@ -80,6 +85,43 @@ pub fn press(nudge: Nudge, is_repeat: Bool) {
       it.turn(nudge.turn)
     }
   })
+}
+
+pub type Grasp = body | handle
+
+// The case keeps this offset, or this angle, from the pointer whenever nothing is in its way.
+type Lead = offset(Vector) | angle(F64)
+data Drag { pointer: Int, lead: Lead }
+
+var drag: Drag? = none
+
+// Points are in the cab's frame. While one finger has the case, another is ignored.
+pub fn grab(grasp: Grasp, pointer: Int, point: Vector) {
+  if @drag is some(it) and it.pointer != pointer { return }
+  case = position(@held else return)
+  lead: Lead = match grasp {
+    :body => :offset(case.at - point)
+    :handle => :angle(case.radians - (point - case.at).radians())
+  }
+
+  @drag = Drag { pointer, lead }
+  move(it => it.begin_move())
+}
+
+pub fn pull(pointer: Int, point: Vector) {
+  (case, current) = (position(@held else return), @drag else return)
+  if current.pointer != pointer { return }
+  match current.lead {
+    :offset(offset) => move(it => it.drag(nearest(point.x + offset.x), nearest(point.y + offset.y)))
+    :angle(angle) => {
+      turn = short_way_round((point - case.at).radians() + angle - case.radians)
+      move(it => it.turn(nearest(turn / notch)))
+    }
+  }
+}
+
+pub fn let_go(pointer: Int) {
+  if @drag?.pointer == pointer { @drag = none }
 }
 
 fn move(make: fn(edit Trial)) {

@@ -47,6 +47,21 @@ pub fn Yard.camera(self) -> Camera {
   Camera { ..camera, size: size * camera.zoom }
 }
 
+// The point on a circle that's nearest to this angle, of those that are `inset` inside the picture.
+pub fn Yard.in_picture(self, middle: Vector, radius: F64, radians: F64, inset: F64) -> Vector {
+  out = F64(border) - inset
+  for degrees in 0..=180 {
+    for off in [F64(degrees), F64(-degrees)] {
+      point = middle + Vector.at_angle(radians + off.to_radians()) * radius
+      if F64(@left) - out <= point.x <= F64(@right) + out and F64(@back) - out <= point.y <= F64(@front) + out {
+        return point
+      }
+    }
+  }
+
+  panic("the circle is larger than the picture")
+}
+
 // Opposite the door, at the slant that it waited at, and far enough out to be turned right round.
 pub fn pose_by_door(lineup: Lineup, place: Place) -> Pose {
   layout = Layout(lineup.fare)

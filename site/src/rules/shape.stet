@@ -63,7 +63,7 @@ pub fn Pose.new(x: F64, y: F64, radians: F64) -> Pose {
   }
 }
 
-fn nearest(number: F64) -> Int { number.round().to_int() else panic("a pose isn't finite") }
+pub fn nearest(number: F64) -> Int { number.round().to_int() else panic("a pose isn't finite") }
 
 pub fn Pose.radians(self) -> F64 { F64(@sin).atan2(F64(@cos)) }
 

@@ -34,9 +34,11 @@ pub fn Position.place(self, inner: Position) -> Position {
 
 // Part of the way to another position, turning the short way round.
 pub fn Position.toward(self, other: Position, share: F64) -> Position {
-  turn = (other.radians - @radians + pi).floor_mod(tau) - pi
+  turn = short_way_round(other.radians - @radians)
   Position { at: @at + (other.at - @at) * share, radians: @radians + turn * share }
 }
+
+pub fn short_way_round(radians: F64) -> F64 { (radians + pi).floor_mod(tau) - pi }
 
 pub fn Position.transform(self) -> Text {
   "translate({@at.x.to_fixed(1)} {@at.y.to_fixed(1)}) rotate({@radians.to_degrees().to_fixed(2)})"

@@ -1,0 +1,240 @@
+// Drags the case about in Chromium, with a mouse and with a finger.
+import test_tabs { BoundingBox, BrowserTab, css, open_blank_tab, wait }
+import ../dispatch/docket { Docket }
+import ../hands/piloting { stored_way }
+import ../playing {
+  open_first_fare, play, pose_on_page, press_all, reveal_with, text_of, try_cab, window_sizes,
+}
+import ../rules/fare { Place }
+import ./layout { short_way_round }
+import ./tracing { true_reach }
+
+with test_tabs
+
+// A pointer that works in one cab's frame. It measures from the floor as the browser has laid it
+// out, and so shares nothing with the page's own sums.
+data Hand { tab: BrowserTab, fare: Fare, place: Place, floor: BoundingBox, is_finger: Bool }
+
+fn hand_on(tab: BrowserTab, round: Int, place: Place, is_finger: Bool = false) -> Hand {
+  wait(1s)
+  floor = tab.bounding_boxes(css(".floor"))[place]
+  Hand { tab, fare: Docket(5).lineup(round).fare, place, floor, is_finger }
+}
+
+fn Hand.pixels_per_mm(self) -> F64 { @floor.width / F64(@fare.offers[@place].cab.length) }
+
+fn Hand.on_screen(self, point: Vector) -> Vector {
+  if @place >= 2 {
+    return Vector { x: @floor.x, y: @floor.y } + point * @pixels_per_mm()
+  }
+
+  Vector { x: @floor.x + @floor.width, y: @floor.y + @floor.height } - point * @pixels_per_mm()
+}
+
+fn Hand.pose(self) -> Pose { pose_on_page(@tab, @place) }
+
+// The page isn't scrolled, so a point of the window is that point of <main>.
+fn Hand.swipe(self, points: [Vector]) {
+  for i, it in points {
+    if not @is_finger {
+      @tab.point_at(css("main"), it.x, it.y)
+      if i == 0 { @tab.pointer_down() }
+    } else if i == 0 {
+      @tab.finger_down(css("main"), it.x, it.y)
+    } else {
+      @tab.finger_move(css("main"), it.x, it.y)
+    }
+  }
+
+  if @is_finger { @tab.finger_up() } else { @tab.pointer_up() }
+}
+
+fn Hand.drag_to(self, x: Int, y: Int) {
+  @swipe([@on_screen(position(@pose()).at), @on_screen(Vector { x: F64(x), y: F64(y) })])
+}
+
+fn Hand.turn_to(self, radians: F64) {
+  (box, middle) = (@tab.bounding_box(css(".handle")), @on_screen(position(@pose()).at))
+  arm = Vector { x: box.x + box.width / 2.0, y: box.y + box.height / 2.0 } - middle
+  turn = short_way_round(radians - @pose().radians())
+
+  // It cuts the corner, so as to stay in the window.
+  @swipe(
+    [middle + arm] + [0.5, 1.0].map(it => middle + arm.turned_by(Vector.at_angle(turn * it)) * 0.6)
+  )
+}
+
+fn Hand.is_at(self, x: Int, y: Int) -> Bool {
+  (@pose().x - x).abs() <= 1 and (@pose().y - y).abs() <= 1
+}
+
+test "before the verdict, a drag does nothing" {
+  set_time_limit(120s)
+  tab = open_first_fare()
+  for is_picked in [false, true] {
+    if is_picked { tab.press("1") }
+    (drawn, box) = (tab.attribute(css(".luggage"), "transform"), tab.bounding_box(css(".shell")))
+    middle = Vector { x: box.x + box.width / 2.0, y: box.y + box.height / 2.0 }
+    Hand { tab, fare: Docket(5).lineup(0).fare, place: 0, floor: box, is_finger: false }.swipe([
+      middle,
+      middle + Vector { x: 40.0 },
+    ])
+    expect tab.attribute(css(".luggage"), "transform") == drawn and tab.count(css(".handle")) == 0
+  }
+}
+
+test "the case follows the pointer in either row, turns about its middle, and each drag is one Undo" {
+  set_time_limit(120s)
+  (letter, place) = each(("M", 1), ("XL", 3))
+  tab = reveal_with("1")
+  try_cab(tab, letter)
+  hand = hand_on(tab, 0, place)
+  start = hand.pose()
+  hand.drag_to(-400, -1200)
+  dragged = hand.pose()
+  expect hand.is_at(-400, -1200) and dragged.cos == start.cos
+  hand.turn_to(start.radians() + 2.0)
+  expect hand.is_at(-400, -1200)
+  expect short_way_round(hand.pose().radians() - start.radians()).is_near(2.0, 0.002)
+
+  // A press that misses the case neither moves it nor ends the try.
+  hand.swipe([hand.on_screen(Vector { x: 1200.0, y: 900.0 })])
+  for pose in [dragged, start] {
+    tab.click("Undo")
+    expect hand.pose() == pose
+  }
+}
+
+test "the bass wedges in a narrow door with both posts marked, backs out, and slides along the side" {
+  set_time_limit(120s)
+  tab = reveal_with("1")
+  try_cab(tab, "L")
+  hand = hand_on(tab, 0, 2)
+  hand.turn_to(F64(-90).to_radians())
+
+  // The round end's tip is 92 cm from the middle, and the wall's outer face is at y = -5 cm.
+  for (x, y) in [(980, 730), (300, 1400)] {
+    hand.drag_to(x, y)
+    expect 160 <= hand.pose().y + 920 + 50 <= 170
+    marks = ["cx", "cy"].map(
+      name => [1, 2].map(n => tab.attribute(css(":nth-child({n} of .stop)"), name) else "")
+    )
+    expect marks[0].sorted() == ["0", "600"] and marks[1] == ["-50", "-50"]
+  }
+
+  hand.drag_to(300, -1180)
+  expect hand.is_at(300, -1180) and tab.count(css(".stop")) == 0
+  hand.turn_to(0.0)
+  hand.drag_to(1550, -403)
+  hand.drag_to(1750, -203)
+  expect hand.is_at(1750, -403) and tab.count(css(".stop")) == 1
+}
+
+// Fare 8 is the alphorn, which is the longest case.
+fn alphorn_on_a_phone() -> BrowserTab {
+  tab = open_blank_tab()
+  tab.add_touch_screen()
+  tab.resize(375, 553)
+  tab.visit("/?shift=5")
+  tab.store(:local, "settings", `{"is_muted": true}`)
+  tab.set_frame_rate(10)
+  tab.click("Hail a cab")
+  play(tab, "2 4 3 3 4 3 4")
+  wait(1s)
+  tab.press("1")
+  tab.click("Skip ahead")
+  tab
+}
+
+test "on a phone, a finger alone loads the alphorn, and the page never scrolls" {
+  set_time_limit(180s)
+  tab = alphorn_on_a_phone()
+  try_cab(tab, "XL")
+  expect text_of(tab, ".details h3") == "Cab XL door 76 cm, cabin 267 × 156 cm"
+  (hand, way) = (hand_on(tab, 7, 3, is_finger: true), stored_way(Docket(5).lineup(7), 3))
+  for pose in List.filled_by(way.size / 40, i => way[40 * i]) + [way[way.size - 1]] {
+    if tab.count(css(".handle")) == 1 { hand.turn_to(pose.radians()) }
+    if tab.count(css(".handle")) == 1 { hand.drag_to(pose.x, pose.y) }
+    expect tab.bounding_box(css("main")).y == 0.0
+  }
+
+  expect text_of(tab, ".try strong") == "You got it in."
+  press_all(tab, ["down", "down"])
+  wait(1s)
+  expect tab.bounding_box(css("main")).y == 0.0 and tab.is_visible("You got it in.")
+}
+
+fn holds(outer: BoundingBox, point: Vector) -> Bool {
+  outer.x <= point.x <= outer.x + outer.width and outer.y <= point.y <= outer.y + outer.height
+}
+
+// Whether all of the case and its handle are in the picture, with no control over them.
+fn Hand.sees_it_all(self) -> Bool {
+  (street, handle) = (@tab.bounding_box(css(".street")), @tab.bounding_box(css(".knob")))
+  case = position(@pose())
+  extremes = [0.0, 90.0, 180.0, 270.0].map(degrees => {
+    out = Vector.at_angle(degrees.to_radians())
+    reach =
+      @fare.shape.parts.map(it => true_reach(it, out.turned_by(Vector.at_angle(-case.radians))))
+    @on_screen(case.at + out * (reach.max() else panic("a case has parts")))
+  })
+
+  corners = [
+    Vector { x: handle.x, y: handle.y },
+    Vector { x: handle.x + handle.width, y: handle.y + handle.height },
+  ]
+  (extremes + corners).all(it => holds(street, it))
+    and street.y >= 0.0
+    and street.y + street.height <= @tab.bounding_box(css(".try")).y + 0.5
+}
+
+test "wherever a finger takes the alphorn, all of it and its handle are in view" {
+  set_time_limit(180s)
+  tab = alphorn_on_a_phone()
+  (letter, place) = each(("S", 0), ("XL", 3))
+  try_cab(tab, letter)
+  hand = hand_on(tab, 7, place, is_finger: true)
+
+  // The finger goes to a corner of the screen.
+  for (degrees, x, y) in [
+    (0, 1, 1), (0, 374, 552), (180, 374, 1), (90, 1, 552), (270, 374, 1), (90, 1, 1),
+  ] {
+    hand.drag_to(0, -1550)
+    hand.turn_to(F64(degrees).to_radians())
+    hand.swipe([hand.on_screen(position(hand.pose()).at), Vector { x: F64(x), y: F64(y) }])
+    expect hand.sees_it_all() and tab.count(css(".stop")) >= 1
+    expect tab.bounding_box(css("main")).y == 0.0
+  }
+}
+
+test "in any window, a try has the case, its buttons and the way on in view" {
+  set_time_limit(120s)
+  tab = reveal_with("1")
+  try_cab(tab, "XL")
+  for (width, height) in window_sizes {
+    tab.resize(width, height)
+    press_all(tab, ["down", "up", "down"])
+    expect hand_on(tab, 0, 3).sees_it_all() and not tab.overflows_horizontally(css("html, .try"))
+    for box in tab.bounding_boxes(css("header, .try, .prompt, .cab, .onward")) {
+      expect box.y >= 0.0 and box.y + box.height <= F64(height) + 0.5
+    }
+  }
+}
+
+test "a second finger doesn't disturb a drag, and an interrupted one is let go" {
+  set_time_limit(120s)
+  tab = reveal_with("1")
+  try_cab(tab, "L")
+  hand = hand_on(tab, 0, 2, is_finger: true)
+  (from, to) =
+    (hand.on_screen(position(hand.pose()).at), hand.on_screen(Vector { x: 900.0, y: -1200.0 }))
+  tab.finger_down(css("main"), from.x, from.y)
+  tab.finger_down(css("main"), from.x + 20.0, from.y, finger: 2)
+  tab.finger_move(css("main"), from.x - 90.0, from.y, finger: 2)
+  tab.finger_up(finger: 2)
+  tab.finger_move(css("main"), to.x, to.y)
+  expect hand.is_at(900, -1200)
+  tab.cancel_touch()
+  hand.drag_to(0, -1100)
+  expect hand.is_at(0, -1100)
+}
