@@ -2,8 +2,9 @@
 import router
 import ./dispatch/docket { Docket, fare_count }
 import ./dispatch/lineup { Lineup }
-import ./dispatch/shift { Bookmark, Shift }
+import ./dispatch/shift { Bookmark, Credit, Shift }
 import ./frames { next_tick }
+import ./hands/trial { Trial }
 import ./kept
 import ./projector
 import ./rules/fare { Place }
@@ -118,6 +119,12 @@ pub fn choose(place: Place) {
     trying.end()
     projector.show(@lineup, place)
   }
+}
+
+pub fn credit(loaded: Trial) -> Credit {
+  earned = @shift.credit(loaded.route, loaded.is_taken_over)
+  if earned == :counted { kept.save_if_possible(@shift) }
+  earned
 }
 
 pub fn step_back() {

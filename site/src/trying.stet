@@ -1,5 +1,6 @@
 // The player's own try at the cab that they're watching.
 import widgets/shortcuts { Command }
+import ./dispatch/shift { Credit }
 import ./game
 import ./hands/steering { notch }
 import ./hands/trial { Trial }
@@ -11,6 +12,9 @@ import ./street/layout { is_turned, position, short_way_round }
 
 // Once the case is in, the try lasts for as long as its own film is showing.
 pub var trial: Trial? = none
+
+// This is none until the case is in.
+pub var credit: Credit? = none
 
 pub live yard: Yard? = if @trial is none { none } else { watched_yard() }
 
@@ -42,7 +46,7 @@ pub fn start_again() {
 fn take_hold(take fresh: Trial) {
   if not game.is_revealed { return }
   projector.pause()
-  (@trial, @drag) = (fresh, none)
+  (@trial, @credit, @drag) = (fresh, none, none)
   game.scroll_to_street()
 }
 
@@ -127,5 +131,8 @@ pub fn let_go(pointer: Int) {
 fn move(make: fn(edit Trial)) {
   if @held is none { return }
   if edit @trial is some(it) { make(edit it) }
-  if @trial is some(it) and it.route.is_in() { projector.show_own(game.lineup, it.route) }
+  if @trial is some(it) and it.route.is_in() {
+    @credit = game.credit(it)
+    projector.show_own(game.lineup, it.route)
+  }
 }

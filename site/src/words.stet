@@ -1,4 +1,5 @@
 // How the page names and measures things.
+import ./dispatch/shift { Credit }
 import ./rules/cab { Cab }
 import ./rules/fare { Fare, Place, Verdict }
 import ./rules/score { Outcome, judge, lean }
@@ -59,6 +60,16 @@ pub fn explanation(verdict: Verdict) -> Text {
     :wedge(_) =>
       "A solid triangle of the case is {needs} across at its very narrowest, and the door is {has}."
     :span(_, _) => "The case is {needs} from end to end. Even from corner to corner, the cabin has only {has} for ends that round."
+  }
+}
+
+pub fn credit_note(credit: Credit, fare: Fare) -> Text {
+  match credit {
+    :counted => "That goes on your receipt."
+    :timed_out => "It doesn't count, because this fare timed out."
+    :larger_cab => "It doesn't count, because {letter(fare.answer)} would have done."
+    :taken_over => "It doesn't count, because you took over from the film."
+    :counted_before => "It doesn't count again, because it's on your receipt already."
   }
 }
 

@@ -2,11 +2,13 @@
 import json { Json }
 import ../rules/cab { Cab }
 import ../rules/fare { Place }
+import ../rules/route { Route }
 import ../rules/score { Outcome, judge }
+import ../rules/way { is_way_in }
 import ./docket { Docket, fare_count }
 import ./lineup { Lineup, has_margin }
 
-pub data Round { lineup: Lineup, pick: Place }
+pub data Round { lineup: Lineup, pick: Place, is_loaded_by_hand: Bool = false }
 
 pub fn Round.outcome(self) -> Outcome { judge(@lineup.fare, @pick) }
 
@@ -87,10 +89,50 @@ pub fn Shift.time_out(edit self) {
   @docket.redraw(@rounds.size)
 }
 
+pub fn Shift.loaded_by_hand(self) -> Size { @rounds.count(round => round.is_loaded_by_hand) }
+
+// Whether a load by hand counts, and if not, why.
+pub type Credit = counted | timed_out | larger_cab | taken_over | counted_before
+
+pub fn Shift.credit(edit self, route: Route, is_taken_over: Bool) -> Credit {
+  require route.is_in()
+
+  // No try changes a pick, a timeout or the link, and so none changes the title.
+  claim @docket == old @docket and @missed == old @missed and @rounds.size == old @rounds.size
+  claim every i, round in old @rounds { @rounds[i].lineup == round.lineup and @rounds[i].pick == round.pick }
+
+  // A fare gains its mark only by a way into its own smallest cab, and never loses it.
+  claim every i, round in old @rounds {
+    fare = round.lineup.fare
+    if @rounds[i].is_loaded_by_hand != round.is_loaded_by_hand {
+      result == :counted
+        and @rounds[i].is_loaded_by_hand
+        and not is_taken_over
+        and fare == route.fare
+        and route.place == fare.answer
+        and is_way_in(fare.shape, fare.offers[fare.answer].cab, route.poses)
+    }
+  }
+
+  // Such a load always leaves its fare marked.
+  claim if not is_taken_over and route.place == route.fare.answer and any round in old @rounds { round.lineup.fare == route.fare } {
+    any round in @rounds { round.lineup.fare == route.fare and round.is_loaded_by_hand }
+  }
+
+  index = @rounds.find_where(round => round.lineup.fare == route.fare) else return :timed_out
+  if route.place != route.fare.answer { return :larger_cab }
+  if is_taken_over { return :taken_over }
+  if @rounds[index].is_loaded_by_hand { return :counted_before }
+  @rounds[index].is_loaded_by_hand = true
+  :counted
+}
+
 // What the browser keeps of a shift. It has no verdicts or ways in, so each fare that comes back is
 // made and checked afresh.
-pub type Bookmark { opening: Docket, docket: Docket, picks: List<Place>, missed: List<Sight> }
-  where picks.size <= fare_count
+pub type Bookmark { opening: Docket, docket: Docket, picks: List<Place>, missed: List<Sight>,
+  by_hand: List<Bool> = [],  // This has one for each pick, unless an older page kept it.
+}
+  where picks.size <= fare_count and by_hand.size <= picks.size
 
 pub Bookmark is Json
 
@@ -101,8 +143,8 @@ pub fn Bookmark.is_for(self, link: Docket) -> Bool { link == @opening or link ==
 
 // The shift as it would stand if the player left now.
 pub fn Shift.bookmark(self) -> Bookmark {
-  // No answer is lost or changed. A fare that's showing is one more timeout, and so can't come
-  // back.
+  // No answer or load by hand is lost or changed. A fare that's showing is one more timeout, and so
+  // can't come back.
   claim Shift.resume(result) returns _
     and Shift.resume(result) is some(resumed)
     and resumed.rounds == @rounds
@@ -116,17 +158,18 @@ pub fn Shift.bookmark(self) -> Bookmark {
   var left = copy self
   if @asked is not none { left.time_out() }
   picks = @rounds.map(round => round.pick)
-  Bookmark { opening: @opening, docket: left.docket, picks, missed: left.missed }
+  by_hand = @rounds.map(round => round.is_loaded_by_hand)
+  Bookmark { opening: @opening, docket: left.docket, picks, missed: left.missed, by_hand }
 }
 
 // This is none if the bookmark has a pick for a fare that timed out, which only damage can do.
 pub fn Shift.resume(bookmark: Bookmark) -> Shift? {
-  Bookmark { opening, docket, picks, missed } = bookmark
+  Bookmark { opening, docket, picks, missed, by_hand } = bookmark
   var rounds = List<Round>()
   for index, pick in picks {
     lineup = docket.lineup(index)
     if missed.has(sight(index, lineup)) { return none }
-    rounds.push(Round { lineup, pick })
+    rounds.push(Round { lineup, pick, is_loaded_by_hand: by_hand.get(index) == true })
   }
 
   Shift { opening, docket, rounds, missed }

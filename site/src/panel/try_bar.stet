@@ -2,6 +2,7 @@
 import icons { Icon }
 import ../game
 import ../trying
+import ../words
 import ./controls { Controls }
 
 pub view TryBar() {
@@ -14,8 +15,8 @@ pub view TryBar() {
     autofocus
   >
     <p id="try-says" role="status">
-      if trying.held is none {
-        <strong>"You got it in."</strong>
+      if trying.credit is some(credit) {
+        <strong>"You got it in."</strong> " " <span>{words.credit_note(credit, game.lineup.fare)}</span>
       } else {
         "Drag the case, and turn it by its handle. Or use the arrow keys, and Q and E. Shift makes smaller steps."
       }

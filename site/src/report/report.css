@@ -30,6 +30,7 @@ ol {
 li { margin: 0; }
 
 .tile {
+  position: relative;
   grid-template-columns: 100%;
   gap: 0;
   display: grid;
@@ -42,10 +43,24 @@ li { margin: 0; }
   text-align: center;
   cursor: pointer;
 }
-.tile svg { width: 100%; height: auto; margin-bottom: 0.4rem; background: #aaa7b2; }
-.tile:hover svg { background: #c6c3cb; }
+.tile > svg { width: 100%; height: auto; margin-bottom: 0.4rem; background: #aaa7b2; }
+.tile:hover > svg { background: #c6c3cb; }
 .tile strong { color: var(--tone); font-size: 0.85rem; }
 .tile small { color: var(--muted-foreground); }
+.by-hand {
+  position: absolute;
+  top: 0;
+  right: 0;
+  display: flex;
+  align-items: center;
+  gap: 0.2rem;
+  padding: 0.1rem 0.4rem;
+  border-bottom-left-radius: 8px;
+  background: var(--taxi);
+  color: var(--ink);
+  font-size: 0.7rem;
+  font-weight: 700;
+}
 
 .receipt-title { margin: 1rem 0 0; font-size: 1.75rem; }
 .receipt { display: grid; margin: 0; }
@@ -59,5 +74,5 @@ li { margin: 0; }
 @media (max-width: 760px) {
   .report { padding: 1rem; }
   ol { grid-template-columns: repeat(2, minmax(0, 1fr)); }
-  .tile svg { height: 3.4rem; }
+  .tile > svg { height: 3.4rem; }
 }

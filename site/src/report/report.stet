@@ -1,4 +1,5 @@
 // The end of a shift: how optimistic a packer the player is, and the fares that show it.
+import icons { Icon }
 import ../dispatch/docket { fare_count, margin_at }
 import ../dispatch/shift { Round }
 import ../game
@@ -36,6 +37,7 @@ view Tile(round: Round, index: Int) {
     </svg>
     <strong class={words.tone(round.outcome())}>{words.outcome_label(round.outcome())}</strong>
     <small>"Margin {words.cm(margin_at(index))}"</small>
+    if round.is_loaded_by_hand { <span class="by-hand"><Icon name={icons.hand}/>"By hand"</span> }
   </button>
 }
 
@@ -54,6 +56,9 @@ pub view ReportPanel() {
     }
     if @outcomes.find_last_where(it => it is :spot_on) is some(round) {
       <div><dt>"Tightest fit found"</dt><dd>{words.cm(margin_at(round))}</dd></div>
+    }
+    if game.shift.loaded_by_hand() > 0 {
+      <div><dt>"Loaded by hand"</dt><dd>"{game.shift.loaded_by_hand()} of {fare_count}"</dd></div>
     }
   </dl>
   <ShareButton shift={game.shift}/>

@@ -1,0 +1,141 @@
+// Which loads by hand count, and what's kept of them.
+import test_tabs { BrowserTab, css, wait }
+import ../dispatch/docket { Docket }
+import ../hands/piloting { follow, stored_way }
+import ../hands/trial { Trial }
+import ../playing {
+  challenge_link, click_cab, fare_on, key_of, keys_into, open_first_fare, open_muted, play,
+  pose_on_page, press_all, reveal_with, text_of, timeouts_on, try_cab,
+}
+import ../rules/fare { Place }
+import ../words { letter }
+
+with test_tabs
+
+const counted = "You got it in. | That goes on your receipt."
+
+fn said(tab: BrowserTab) -> Text { text_of(tab, ".try p > *") }
+
+// Loads a cab of shift 5 from the pavement, and returns what the page says to that.
+fn load(tab: BrowserTab, round: Int, place: Place) -> Text {
+  try_cab(tab, letter(place))
+  press_all(tab, keys_into(Docket(5).lineup(round), place))
+  said(tab)
+}
+
+// The receipt's line, and the numbers of the tiles that are marked.
+fn by_hand(tab: BrowserTab) -> (List<Text>, List<Int>) {
+  (
+    tab.texts(css(".receipt div", showing: "by hand")),
+    List.filled_by(10, i => i + 1).filter(n => tab.count(css("[data-fare='{n}'] .by-hand")) == 1),
+  )
+}
+
+fn answer(tab: BrowserTab, key: Str) {
+  wait(1s)
+  tab.press(key)
+  tab.click("Skip ahead")
+}
+
+test "a load that's taken over from the film doesn't count, but one after Start again does" {
+  set_time_limit(180s)
+  lineup = Docket(5).lineup(0)
+  way = stored_way(lineup, 1)
+  tab = reveal_with("2")
+  tab.type("Wind the maneuver", "550")
+  paused = pose_on_page(tab, 1)
+  reached =
+    way.find_where(it => (it.x, it.y) == (paused.x, paused.y)) else panic("it's off its way")
+  var trial = Trial.taking_over(lineup, 1, way[..=reached])
+  tab.click("Try it yourself")
+  press_all(tab, follow(edit trial, way[reached..]).map(it => key_of(it, 1)))
+  expect said(tab) == "You got it in. | It doesn't count, because you took over from the film."
+
+  // The player's own film can be taken over like any other.
+  tab.type("Wind the maneuver", "550")
+  paused_again = pose_on_page(tab, 1)
+  tab.click("Try it yourself")
+  expect pose_on_page(tab, 1) == paused_again and said(tab) == ""
+  tab.click("Start again")
+  press_all(tab, keys_into(lineup, 1))
+  expect said(tab) == counted
+  tab.click("All cabs")
+  expect tab.count(css(".try, .controls")) == 0
+}
+
+test "a fare counts once, in its smallest cab, and the count is kept but isn't in the link" {
+  set_time_limit(300s)
+  tab = reveal_with("1")
+  expect load(tab, 0, 1) == counted
+  expect load(tab, 0, 1)
+    == "You got it in. | It doesn't count again, because it's on your receipt already."
+  tab.click("Next fare")
+  play(tab, "4 3")
+  answer(tab, "3")
+  expect load(tab, 3, 3) == "You got it in. | It doesn't count, because L would have done."
+  tab.click("Next fare")
+  play(tab, "4 3 4 1 4 4")
+  expect by_hand(tab) == (["Loaded by hand 1 of 10"], [1])
+
+  tab.click(css("[data-fare='3']"))
+  expect load(tab, 2, 2) == counted
+  tab.reload()
+  expect by_hand(tab) == (["Loaded by hand 2 of 10"], [1, 3])
+  expect text_of(tab, "hgroup h2, .finding, .receipt .spot-on dd")
+    == "Hopeful packer | On average, you see 0.9 cm of room that isn't there. | 8 of 10"
+  expect challenge_link(tab) == "/?shift=5"
+
+  friend = open_muted("/?shift=5", browser: "friend")
+  friend.click("Hail a cab")
+  play(friend, "1 4 3 3 4 3 4 1 4 4")
+  expect friend.is_visible("Hopeful packer") and by_hand(friend) == ([], [])
+}
+
+test "a fare that timed out doesn't count, and trying it changes nothing" {
+  set_time_limit(180s)
+  tab = open_first_fare()
+  wait(9s)
+  expect load(tab, 0, 1) == "You got it in. | It doesn't count, because this fare timed out."
+  tab.click("Try it yourself")
+  press_all(tab, ["up", "e"])
+  tab.reload()
+  tab.click("Carry on")
+  expect text_of(tab, ".count") == "Fare 1 of 10"
+  expect fare_on(tab).starts_with("The double bass, about 203 cm long")
+  play(tab, "1 1 1 1 1 1 1 1 1 1")
+  expect timeouts_on(tab) == 1 and by_hand(tab) == ([], [])
+}
+
+// The page wrote this before it had tries. Its picks are S, XL and M.
+const older_shift = `{"opening":{"number":5,"draws":[0,0,0,0,0,0,0,0,0,0]},"docket":{"number":5,"draws":[0,0,0,0,0,0,0,0,0,0]},"picks":[0,3,1],"missed":[]}`
+
+test "a shift that the older page kept carries on, at zero" {
+  set_time_limit(120s)
+  tab = open_muted("/")
+  tab.store(:local, "shift", older_shift)
+  tab.visit("/?shift=5")
+  tab.click("Carry on")
+  expect text_of(tab, ".count") == "Fare 4 of 10"
+  play(tab, "3 4 3 4 1 4 2")
+  expect by_hand(tab) == ([], []) and timeouts_on(tab) == 0
+  for index, pick in ["S", "XL", "M"] {
+    tab.click(css("[data-fare='{index + 1}']"))
+    expect text_of(tab, ".cab.watched strong") == pick
+    tab.click("See your report")
+  }
+}
+
+test "with storage full, a load is still on the receipt, and doesn't cost the shift that was kept" {
+  set_time_limit(180s)
+  tab = open_first_fare()
+  is_full_at_first = each(true, false)
+  tab.set_storage_full(is_full_at_first)
+  play(tab, "2 4 3 3 4 3 4 1 4 2")
+  tab.set_storage_full(true)
+  tab.click(css("[data-fare='1']"))
+  expect load(tab, 0, 1) == counted
+  tab.click("See your report")
+  expect by_hand(tab) == (["Loaded by hand 1 of 10"], [1])
+  tab.reload()
+  expect tab.is_visible(if is_full_at_first { "Hail a cab" } else { "Human tape measure" })
+}
