@@ -123,7 +123,7 @@ pub fn choose(place: Place) {
 
 pub fn credit(loaded: Trial) -> Credit {
   earned = @shift.credit(loaded.route, loaded.is_taken_over)
-  if earned == :counted { kept.save_if_possible(@shift) }
+  if earned == :counted { kept.save_load_by_hand(@shift) }
   earned
 }
 

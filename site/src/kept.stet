@@ -9,13 +9,18 @@ live saved = storage.slot<Bookmark?>(key, none, shows_notice: false)
 pub live bookmark = @saved.value
 
 pub fn save(shift: Shift) {
-  save_if_possible(shift)
+  @saved.set(shift.bookmark())
 
   // An older bookmark would lead back to fares that have been seen since.
   if @saved.has_failed { forget() }
 }
 
-// For a change that leaves the older bookmark with the right answers, so that it's worth keeping.
-pub fn save_if_possible(shift: Shift) { @saved.set(shift.bookmark()) }
+// A try mustn't cost an answer. So this leaves another tab's answers alone, and if it fails, the
+// older bookmark stays.
+pub fn save_load_by_hand(shift: Shift) {
+  latest = shift.bookmark()
+  if @bookmark is some(older) and not older.has_answers_of(latest) { return }
+  @saved.set(latest)
+}
 
 pub fn forget() { _ = Storage.set(:local, key, none) }

@@ -141,6 +141,10 @@ pub fn Bookmark.answered(self) -> Size { @picks.size }
 // Whether this is the link that the shift began from, or the one that it would send.
 pub fn Bookmark.is_for(self, link: Docket) -> Bool { link == @opening or link == @docket }
 
+pub fn Bookmark.has_answers_of(self, other: Bookmark) -> Bool {
+  @docket == other.docket and @picks == other.picks and @missed == other.missed
+}
+
 // The shift as it would stand if the player left now.
 pub fn Shift.bookmark(self) -> Bookmark {
   // No answer or load by hand is lost or changed. A fare that's showing is one more timeout, and so

@@ -139,3 +139,14 @@ test "with storage full, a load is still on the receipt, and doesn't cost the sh
   tab.reload()
   expect tab.is_visible(if is_full_at_first { "Hail a cab" } else { "Human tape measure" })
 }
+
+test "a load in a tab that's behind doesn't undo the picks that another has kept" {
+  set_time_limit(180s)
+  (behind, ahead) = (reveal_with("2"), open_muted("/"))
+  ahead.click("Carry on")
+  play(ahead, "4")
+  answer(ahead, "3")
+  expect load(behind, 0, 1) == counted
+  ahead.reload()
+  expect text_of(ahead, ".bookmark") == "Your shift is under way. Fare 4 of 10 is next."
+}
