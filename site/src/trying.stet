@@ -13,6 +13,11 @@ import ./street/layout { is_turned, position, short_way_round }
 // Once the case is in, the try lasts for as long as its own film is showing.
 pub var trial: Trial? = none
 
+// A try is only ever at the cab that's being watched, and after the verdict.
+tested claim if @trial is some(it) {
+  game.is_revealed and projector.film?.place == it.route.place and it.route.fare == game.lineup.fare
+}
+
 // This is none until the case is in.
 pub var credit: Credit? = none
 

@@ -1,4 +1,5 @@
 import test_tabs { BrowserTab, css, wait }
+import widgets/shortcuts
 import ./dispatch/docket { Docket }
 import ./hands/piloting { follow, stored_way }
 import ./hands/trial { Trial }
@@ -202,3 +203,12 @@ test "keys alone load a cab with 1 cm to spare, and the film is then the player'
   press_all(tab, List<Text>.filled(5, "shift+left") + presses)
   expect not tab.has_text(css(".try"), "You got it in.") and tab.is_visible("Undo")
 }
+
+test "random play in a try breaks nothing" {
+  set_time_limit(120s)
+  tab = reveal_with("1")
+  try_cab(tab, "M")
+  tab.run_random_steps(40)
+}
+
+test "Q and E work with Caps Lock on" { expect shortcuts.keys_of(KeyEvent { key: "E" }) == "e" }

@@ -55,6 +55,8 @@ view Grip(grasp: Grasp, yard: Yard, children: view(), ...g) {
     on.pointermove={trying.pull(event.id, point_of(event, yard))}
     on.pointerup={trying.let_go(event.id)}
     on.pointercancel={trying.let_go(event.id)}
+    // A menu would swallow the end of the drag.
+    on.contextmenu.prevent={}
     ...
   >
     children()

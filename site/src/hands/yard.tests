@@ -1,0 +1,55 @@
+import random
+import ../dispatch/instruments { Instrument }
+import ../dispatch/lineup { line_up }
+import ../rules/vector { center }
+import ../street/film { Film }
+import ../street/layout { position }
+import ./trial { Trial }
+
+fn lineup_for(instrument: Instrument, seed: Int) -> Lineup {
+  var rng = random.stream(seed, Int(instrument))
+  line_up(instrument, 10 + 30 * seed, edit rng)
+}
+
+test "every film stays in the yard, so it can be taken over anywhere" {
+  set_time_limit(120s)
+  lineup = lineup_for(each(Instrument.all), each(0..4))
+  for place, offer in lineup.fare.offers {
+    film = Film(lineup, place)
+    route = Trial.taking_over(lineup, place, film.poses).route
+    expect route.poses == film.poses[..route.poses.size] and route.is_in() == offer.fits()
+    expect route.is_in() or route.poses.size == film.poses.size
+  }
+}
+
+// Whether a circle on the street is wholly in a camera's view.
+fn is_in_view(camera: Camera, at: Vector, radius: F64) -> Bool {
+  (off, half) = (at - camera.center, camera.size / (2.0 * camera.zoom))
+  off.x.abs() + radius <= half.x + 0.001 and off.y.abs() + radius <= half.y + 0.001
+}
+
+test "wherever it's flung, a case stays in the picture with room for its handle, and off the other cabs" {
+  set_time_limit(120s)
+  (lineup, place) = (lineup_for(each(Instrument.all), 1), each(0..4))
+  (layout, yard) = (Layout(lineup.fare), Yard(lineup.fare, place))
+  var trial = Trial.from_pavement(lineup, place), rng = random.new(place)
+  for _ in 0..25 {
+    trial.drag(rng.between(-6000, 6000), rng.between(-6000, 3000))
+    trial.turn(rng.between(-900, 900))
+    pose = trial.route.end()
+    for disc in lineup.fare.shape.discs() {
+      (at, radius) = (layout.bay(place).place(position(pose)).apply(center(disc)), F64(disc.radius))
+      expect is_in_view(yard.camera(), at, radius)
+      for other, offer in lineup.fare.offers {
+        bay = layout.bay(other)
+        seen = (at - bay.at).turned_by(Vector.at_angle(-bay.radians))
+        is_alongside = -1050.0 - radius < seen.x < F64(offer.cab.length + 360) + radius
+        if other != place and is_alongside { expect seen.y + radius < -50.0 }
+      }
+    }
+
+    // No handle is further out than this, or larger.
+    handle = yard.in_picture(position(pose).at, 1900.0, pose.radians(), 550.0)
+    expect is_in_view(yard.camera(), yard.bay.apply(handle), 550.0)
+  }
+}
