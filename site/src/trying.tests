@@ -183,6 +183,7 @@ test "keys alone load a cab with 1 cm to spare, and the film is then the player'
   var expected = Trial.from_pavement(lineup, 1)
   _ = follow(edit expected, stored_way(lineup, 1))
   tab.click("Play")
+  expect is_drawn_as(expected.route.poses[0], pose_on_page(tab, 1))
   var rest = expected.route.poses[..], frames = 0
   while tab.is_visible("Pause") {
     wait(100ms)

@@ -61,13 +61,15 @@ pub fn Film.new(lineup: Lineup, place: Place) -> Film {
   }
 }
 
-// The player's own way in.
+// The player's own way in, from where it began.
 pub fn Film.along(route: Route, lineup: Lineup) -> Film {
   require route.is_in()
   claim result.place == route.place and result.poses == route.poses and result.exhibit is none
   claim is_way_in(route.fare.shape, route.fare.offers[route.place].cab, result.poses)
 
-  Film { ..Film(lineup, route.place), poses: route.poses, exhibit: none }
+  usual = Film(lineup, route.place)
+  waiting = usual.bay.place(position(route.poses[0]))
+  Film { ..usual, poses: route.poses, exhibit: none, waiting }
 }
 
 // A cab that fits is shown its stored way. Any other is tried with the answer's, until that jams.

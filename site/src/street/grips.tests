@@ -158,7 +158,7 @@ test "on a phone, a finger alone loads the alphorn, and the page never scrolls" 
     expect tab.bounding_box(css("main")).y == 0.0
   }
 
-  expect text_of(tab, ".try strong") == "You got it in."
+  expect text_of(tab, ".try p") == "You got it in. It doesn't count, because S would have done."
   press_all(tab, ["down", "down"])
   wait(1s)
   expect tab.bounding_box(css("main")).y == 0.0 and tab.is_visible("You got it in.")
