@@ -6,8 +6,9 @@ you watch it go in, or see the measurement that says it never could. Over ten fa
 shrinks from 10 cm to 1 cm, and the page tells you how optimistic a packer you are.
 
 Click a cab, or press 1 to 4. Afterward, choose any cab to watch it being tried, and drag the slider
-to wind the maneuver by hand. There's a switch for 20 seconds a fare, and the report has a link that
-gives a friend the same fares. A reload or a closed tab doesn't lose your shift.
+to wind the maneuver by hand. If you don't believe a verdict, take hold of the case and try it
+yourself. There's a switch for 20 seconds a fare, and the report has a link that gives a friend the
+same fares. A reload or a closed tab doesn't lose your shift.
 
 It's HTML and SVG, written in Stet. Stet's pages are experimental, and this one has been tried only
 in Chromium. It needs Node 22.15 or later to build.
@@ -67,7 +68,8 @@ hold there:
 - Drag the case, and turn it about its middle by the handle. Arrow keys move it 1 cm, the way they
   point on the screen, and Q and E turn it 1°. With Shift, the steps are 1 mm and 0.1°.
 - A blocked move goes as far as it can, with a stored way's 2 mm of clearance, and the spots that
-  stop it are marked. A drag slides along a wall. A key or a turn doesn't.
+  stop it are marked. A drag slides along a wall. A key or a turn doesn't, so a case that was
+  dragged into a slanting wedge may need a drag or Undo to come out.
 - The case keeps between two chalk lines and off the far row of cabs. The side of the cab counts as
   going on past both its ends.
 - Undo takes back one drag or key press. A held key is one press, and a move that got nowhere isn't
@@ -80,6 +82,7 @@ hold there:
   fare that timed out, a larger cab and a takeover don't count, and the page gives the first of those
   reasons that applies. A takeover stays one until Start again, even if you back all the way out.
 - The count is kept with the shift as soon as it's earned. The link doesn't carry it.
+- On an upright phone, the bar of ten fares makes way for the try's buttons.
 
 ### The kept shift
 
@@ -99,6 +102,8 @@ as the browser can save and there's one tab.
   back to fares that have been seen, so a reload starts afresh unless a later save works.
 - With two tabs, the last to save wins, even if it's behind. A tab saves as it shows a fare, and at a
   pick. A browser that's killed outright may lose its last saves.
+- A load by hand never costs an answer. If its save fails, the older copy stays, and it isn't saved
+  over another tab's different answers. Either way it's on this tab's receipt.
 
 ## What's proved
 
@@ -129,9 +134,9 @@ These are proved too:
 - Nobody is asked or scored on the cabs of a fare that they've left unanswered at that margin, in
   that shift. A friend starts with no timeouts, and each fare is the one that their link named until
   its own time runs out.
-- A shift that's resumed from its bookmark has the same fares, picks and timeouts, and one more
-  timeout if a fare was showing. Its fares are made afresh, as a link's are, so all of the above
-  holds.
+- A shift that's resumed from its bookmark has the same fares, picks, timeouts and loads by hand, and
+  one more timeout if a fare was showing. Its fares are made afresh, as a link's are, so all of the
+  above holds.
 - A fare's instrument, at the size that's recorded for drawing it, has the shape that was judged.
 - The film of a cab that fits holds that cab's stored way, and no step between a film's poses touches
   a wall. While the case is going in, is in or has jammed, it's at one of those poses. The door shuts
@@ -140,11 +145,24 @@ These are proved too:
   A miss is scored by that cab's shortfall, or by the most spare room that was passed up, and counts
   for at most 10 cm. The result never leans toward a mistake that wasn't made.
 
+And these, of a try:
+
+- Whatever you do, the case's route starts on the pavement, and every step of it is as clear of the
+  cab's walls as a stored way's. Nor does it touch the fence that it's given. Putting that fence at
+  the chalk lines and the far row is only tested.
+- The case is in just when all of it is in the cabin, and it takes no step after that. Its route is
+  then a way in, and is what your own film holds. It's never in a cab that's labeled impossible.
+- Counting a load changes no pick, timeout or number of the link. It marks a fare only for a way into
+  that fare's smallest cab that isn't flagged as a takeover, always marks an answered fare for one,
+  and never removes a mark. Setting that flag is only tested.
+
 ### Where the proofs stop
 
 - The rules and the margin are checked on every fare as it's made. The proofs say that a fare which
   passes is right, and not that any passes. If twenty tries in a row were refused, the page would
   report an error.
+- Each step of a try is checked as it's taken. A check that refused every step would keep the claims
+  too, so that the case moves at all is only tested.
 - "No way in" means none as defined above, with its 2 mm of clearance.
 - Nothing says that the snug cab is the tightest possible, so a case may have more room than is
   shown.
@@ -152,8 +170,8 @@ These are proved too:
 - The claim on a miss takes its 10 cm from the code, and a test pins that down.
 - The claim on unseen fares shares with the code the helper that lists a fare's cabs. A test has a
   shift whose first two draws are alike.
-- The claims are about calls that return. The prover assumes that `Instrument.case` and
-  `Docket.lineup` do. The search for an unseen replacement isn't proved to end.
+- The claims are about calls that return. The prover assumes that `Instrument.case`,
+  `Docket.lineup` and `Route.is_in` do. The search for an unseen replacement isn't proved to end.
 - No claim reaches the SVG, or the floats that turn a pose into a place on the street.
 
 ## What's only tested
@@ -179,9 +197,17 @@ These are proved too:
   chooses rightly between a link and the kept shift. Damage, full storage and two tabs are tested
   too.
 - That an old link keeps its fares, which is tested on shift 5.
+- That every possible cab can be loaded with the keys. A test copies the stored way a key at a time,
+  in 36 fares at a margin of 1 cm, and others do so through the page.
+- That a blocked move goes as far as it can, slides, is marked and can be backed out of, and that
+  Undo takes back the right steps.
+- That the case and its handle stay in the picture, that keys and pointers move it as they should, and
+  that nothing scrolls.
+- That a try comes only after the verdict, starts where it should, and touches the shift only to count
+  a load. A bookmark from before tries is tested too.
 - The half second after a verdict.
-- That a fare needs no scrolling and the report doesn't overlap, in fourteen windows down to
-  320 by 500 and 568 by 280.
+- That a fare and a try need no scrolling and the report doesn't overlap, in fourteen windows down to
+  320 by 500 and 568 by 280. Hail a cab is in view on upright phones down to 375 by 553.
 - All that the page says, the meter, and the names that it gives to packers.
 
 Ways and reasons are also compared with a plain model in floats.
@@ -192,14 +218,17 @@ The lift of a jammed case isn't checked for collisions. The tests play the sound
 
 | In site/src | |
 |-|-|
-| rules/ | Geometry in whole millimeters, the three rules, scoring, and their proofs |
+| rules/ | Geometry in whole millimeters, the three rules, a try's route, scoring, and their proofs |
 | dispatch/ | The cases, the search for a maneuver, and the cabs and shifts that are built from it |
+| hands/ | How a case is pushed, turned and slid by hand, and where it may go |
 | street/ | The SVG scene, and the film of each attempt |
 | panel/, report/ | The controls, and the report at the end |
-| game.stet, projector.stet | The state of the game, and of the film that's playing |
+| game.stet, projector.stet, trying.stet | The state of the game, of the film that's playing, and of a try |
 | kept.stet, settings.stet | What the browser keeps |
 
 The page uses Stet's look, icons, shortcuts and toasts. It leaves out extra/zoomable, since the game
 moves the camera and a drag or a double click would fight with picking a cab. It leaves out
 widgets/tabs, since the cab buttons are a one-time answer before they're a choice of view, and
-extra/data_table, since the report's fares are pictures to click and not rows to sort.
+extra/data_table, since the report's fares are pictures to click and not rows to sort. It leaves out
+extra/gestures, which waits to tell a drag from a tap and has no turning, and extra/undo, which keeps
+a whole copy for each step and forgets the oldest, where a try only has to cut its route short.
