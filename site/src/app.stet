@@ -65,7 +65,9 @@ view Stage() {
       held={trying.held}
       on.choose={game.choose(value)}
     >
-      if trying.yard is some(yard) and trying.held is some(pose) { <Grips fare={game.lineup.fare} yard={yard} pose={pose}/> }
+      if trying.yard is some(yard) and trying.held is some(pose) {
+        <Grips fare={game.lineup.fare} yard={yard} pose={pose}/>
+      }
     </Street>
     if trying.yard is not none { <TryBar/> } else if game.is_revealed { <Controls/> }
   </div>

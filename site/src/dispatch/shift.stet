@@ -99,7 +99,9 @@ pub fn Shift.credit(edit self, route: Route, is_taken_over: Bool) -> Credit {
 
   // No try changes a pick, a timeout or the link, and so none changes the title.
   claim @docket == old @docket and @missed == old @missed and @rounds.size == old @rounds.size
-  claim every i, round in old @rounds { @rounds[i].lineup == round.lineup and @rounds[i].pick == round.pick }
+  claim every i, round in old @rounds {
+    @rounds[i].lineup == round.lineup and @rounds[i].pick == round.pick
+  }
 
   // A fare gains its mark only by a way into its own smallest cab, and never loses it.
   claim every i, round in old @rounds {
@@ -115,7 +117,9 @@ pub fn Shift.credit(edit self, route: Route, is_taken_over: Bool) -> Credit {
   }
 
   // Such a load always leaves its fare marked.
-  claim if not is_taken_over and route.place == route.fare.answer and any round in old @rounds { round.lineup.fare == route.fare } {
+  claim if not is_taken_over
+      and route.place == route.fare.answer
+      and any round in old @rounds { round.lineup.fare == route.fare } {
     any round in @rounds { round.lineup.fare == route.fare and round.is_loaded_by_hand }
   }
 
@@ -129,10 +133,13 @@ pub fn Shift.credit(edit self, route: Route, is_taken_over: Bool) -> Credit {
 
 // What the browser keeps of a shift. It has no verdicts or ways in, so each fare that comes back is
 // made and checked afresh.
-pub type Bookmark { opening: Docket, docket: Docket, picks: List<Place>, missed: List<Sight>,
+pub type Bookmark {
+  opening: Docket,
+  docket: Docket,
+  picks: List<Place>,
+  missed: List<Sight>,
   by_hand: List<Bool> = [],  // This has one for each pick, unless an older page kept it.
-}
-  where picks.size <= fare_count and by_hand.size <= picks.size
+} where picks.size <= fare_count and by_hand.size <= picks.size
 
 pub Bookmark is Json
 

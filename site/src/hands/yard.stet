@@ -53,7 +53,8 @@ pub fn Yard.in_picture(self, middle: Vector, radius: F64, radians: F64, inset: F
   for degrees in 0..=180 {
     for off in [F64(degrees), F64(-degrees)] {
       point = middle + Vector.at_angle(radians + off.to_radians()) * radius
-      if F64(@left) - out <= point.x <= F64(@right) + out and F64(@back) - out <= point.y <= F64(@front) + out {
+      if F64(@left) - out <= point.x <= F64(@right) + out
+          and F64(@back) - out <= point.y <= F64(@front) + out {
         return point
       }
     }

@@ -16,7 +16,8 @@ pub view TryBar() {
   >
     <p id="try-says" role="status">
       if trying.credit is some(credit) {
-        <strong>"You got it in."</strong> " " <span>{words.credit_note(credit, game.lineup.fare)}</span>
+        <strong>"You got it in."</strong> " "
+        <span>{words.credit_note(credit, game.lineup.fare)}</span>
       } else {
         "Drag the case, and turn it by its handle. Or use the arrow keys, and Q and E. Shift makes smaller steps."
       }

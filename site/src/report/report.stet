@@ -37,7 +37,9 @@ view Tile(round: Round, index: Int) {
     </svg>
     <strong class={words.tone(round.outcome())}>{words.outcome_label(round.outcome())}</strong>
     <small>"Margin {words.cm(margin_at(index))}"</small>
-    if round.is_loaded_by_hand { <span class="by-hand"><Icon name={icons.hand}/>"By hand"</span> }
+    if round.is_loaded_by_hand {
+      <span class="by-hand"><Icon name={icons.hand}/>"By hand"</span>
+    }
   </button>
 }
 
