@@ -84,6 +84,25 @@ hold there:
 - The count is kept with the shift as soon as it's earned. The link doesn't carry it.
 - On an upright phone, the bar of ten fares makes way for the try's buttons.
 
+### The last push
+
+Let go of the case or its handle with no part of the case more than 5 cm outside the cabin, to the
+nearest millimeter, and the musician slides and turns it the rest of the way. Two more rules hold:
+
+7. The case never moves by itself while you're holding it, or from more than 5 cm out.
+8. A load that the musician finishes counts, or doesn't, just as if you'd finished it.
+
+- Letting go is lifting a finger or releasing the mouse button, and a tap or a click will do. An
+  interrupted touch, a key, Undo and a takeover aren't. With two fingers on the case or its handle,
+  it's the last to leave that counts. Undo and Start again take the case out of your hand.
+- Rule 4 holds for the musician too. So in a cab that's labeled impossible, the case stays where you
+  left it, however near it is.
+- The musician takes the shorter of the two ways round, and never draws the case more than 5 cm out.
+  If neither way gets it in, it doesn't move at all.
+- The push takes about a third of a second, or no time for someone who has asked for less motion.
+  The page says "You got it in." when it's over, or as soon as you pause or wind it.
+- The load is earned as you let go, and the push is the end of your own film.
+
 ### The kept shift
 
 A reload never loses or changes an answer, and never lets you answer a fare that you've seen, so long
