@@ -9,6 +9,9 @@ import ./way {
   can_step, is_clear_step, is_inside, is_outside, is_way_in, lies_in_cabin, lies_on_pavement,
 }
 
+// The musician helps only with a case that's at most this far outside the cabin.
+const last_stretch = 50
+
 // `fence` is whatever else is solid, besides the cab.
 pub type Route {
   pub readonly fare: Fare,
@@ -92,4 +95,49 @@ pub fn Route.rewind(edit self, size: Size) {
   claim @poses == (old @poses)[..size]
 
   @poses.truncate(size)
+}
+
+// The limit is written out, so that the claims don't take it from the code.
+pub spec fn lies_within_5_cm(shape: Shape, cab: Cab, pose: Pose) -> Bool {
+  every part in shape.parts {
+    every disc in [part.a, part.b, part.c] {
+      pose.rounded(disc).x - disc.radius >= -50
+        and pose.rounded(disc).x + disc.radius <= cab.length + 50
+        and pose.rounded(disc).y - disc.radius >= -50
+        and pose.rounded(disc).y + disc.radius <= cab.depth + 50
+    }
+  }
+}
+
+pub fn Route.is_nearly_in_at(self, pose: Pose) -> Bool {
+  claim result == lies_within_5_cm(@fare.shape, @cab(), pose)
+
+  cab = @cab()
+  @fare.shape.parts.all(part => pose.place_part(part).discs().all(disc => {
+    inset = disc.radius - last_stretch
+    inset <= disc.x <= cab.length - inset and inset <= disc.y <= cab.depth - inset
+  }))
+}
+
+// Takes the musician's push if all of it is allowed and it gets the case in, and else none of it.
+pub fn Route.finish(edit self, push: [Pose]) -> Bool {
+  claim @poses == if result { old @poses + push } else { old @poses }
+  claim @fare == old @fare and @place == old @place and @fence == old @fence
+  claim if result { @is_in() }
+
+  // The case is never more than 5 cm out, from where it was left until it's in.
+  claim if result { lies_within_5_cm(@fare.shape, @cab(), old @end()) }
+  claim if result {
+    every pose in push { lies_within_5_cm(@fare.shape, @cab(), pose) }
+  }
+
+  if not @is_nearly_in_at(@end()) or not push.all(pose => @is_nearly_in_at(pose)) { return false }
+  var pushed = copy self
+  for pose in push {
+    if not pushed.step(pose) { return false }
+  }
+
+  if not pushed.is_in() { return false }
+  self = pushed
+  true
 }

@@ -34,3 +34,21 @@ test "a step keeps more than 2 mm from a wall, and from the fence" {
   expect not route.step(at(1698, -353)) and not route.step(at(3000, -353))
   expect route.step(at(1697, -353))
 }
+
+test "a push is taken from 5 cm out, and not from a millimeter more" {
+  out = each(1, 50, 51)
+  var route = drum_route(1)
+  expect route.step(at(305, 300 - out))
+  expect route.finish([at(305, 300)]) == (out <= 50)
+  expect route.end() == at(305, if out <= 50 { 300 } else { 249 })
+}
+
+test "none of a push is taken if it stops short, meets a wall or draws the case too far out" {
+  var route = drum_route(1)
+  expect route.step(at(305, 270))
+  expect not route.finish([at(305, 280), at(305, 299)])
+  expect not route.finish([at(305, 280), at(302, 290), at(305, 300)])
+  expect not route.finish([at(305, 249), at(305, 300)])
+  expect route.poses == [at(305, -400), at(305, 270)]
+  expect route.finish([at(305, 250), at(305, 300)]) and route.poses.size == 4
+}
