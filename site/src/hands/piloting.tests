@@ -2,7 +2,7 @@
 import math { pi, tau }
 import ../dispatch/lineup { Lineup }
 import ../rules/fare { Place }
-import ../rules/shape { Pose }
+import ../rules/shape { Pose, Shape }
 import ./trial { Trial }
 
 // In the cab's frame, in millimeters and tenths of a degree. A key's is 1 or 10 of just one of
@@ -51,4 +51,19 @@ fn strike_toward(edit trial: Trial, goal: Pose) -> Stroke? {
 
 fn key_for(amount: Int) -> Int {
   if amount.abs() >= 10 { amount.clamp(-10, 10) } else { amount.clamp(-1, 1) }
+}
+
+// How far the case reaches out of the cabin, toward the pavement.
+pub fn sticks_out(shape: Shape, pose: Pose) -> Int {
+  shape.discs().map(it => it.radius - pose.place(it).y).max() else panic("a case has discs")
+}
+
+// A way for a bass, round end first, that ends with its neck `out` of the cabin. Its middle is then
+// at `x`, and it's at `slant` degrees to the cab's length.
+pub fn way_to_doorway(lineup: Lineup, slant: F64, x: Int, out: Int) -> List<Pose> {
+  shape = lineup.fare.shape
+  var way = stored_way(lineup, lineup.fare.answer).filter(it => sticks_out(shape, it) > 130)
+  slanted = Pose(F64(x), 0.0, (slant - 180.0).to_radians())
+  way.push(Pose { ..slanted, y: sticks_out(shape, slanted) - out })
+  way
 }

@@ -2,10 +2,11 @@
 import ../dispatch/lineup { Lineup }
 import ../rules/clearance { clearance }
 import ../rules/fare { Place }
-import ../rules/route { Route }
+import ../rules/route { Route, lies_within_5_cm }
 import ../rules/shape { Pose }
 import ../rules/vector { Vector }
 import ./contacts { contacts }
+import ./last_push { last_push }
 import ./steering
 import ./yard { Yard, pose_by_door }
 
@@ -71,6 +72,25 @@ pub fn Trial.turn(edit self, notches: Int) {
   zero = @route.poses[@move_starts[0] - 1].radians()
   refused = steering.turn(edit @route, notches, zero)
   @stops = spots_against(@route, refused)
+}
+
+// The musician finishes the load, if the case is near enough and there's a way to.
+pub fn Trial.let_go(edit self) {
+  spec before = old @route
+
+  // The case moves only from within 5 cm, and then it ends up in, after the player's own moves.
+  claim @route.poses == before.poses
+    or (lies_within_5_cm(before.fare.shape, before.cab(), before.end()) and @route.is_in())
+  claim @route.poses.size >= before.poses.size and @route.poses[..before.poses.size] == before.poses
+
+  // It never moves in a cab that's labeled impossible.
+  claim if before.fare.offers[before.place].verdict is :ruled_out(_) { @route.poses == before.poses }
+
+  // These are all that decide whether a load counts.
+  claim @route.fare == before.fare and @route.place == before.place
+  claim @is_taken_over == old @is_taken_over
+
+  if @route.finish(last_push(@route) else return) { @stops = [] }
 }
 
 // Spots that are closer together than this get one mark.
