@@ -21,10 +21,10 @@ pub var has_just_told = false
 
 pub fn show(lineup: Lineup, place: Place) { play(Film(lineup, place), 0.0) }
 
-// The player has got the case in, so there's only the door left to shut.
-pub fn show_own(lineup: Lineup, route: Route) {
-  own = Film.along(route, lineup)
-  play(own, own.climax())
+// The player has done their part, so all that's left is any last push, and the door to shut.
+pub fn show_own(lineup: Lineup, route: Route, pushed: Size) {
+  own = Film.along(route, lineup, pushed)
+  play(own, own.letting_go())
 }
 
 fn play(take reel: Film, from: F64) {

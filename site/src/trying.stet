@@ -138,6 +138,6 @@ fn move(make: fn(edit Trial)) {
   if edit @trial is some(it) { make(edit it) }
   if @trial is some(it) and it.route.is_in() {
     @credit = game.credit(it)
-    projector.show_own(game.lineup, it.route)
+    projector.show_own(game.lineup, it.route, it.pushed)
   }
 }

@@ -14,6 +14,7 @@ pub type Trial {
   pub readonly route: Route,
   pub readonly is_taken_over: Bool,
   pub readonly stops: List<Vector> = [],  // The spots that stopped the latest move.
+  pub readonly pushed: Size = 0,  // How many poses the musician has added.
   move_starts: List<Size>,                // How many poses the route had as each move began.
 }
 
@@ -90,7 +91,8 @@ pub fn Trial.let_go(edit self) {
   claim @route.fare == before.fare and @route.place == before.place
   claim @is_taken_over == old @is_taken_over
 
-  if @route.finish(last_push(@route) else return) { @stops = [] }
+  push = last_push(@route) else return
+  if @route.finish(push) { (@pushed, @stops) = (push.size, []) }
 }
 
 // Spots that are closer together than this get one mark.

@@ -11,6 +11,7 @@ import ./layout { Layout, Position, position }
 
 const carrying_seconds = 0.9
 const seconds_per_pose = 0.0055
+const pushing_seconds = 0.35
 const shutting_seconds = 0.6
 const jammed_seconds = 0.6
 const lifting_seconds = 0.7
@@ -25,6 +26,7 @@ pub type Film {
   pub readonly place: Place,
   pub readonly poses: List<Pose>,
   pub readonly exhibit: Exhibit?,  // This is none if the cab fits.
+  pushed: Size = 0,  // How many of the poses, at the end, are the musician's last push.
   waiting: Position,
   bay: Position,
   outline: Outline,
@@ -62,14 +64,14 @@ pub fn Film.new(lineup: Lineup, place: Place) -> Film {
 }
 
 // The player's own way in, from where it began.
-pub fn Film.along(route: Route, lineup: Lineup) -> Film {
-  require route.is_in()
+pub fn Film.along(route: Route, lineup: Lineup, pushed: Size) -> Film {
+  require route.is_in(), pushed < route.poses.size
   claim result.place == route.place and result.poses == route.poses and result.exhibit is none
   claim is_way_in(route.fare.shape, route.fare.offers[route.place].cab, result.poses)
 
   usual = Film(lineup, route.place)
   waiting = usual.bay.place(position(route.poses[0]))
-  Film { ..usual, poses: route.poses, exhibit: none, waiting }
+  Film { ..usual, poses: route.poses, exhibit: none, pushed, waiting }
 }
 
 // A cab that fits is shown its stored way. Any other is tried with the answer's, until that jams.
@@ -81,10 +83,15 @@ fn attempt(fare: Fare, place: Place) -> List<Pose> {
   way
 }
 
-fn Film.threading_seconds(self) -> F64 { F64(@poses.size) * seconds_per_pose }
+fn Film.threading_seconds(self) -> F64 { F64(@poses.size - @pushed) * seconds_per_pose }
+
+// The time at which the case is let go. That's the climax, unless the musician has to finish.
+pub fn Film.letting_go(self) -> F64 { carrying_seconds + @threading_seconds() }
 
 // The time at which the case is in, or has jammed.
-pub fn Film.climax(self) -> F64 { carrying_seconds + @threading_seconds() }
+pub fn Film.climax(self) -> F64 {
+  @letting_go() + (if @pushed > 0 { pushing_seconds } else { 0.0 })
+}
 
 pub fn Film.seconds(self) -> F64 {
   @climax() + (if @exhibit is none { shutting_seconds } else { jammed_seconds + lifting_seconds })
@@ -106,15 +113,23 @@ pub fn Film.at(self, seconds: F64) -> Still {
   }
 
   // Only poses that were checked are drawn. They're too close together to need anything between.
-  last = @poses.size - 1
   if seconds < @climax() {
-    share = (seconds - carrying_seconds) / @threading_seconds()
-    index =
-      (F64(last) * (if @exhibit is none { eased(share) } else { share })).to_int_clamped(0, last)
+    index = @index_at(seconds)
     return Still { scene: :threading, case: @case_at(index), poses_done: index }
   }
 
   @ending_at(seconds)
+}
+
+fn Film.index_at(self, seconds: F64) -> Size {
+  last = @poses.size - 1 - @pushed
+  if seconds >= @letting_go() {
+    share = (seconds - @letting_go()) / pushing_seconds
+    return last + (F64(@pushed) * eased(share)).to_int_clamped(0, @pushed)
+  }
+
+  share = (seconds - carrying_seconds) / @threading_seconds()
+  (F64(last) * (if @exhibit is none { eased(share) } else { share })).to_int_clamped(0, last)
 }
 
 // The poses that the case has been through, if it's going in or has jammed at this moment.

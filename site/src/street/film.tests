@@ -2,6 +2,8 @@ import random
 import ../dispatch/docket { Docket }
 import ../dispatch/instruments { Instrument }
 import ../dispatch/lineup { line_up }
+import ../hands/piloting { follow, way_to_doorway }
+import ../hands/trial { Trial }
 import ../rules/vector { Vector, center }
 
 test "a film starts where the case waits, and ends at the end of the stored way" {
@@ -52,6 +54,26 @@ test "at 60 frames a second, a film goes through its way in order and skips no s
       expect poses_reached(lineup.fare.shape, offer.cab, way[done..]) == 1
     }
   }
+}
+
+test "an own film has the player's moves and then the push, which eases in within half a second" {
+  lineup = Docket(5).lineup(0)
+  var trial = Trial.from_pavement(lineup, 1)
+  _ = follow(edit trial, way_to_doorway(lineup, 35.0, 830, 30))
+  left = trial.route.poses.size - 1
+  trial.let_go()
+  film = Film.along(trial.route, lineup, trial.pushed)
+  var done = List<Int>()
+  for frame in 0..=(film.seconds() * 60.0).ceil().to_int_clamped() {
+    done.push(film.at(F64(frame) / 60.0).poses_done)
+  }
+
+  expect done == done.sorted() and done[0] == 0 and done.last() == left + 30
+
+  // Each of the push's poses is a millimeter, and there's a look every twentieth of a second.
+  stills = List.filled_by(11, i => film.at(film.letting_go() + F64(i) * 0.0501))
+  expect stills.map(it => it.poses_done - left) == [0, 1, 5, 11, 18, 24, 28, 30, 30, 30, 30]
+  for still in stills { expect (still.shut > 0.0) == (still.poses_done == left + 30) }
 }
 
 // Where a point of the case is at this moment, in the frame of the cab in this place.
