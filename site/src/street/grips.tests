@@ -7,66 +7,10 @@ import ../playing {
 }
 import ../rules/fare { Place }
 import ./layout { short_way_round }
+import ./pointing { Hand, hand_on }
 import ./tracing { true_reach }
 
 with test_tabs
-
-// A pointer that works in one cab's frame. It measures from the floor as the browser has laid it
-// out, and so shares nothing with the page's own sums.
-data Hand { tab: BrowserTab, fare: Fare, place: Place, floor: BoundingBox, is_finger: Bool }
-
-fn hand_on(tab: BrowserTab, round: Int, place: Place, is_finger: Bool = false) -> Hand {
-  wait(1s)
-  floor = tab.bounding_boxes(css(".floor"))[place]
-  Hand { tab, fare: Docket(5).lineup(round).fare, place, floor, is_finger }
-}
-
-fn Hand.pixels_per_mm(self) -> F64 { @floor.width / F64(@fare.offers[@place].cab.length) }
-
-fn Hand.on_screen(self, point: Vector) -> Vector {
-  if @place >= 2 {
-    return Vector { x: @floor.x, y: @floor.y } + point * @pixels_per_mm()
-  }
-
-  Vector { x: @floor.x + @floor.width, y: @floor.y + @floor.height } - point * @pixels_per_mm()
-}
-
-fn Hand.pose(self) -> Pose { pose_on_page(@tab, @place) }
-
-// The page isn't scrolled, so a point of the window is that point of <main>.
-fn Hand.swipe(self, points: [Vector]) {
-  for i, it in points {
-    if not @is_finger {
-      @tab.point_at(css("main"), it.x, it.y)
-      if i == 0 { @tab.pointer_down() }
-    } else if i == 0 {
-      @tab.finger_down(css("main"), it.x, it.y)
-    } else {
-      @tab.finger_move(css("main"), it.x, it.y)
-    }
-  }
-
-  if @is_finger { @tab.finger_up() } else { @tab.pointer_up() }
-}
-
-fn Hand.drag_to(self, x: Int, y: Int) {
-  @swipe([@on_screen(position(@pose()).at), @on_screen(Vector { x: F64(x), y: F64(y) })])
-}
-
-fn Hand.turn_to(self, radians: F64) {
-  (box, middle) = (@tab.bounding_box(css(".handle")), @on_screen(position(@pose()).at))
-  arm = Vector { x: box.x + box.width / 2.0, y: box.y + box.height / 2.0 } - middle
-  turn = short_way_round(radians - @pose().radians())
-
-  // It cuts the corner, so as to stay in the window.
-  @swipe(
-    [middle + arm] + [0.5, 1.0].map(it => middle + arm.turned_by(Vector.at_angle(turn * it)) * 0.6)
-  )
-}
-
-fn Hand.is_at(self, x: Int, y: Int) -> Bool {
-  (@pose().x - x).abs() <= 1 and (@pose().y - y).abs() <= 1
-}
 
 test "before the verdict, a drag does nothing" {
   set_time_limit(120s)
@@ -169,14 +113,14 @@ fn holds(outer: BoundingBox, point: Vector) -> Bool {
 }
 
 // Whether all of the case and its handle are in the picture, with no control over them.
-fn Hand.sees_it_all(self) -> Bool {
-  (street, handle) = (@tab.bounding_box(css(".street")), @tab.bounding_box(css(".knob")))
-  case = position(@pose())
+fn sees_it_all(hand: Hand) -> Bool {
+  (street, handle) = (hand.tab.bounding_box(css(".street")), hand.tab.bounding_box(css(".knob")))
+  case = position(hand.pose())
   extremes = [0.0, 90.0, 180.0, 270.0].map(degrees => {
     out = Vector.at_angle(degrees.to_radians())
     reach =
-      @fare.shape.parts.map(it => true_reach(it, out.turned_by(Vector.at_angle(-case.radians))))
-    @on_screen(case.at + out * (reach.max() else panic("a case has parts")))
+      hand.fare.shape.parts.map(it => true_reach(it, out.turned_by(Vector.at_angle(-case.radians))))
+    hand.on_screen(case.at + out * (reach.max() else panic("a case has parts")))
   })
 
   corners = [
@@ -185,7 +129,7 @@ fn Hand.sees_it_all(self) -> Bool {
   ]
   (extremes + corners).all(it => holds(street, it))
     and street.y >= 0.0
-    and street.y + street.height <= @tab.bounding_box(css(".try")).y + 0.5
+    and street.y + street.height <= hand.tab.bounding_box(css(".try")).y + 0.5
 }
 
 test "wherever a finger takes the alphorn, all of it and its handle are in view" {
@@ -202,7 +146,7 @@ test "wherever a finger takes the alphorn, all of it and its handle are in view"
     hand.drag_to(0, -1550)
     hand.turn_to(F64(degrees).to_radians())
     hand.swipe([hand.on_screen(position(hand.pose()).at), Vector { x: F64(x), y: F64(y) }])
-    expect hand.sees_it_all() and tab.count(css(".stop")) >= 1
+    expect sees_it_all(hand) and tab.count(css(".stop")) >= 1
     expect tab.bounding_box(css("main")).y == 0.0
   }
 }
@@ -214,7 +158,7 @@ test "in any window, a try has the case, its buttons and the way on in view" {
   for (width, height) in window_sizes {
     tab.resize(width, height)
     press_all(tab, ["down", "up", "down"])
-    expect hand_on(tab, 0, 3).sees_it_all() and not tab.overflows_horizontally(css("html, .try"))
+    expect sees_it_all(hand_on(tab, 0, 3)) and not tab.overflows_horizontally(css("html, .try"))
     for box in tab.bounding_boxes(css("header, .try, .prompt, .cab, .onward")) {
       expect box.y >= 0.0 and box.y + box.height <= F64(height) + 0.5
     }
