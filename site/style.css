@@ -90,6 +90,11 @@ button.onward:hover { filter: brightness(1.1); }
   .panel { gap: 0.6rem; padding: 0.7rem 1rem 1rem; overflow: visible; }
 }
 
+/* A touch screen's buttons are taller, and a phone's header has no room to grow. */
+@media (pointer: coarse) and (max-width: 760px), (pointer: coarse) and (max-height: 520px) {
+  main > header button { z-index: 1; margin-block: -6px; border: 6px solid transparent; border-radius: 14px; background-clip: padding-box; }
+}
+
 /* The panel is at its shortest here. panel.css and welcome.css have the same condition. */
 @media (max-width: 760px) and (max-height: 720px) and (orientation: portrait), (max-height: 400px) {
   main { --needed: 18.5rem; }

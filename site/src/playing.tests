@@ -1,5 +1,5 @@
 // Steps that the page tests share.
-import test_tabs { BoundingBox, BrowserTab, css, open_tab, wait }
+import test_tabs { BoundingBox, BrowserTab, css, open_blank_tab, open_tab, wait }
 import ./dispatch/docket { Docket, fare_count }
 import ./dispatch/lineup { Lineup }
 import ./hands/piloting { Stroke, follow, stored_way }
@@ -48,6 +48,22 @@ pub fn click_cab(tab: BrowserTab, letter: Str) {
 pub fn reveal_with(key: Str) -> BrowserTab {
   tab = open_first_fare()
   tab.press(key)
+  tab.click("Skip ahead")
+  tab
+}
+
+// Plays these picks on a small touch screen, and stops at the next fare's verdict.
+pub fn reveal_on_a_phone(picks: Str) -> BrowserTab {
+  tab = open_blank_tab()
+  tab.add_touch_screen()
+  tab.resize(375, 553)
+  tab.visit("/?shift=5")
+  tab.store(:local, "settings", `{"is_muted": true}`)
+  tab.set_frame_rate(10)
+  tab.click("Hail a cab")
+  if picks != "" { play(tab, picks) }
+  wait(1s)
+  tab.press("1")
   tab.click("Skip ahead")
   tab
 }

@@ -1,11 +1,11 @@
 // Drags the case about in Chromium, with a mouse and with a finger.
-import test_tabs { BoundingBox, BrowserTab, css, open_blank_tab, wait }
+import test_tabs { BoundingBox, BrowserTab, css, wait }
 import ../dispatch/docket { Docket }
 import ../hands/piloting { stored_way }
 import ../playing {
-  open_first_fare, play, pose_on_page, press_all, reveal_with, text_of, try_cab, window_sizes,
+  open_first_fare, play, pose_on_page, press_all, reveal_on_a_phone, reveal_with, text_of, try_cab,
+  window_sizes,
 }
-import ../rules/fare { Place }
 import ./layout { short_way_round }
 import ./pointing { Hand, hand_on }
 import ./tracing { true_reach }
@@ -75,20 +75,7 @@ test "the bass wedges in a narrow door with both posts marked, backs out, and sl
 }
 
 // Fare 8 is the alphorn, which is the longest case.
-fn alphorn_on_a_phone() -> BrowserTab {
-  tab = open_blank_tab()
-  tab.add_touch_screen()
-  tab.resize(375, 553)
-  tab.visit("/?shift=5")
-  tab.store(:local, "settings", `{"is_muted": true}`)
-  tab.set_frame_rate(10)
-  tab.click("Hail a cab")
-  play(tab, "2 4 3 3 4 3 4")
-  wait(1s)
-  tab.press("1")
-  tab.click("Skip ahead")
-  tab
-}
+fn alphorn_on_a_phone() -> BrowserTab { reveal_on_a_phone("2 4 3 3 4 3 4") }
 
 test "on a phone, a finger alone loads the alphorn, and the page never scrolls" {
   set_time_limit(180s)
@@ -153,7 +140,7 @@ test "wherever a finger takes the alphorn, all of it and its handle are in view"
 
 test "in any window, a try has the case, its buttons and the way on in view" {
   set_time_limit(120s)
-  tab = reveal_with("1")
+  tab = if each("mouse", "touch") == "mouse" { reveal_with("1") } else { reveal_on_a_phone("") }
   try_cab(tab, "XL")
   for (width, height) in window_sizes {
     tab.resize(width, height)
