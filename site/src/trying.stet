@@ -18,8 +18,20 @@ tested claim if @trial is some(it) {
   game.is_revealed and projector.film?.place == it.route.place and it.route.fare == game.lineup.fare
 }
 
-// This is none until the case is in.
+// This is none until the load is earned.
 pub var credit: Credit? = none
+
+// The musician is still easing the case in. A replay of the push doesn't count.
+pub var is_being_pushed = false
+
+live is_going_in =
+  projector.is_playing and projector.film is some(it) and projector.seconds < it.climax()
+
+task see_it_in {
+  run while @is_being_pushed and not @is_going_in
+
+  @is_being_pushed = false
+}
 
 pub live yard: Yard? = if @trial is none { none } else { watched_yard() }
 
@@ -37,7 +49,7 @@ pub fn begin() {
   if not projector.is_playing and film.way_so_far(projector.seconds) is some(shown) {
     taken = Trial.taking_over(game.lineup, film.place, shown)
 
-    // A way ends with a last push, by when there's nothing left to take over.
+    // A way goes on a little after the case is in, by when there's nothing left to take over.
     if not taken.route.is_in() { return take_hold(taken) }
   }
 
@@ -51,14 +63,14 @@ pub fn start_again() {
 fn take_hold(take fresh: Trial) {
   if not game.is_revealed { return }
   projector.pause()
-  (@trial, @credit, @drag) = (fresh, none, none)
+  (@trial, @credit, @drag, @holders) = (fresh, none, none, [])
   game.scroll_to_street()
 }
 
 pub fn end() { @trial = none }
 
 pub fn undo() {
-  @drag = none
+  (@drag, @holders) = (none, [])
   move(it => it.undo())
 }
 
@@ -104,8 +116,12 @@ data Drag { pointer: Int, lead: Lead }
 
 var drag: Drag? = none
 
+// Each pointer that's down on the case or its handle, even if it isn't the one that drags.
+var holders: List<Int> = []
+
 // Points are in the cab's frame. While one finger has the case, another is ignored.
 pub fn grab(grasp: Grasp, pointer: Int, point: Vector) {
+  if not @holders.has(pointer) { @holders.push(pointer) }
   if @drag is some(it) and it.pointer != pointer { return }
   case = position(@held else return)
   lead: Lead = match grasp {
@@ -130,6 +146,14 @@ pub fn pull(pointer: Int, point: Vector) {
 }
 
 pub fn let_go(pointer: Int) {
+  is_last = @holders == [pointer]
+  lose_hold(pointer)
+  if is_last { move(it => it.let_go()) }
+}
+
+// By itself, this is for a touch that the phone interrupts.
+pub fn lose_hold(pointer: Int) {
+  @holders.retain(it => it != pointer)
   if @drag?.pointer == pointer { @drag = none }
 }
 
@@ -139,5 +163,6 @@ fn move(make: fn(edit Trial)) {
   if @trial is some(it) and it.route.is_in() {
     @credit = game.credit(it)
     projector.show_own(game.lineup, it.route, it.pushed)
+    @is_being_pushed = @is_going_in
   }
 }

@@ -14,7 +14,7 @@ pub type Trial {
   pub readonly route: Route,
   pub readonly is_taken_over: Bool,
   pub readonly stops: List<Vector> = [],  // The spots that stopped the latest move.
-  pub readonly pushed: Size = 0,  // How many poses the musician has added.
+  pub readonly pushed: Size = 0,          // How many poses the musician has added.
   move_starts: List<Size>,                // How many poses the route had as each move began.
 }
 
@@ -85,7 +85,9 @@ pub fn Trial.let_go(edit self) {
   claim @route.poses.size >= before.poses.size and @route.poses[..before.poses.size] == before.poses
 
   // It never moves in a cab that's labeled impossible.
-  claim if before.fare.offers[before.place].verdict is :ruled_out(_) { @route.poses == before.poses }
+  claim if before.fare.offers[before.place].verdict is :ruled_out(_) {
+    @route.poses == before.poses
+  }
 
   // These are all that decide whether a load counts.
   claim @route.fare == before.fare and @route.place == before.place

@@ -15,11 +15,11 @@ pub view TryBar() {
     autofocus
   >
     <p id="try-says" role="status">
-      if trying.credit is some(credit) {
+      if trying.credit is some(credit) and not trying.is_being_pushed {
         <strong>"You got it in."</strong> " "
         <span>{words.credit_note(credit, game.lineup.fare)}</span>
       } else {
-        "Drag the case, and turn it by its handle. Or use the arrow keys, and Q and E. Shift makes smaller steps."
+        "Drag the case, and turn it by its handle. Or use the arrows, Q and E. Shift makes smaller steps. Let go within 5 cm for a last push."
       }
     </p>
     if trying.held is none { <Controls/> } else { <Buttons/> }

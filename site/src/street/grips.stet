@@ -54,7 +54,7 @@ view Grip(grasp: Grasp, yard: Yard, children: view(), ...g) {
     on.pointerdown={if event.button == 0 { trying.grab(grasp, event.id, point_of(event, yard)) }}
     on.pointermove={trying.pull(event.id, point_of(event, yard))}
     on.pointerup={trying.let_go(event.id)}
-    on.pointercancel={trying.let_go(event.id)}
+    on.pointercancel={trying.lose_hold(event.id)}
     // A menu would swallow the end of the drag.
     on.contextmenu.prevent={}
     ...

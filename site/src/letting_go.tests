@@ -1,0 +1,250 @@
+// The musician's last push, on the page.
+import test_tabs { BrowserTab, css, wait }
+import ./dispatch/docket { Docket }
+import ./hands/piloting { sticks_out, stored_way, way_to_doorway }
+import ./playing {
+  number_in, open_first_fare, play, press_all, reveal_on_a_phone, reveal_with, text_of, try_cab,
+}
+import ./rules/fare { Place }
+import ./rules/shape { Pose }
+import ./rules/vector { Vector }
+import ./street/layout { position, short_way_round }
+import ./street/pointing { Hand, hand_on }
+import ./words { letter }
+
+with test_tabs
+
+const counted = "You got it in. | That goes on your receipt."
+
+fn said(hand: Hand) -> Text { text_of(hand.tab, ".try p > *") }
+
+// The page rounds an angle, which could put this out by a millimeter.
+fn out(hand: Hand) -> Int { sticks_out(hand.fare.shape, hand.pose()) }
+
+fn shut(hand: Hand) -> F64 {
+  number_in(hand.tab, ".bay[data-place='{hand.place}'] .door", "width")
+}
+
+fn on_case(hand: Hand) -> Vector { hand.on_screen(position(hand.pose()).at) }
+
+fn on_handle(hand: Hand) -> Vector {
+  box = hand.tab.bounding_box(css(".knob"))
+  Vector { x: box.x + box.width / 2.0, y: box.y + box.height / 2.0 }
+}
+
+// Takes the case from the pavement to the end of a way, and keeps hold of it there.
+fn bring(hand: Hand, way: [Pose]) {
+  (last, early) = (way[way.size - 1], way.filter(it => sticks_out(hand.fare.shape, it) > 100))
+  for i in reverse 0..early.size by 50 {
+    pose = early[early.size - 1 - i]
+    hand.turn_to(pose.radians())
+    hand.drag_to(pose.x, pose.y)
+  }
+
+  hand.drag_to(last.x, early[early.size - 1].y)
+  hand.turn_to(last.radians())
+  hand.hold([on_case(hand), hand.on_screen(position(last).at)])
+}
+
+// Holds fare 1's bass in cab M, with its neck this far out.
+fn bass_held(tab: BrowserTab, neck: Int, is_finger: Bool = false) -> Hand {
+  try_cab(tab, "M")
+  hand = hand_on(tab, 0, 1, is_finger: is_finger)
+  bring(hand, way_to_doorway(Docket(5).lineup(0), 35.0, 830, neck))
+  expect out(hand) == neck and hand.is_at(830, hand.pose().y)
+  hand
+}
+
+fn stays(hand: Hand) -> Bool {
+  left = hand.pose()
+  wait(2s)
+  hand.pose() == left and said(hand) == "" and hand.tab.is_visible("Undo")
+}
+
+fn goes_in(hand: Hand) -> Bool {
+  wait(500ms)
+  out(hand) <= 0
+}
+
+test "a bass that's held stays, and once it's let go it eases in, and ends the player's own film" {
+  set_time_limit(180s)
+  hand = bass_held(reveal_with("1"), 30)
+  (tab, left) = (hand.tab, hand.pose())
+  expect stays(hand)
+  tab.set_frame_rate(60)
+  hand.lift()
+  var seen = [out(hand)].list()
+  for _ in 0..10 {
+    // A frame may pass between two looks, so their order matters.
+    if said(hand) != "" or shut(hand) > 0.0 { expect out(hand) == 0 }
+    if shut(hand) > 0.0 { expect said(hand) == counted }
+    wait(50ms)
+    seen.push(out(hand))
+  }
+
+  expect seen == seen.sorted().reversed() and seen.last() == 0
+  expect seen.count(it => 0 < it < 30) >= 4
+  wait(1s)
+  expect shut(hand).is_near(850.0, 0.01) and said(hand) == counted
+
+  // The replay comes from the pavement, and goes through where the bass was let go.
+  tab.click("Play")
+  expect hand.pose().y == -1181
+  var pushed = List<Int>()
+  while tab.is_visible("Pause") {
+    wait(50ms)
+    if hand.pose().x == left.x and hand.pose().y >= left.y { pushed.push(out(hand)) }
+    expect said(hand) == counted
+  }
+
+  expect pushed.count(it => 0 < it < 30) >= 4 and hand.pose() == Pose { ..left, y: left.y + 30 }
+  tab.type("Wind the maneuver", "845")
+  expect 0 < out(hand) < 30 and shut(hand) == 0.0
+}
+
+test "exactly 5 cm is near enough for a click, and keys never set the push off" {
+  set_time_limit(180s)
+  hand = bass_held(reveal_with("1"), 60)
+  hand.lift()
+  expect stays(hand)
+  press_all(hand.tab, List<Text>.filled(9, "shift+up"))
+  hand.swipe([on_case(hand)])
+  expect stays(hand) and out(hand) == 51
+  hand.tab.press("shift+up")
+  hand.tab.right_click(css(".body"))
+  expect stays(hand) and out(hand) == 50
+  hand.swipe([on_case(hand)])
+  expect goes_in(hand) and said(hand) == counted
+}
+
+fn bass_held_in_fare_10(place: Place, slant: F64, x: Int) -> Hand {
+  tab = reveal_on_a_phone("2 4 3 3 4 3 4 1 4")
+  try_cab(tab, letter(place))
+  hand = hand_on(tab, 9, place, is_finger: true)
+  bring(hand, way_to_doorway(Docket(5).lineup(9), slant, x, 30))
+  hand
+}
+
+test "on a small phone, a bass that has met the far wall is turned in, from the case or its handle" {
+  set_time_limit(180s)
+  hand = bass_held_in_fare_10(1, 33.0, 800)
+  (tab, left, picture) = (hand.tab, hand.pose(), hand.tab.bounding_box(css(".street")))
+  expect out(hand) == 38
+  expect tab.has_text(css(".try p"), "Let go within 5 cm for a last push.")
+  for box in tab.bounding_boxes(css("header, .try, .try button, .onward")) {
+    expect box.y >= 0.0 and box.y + box.height <= 553.5
+  }
+
+  if each("case", "handle") == "handle" {
+    tab.cancel_touch()
+    hand.hold([on_handle(hand)])
+    expect stays(hand)
+  }
+
+  hand.lift()
+  expect goes_in(hand) and said(hand) == counted and tab.is_visible("See your report")
+  expect 1.85 <= short_way_round(left.radians() - hand.pose().radians()).to_degrees() <= 2.5
+  expect tab.bounding_box(css(".street")) == picture
+}
+
+test "in a cab that's labeled impossible, a bass that's let go within 5 cm stays" {
+  set_time_limit(180s)
+  hand = bass_held_in_fare_10(0, 32.5, 781)
+  expect 40 < out(hand) <= 50
+  hand.lift()
+  expect stays(hand) and hand.tab.count(css(".stop")) >= 1
+}
+
+test "a takeover doesn't set the push off, and its load doesn't count" {
+  set_time_limit(120s)
+  tab = reveal_with("2")
+  tab.type("Wind the maneuver", "770")
+  tab.click("Try it yourself")
+  hand = hand_on(tab, 0, 1)
+  expect stays(hand) and out(hand) == 29
+  hand.swipe([on_case(hand)])
+  expect goes_in(hand)
+  expect said(hand) == "You got it in. | It doesn't count, because you took over from the film."
+}
+
+test "a load that the musician finishes doesn't count in a larger cab" {
+  set_time_limit(180s)
+  tab = reveal_on_a_phone("2 4 3 3 4 3 4")
+  try_cab(tab, "XL")
+  hand = hand_on(tab, 7, 3, is_finger: true)
+  bring(
+    hand,
+    stored_way(Docket(5).lineup(7), 3).filter(it => sticks_out(hand.fare.shape, it) >= 30),
+  )
+  expect 30 <= out(hand) <= 35
+  hand.lift()
+  expect goes_in(hand)
+    and said(hand) == "You got it in. | It doesn't count, because S would have done."
+}
+
+test "a load that the musician finishes doesn't count in a fare that timed out" {
+  set_time_limit(180s)
+  tab = open_first_fare()
+  wait(9s)
+  hand = bass_held(tab, 30)
+  hand.lift()
+  expect goes_in(hand)
+    and said(hand) == "You got it in. | It doesn't count, because this fare timed out."
+}
+
+test "reloading or going on during the push doesn't lose the load" {
+  set_time_limit(180s)
+  hand = bass_held(reveal_with("2"), 30)
+  tab = hand.tab
+  hand.lift()
+  wait(100ms)
+  expect out(hand) > 0
+  if each("reload", "go on") == "reload" {
+    tab.reload()
+    tab.click("Carry on")
+  } else {
+    tab.click("Next fare")
+  }
+
+  wait(1s)
+  expect tab.is_visible("Will the harp fit?") and tab.count(css(".try")) == 0
+  expect (tab.attribute(css(".luggage"), "transform") else "").starts_with("translate(0.0 0.0)")
+  play(tab, "4 3 3 4 3 4 1 4 2")
+  expect tab.texts(css(".receipt div", showing: "by hand")) == ["Loaded by hand 1 of 10"]
+  expect tab.count(css("[data-fare='1'] .by-hand")) == 1
+}
+
+test "an interrupted touch and Undo don't set the push off, and with less motion a tap is instant" {
+  set_time_limit(180s)
+  hand = bass_held(reveal_on_a_phone(""), 30, is_finger: true)
+  tab = hand.tab
+  tab.cancel_touch()
+  expect stays(hand)
+  tab.press("down")
+  expect stays(hand) and out(hand) == 40
+  tab.click("Undo")
+  expect stays(hand) and out(hand) == 30
+  is_still = each(false, true)
+  tab.set_reduced_motion(is_still)
+  hand.swipe([on_case(hand)])
+  expect (out(hand), shut(hand)) == (if is_still { (0, 850.0) } else { (30, 0.0) })
+  expect said(hand) == (if is_still { counted } else { "" })
+  expect goes_in(hand) and said(hand) == counted
+}
+
+test "the case stays for as long as a second finger is on it or its handle" {
+  set_time_limit(180s)
+  hand = bass_held(reveal_on_a_phone(""), 30, is_finger: true)
+  tab = hand.tab
+  for spot in [on_case(hand) + Vector { x: 8.0 }, on_handle(hand)] {
+    tab.finger_down(css("main"), spot.x, spot.y, finger: 2)
+    tab.finger_up(finger: 2)
+    expect stays(hand)
+  }
+
+  tab.finger_down(css("main"), on_handle(hand).x, on_handle(hand).y, finger: 2)
+  tab.finger_up()
+  expect stays(hand)
+  tab.finger_up(finger: 2)
+  expect goes_in(hand) and said(hand) == counted
+}
