@@ -7,8 +7,8 @@ shrinks from 10 cm to 1 cm, and the page tells you how optimistic a packer you a
 
 Click a cab, or press 1 to 4. Afterward, choose any cab to watch it being tried, and drag the slider
 to wind the maneuver by hand. If you don't believe a verdict, take hold of the case and try it
-yourself. There's a switch for 20 seconds a fare, and the report has a link that gives a friend the
-same fares. A reload or a closed tab doesn't lose your shift.
+yourself, and the musician will do the last 5 cm. There's a switch for 20 seconds a fare, and the
+report has a link that gives a friend the same fares. A reload or a closed tab doesn't lose your shift.
 
 It's HTML and SVG, written in Stet. Stet's pages are experimental, and this one has been tried only
 in Chromium. It needs Node 22.15 or later to build.
@@ -97,8 +97,9 @@ nearest millimeter, and the musician slides and turns it the rest of the way. Tw
   it's the last to leave that counts. Undo and Start again take the case out of your hand.
 - Rule 4 holds for the musician too. So in a cab that's labeled impossible, the case stays where you
   left it, however near it is.
-- The musician takes the shorter of the two ways round, and never draws the case more than 5 cm out.
-  If neither way gets it in, it doesn't move at all.
+- The musician slides the case straight in. If it meets the far wall, they turn it whichever way is
+  shorter, and never draw it more than 5 cm out. If neither way gets it in, it doesn't move at all.
+  That's rare in a cab that fits, and takes a case that has gone in on the wrong slant.
 - The push takes about a third of a second, or no time for someone who has asked for less motion.
   The page says "You got it in." when it's over, or as soon as you pause or wind it.
 - The load is earned as you let go, and the push is the end of your own film.
@@ -174,6 +175,10 @@ And these, of a try:
 - Counting a load changes no pick, timeout or number of the link. It marks a fare only for a way into
   that fare's smallest cab that isn't flagged as a takeover, always marks an answered fare for one,
   and never removes a mark. Setting that flag is only tested.
+- The musician moves the case only from within 5 cm, never takes it further out than that, and either
+  gets it in or leaves it just where it was. The push is added to your own route, so all of the above
+  holds for it, and it never happens in a cab that's labeled impossible. It doesn't change the fare,
+  the cab or the takeover flag, which decide whether a load counts. Finding a push is only tested.
 
 ### Where the proofs stop
 
@@ -181,7 +186,7 @@ And these, of a try:
   passes is right, and not that any passes. If twenty tries in a row were refused, the page would
   report an error.
 - Each step of a try is checked as it's taken. A check that refused every step would keep the claims
-  too, so that the case moves at all is only tested.
+  too, so that the case moves at all is only tested. The same goes for the musician's push.
 - "No way in" means none as defined above, with its 2 mm of clearance.
 - Nothing says that the snug cab is the tightest possible, so a case may have more room than is
   shown.
@@ -220,13 +225,18 @@ And these, of a try:
   in 36 fares at a margin of 1 cm, and others do so through the page.
 - That a blocked move goes as far as it can, slides, is marked and can be backed out of, and that
   Undo takes back the right steps.
+- That the musician finds a push, from each pose of a stored way's last 5 cm, and from random poses
+  wherever a plain model in floats has one.
+- That only letting go sets the push off, that it's over in half a second, and that its load is
+  counted and saved at once.
 - That the case and its handle stay in the picture, that keys and pointers move it as they should, and
   that nothing scrolls.
 - That a try comes only after the verdict, starts where it should, and touches the shift only to count
   a load. A bookmark from before tries is tested too.
 - The half second after a verdict.
 - That a fare and a try need no scrolling and the report doesn't overlap, in fourteen windows down to
-  320 by 500 and 568 by 280. Hail a cab is in view on upright phones down to 375 by 553.
+  320 by 500 and 568 by 280. Hail a cab is in view on upright phones down to 375 by 553. A try is
+  tested with a touch screen too.
 - All that the page says, the meter, and the names that it gives to packers.
 
 Ways and reasons are also compared with a plain model in floats.
@@ -239,7 +249,7 @@ The lift of a jammed case isn't checked for collisions. The tests play the sound
 |-|-|
 | rules/ | Geometry in whole millimeters, the three rules, a try's route, scoring, and their proofs |
 | dispatch/ | The cases, the search for a maneuver, and the cabs and shifts that are built from it |
-| hands/ | How a case is pushed, turned and slid by hand, and where it may go |
+| hands/ | How a case is pushed, turned and slid by hand, where it may go, and the last push |
 | street/ | The SVG scene, and the film of each attempt |
 | panel/, report/ | The controls, and the report at the end |
 | game.stet, projector.stet, trying.stet | The state of the game, of the film that's playing, and of a try |
