@@ -127,73 +127,74 @@ as the browser can save and there's one tab.
 
 ## What's proved
 
-These hold for every `Fare` that can exist, because the check that makes one is proved to be enough.
-The claims have their own definitions. They share with the check only the walls, which have a claim of
-their own, and the limits on clearance and turning, which tests pin down.
+The proofs are about the game's rules and geometry. That the page calls on those at the right
+moments, and draws and says what they decide, is only tested. So rules 1 to 4 are proved, rule 5 is
+only tested, and rules 6 to 8 are proved in part, as set out below.
 
-- **A way in** starts with the whole case on the pavement and ends with all of it in the cabin, to
-  the nearest millimeter. No point of the case comes within 2 mm of a wall, at any stored pose or on
-  the straight slide from one to the next. The walls leave no gap but the doorway.
-- **A true turn** from each pose to the next touches nothing either. That rests on three limits: the
-  2 mm, about a degree between poses, and a case that reaches at most 2 m from its origin. Loosen one
-  too far and the proof fails.
-- **Spare room** is really there. With that much taken off the door, the length and the depth, the
-  cab still has a way in. The figure is exactly what it has over the fare's snug cab, which is the
-  tightest that the case is known to get into.
-- **A reason** is about a piece of this very case. The piece is no smaller than its figure, and the
-  cab has no more room than its figure. No exact turn and move beats it, and a cab that's ruled out
-  has no way in at all, by any list of poses.
-- **The answer** fits, no smaller cab does, and the cabs stand in order of size.
+A maneuver is a list of poses, each of which is a place and an angle for the case.
 
-These are proved too:
+Of every fare:
 
-- A fare's margin is 10 cm, less 1 for each fare that's been answered. The answer has just that to
-  spare, and no cab fits or misses by less. A timeout adds nothing to the answers.
-- The numbers that a link is written from give exactly the cases and cabs that were scored, in order,
-  and they're read back from the link unchanged. A pick doesn't change them.
-- Nobody is asked or scored on the cabs of a fare that they've left unanswered at that margin, in
-  that shift. A friend starts with no timeouts, and each fare is the one that their link named until
-  its own time runs out.
-- A shift that's resumed from its bookmark has the same fares, picks, timeouts and loads by hand, and
-  one more timeout if a fare was showing. Its fares are made afresh, as a link's are, so all of the
-  above holds.
-- A fare's instrument, at the size that's recorded for drawing it, has the shape that was judged.
-- The film of a cab that fits holds that cab's stored way, and no step between a film's poses touches
-  a wall. While the case is going in, is in or has jammed, it's at one of those poses. The door shuts
-  only on a cab that fits, at its last pose.
-- A pick is "spot on" just when it's the answer, and "too optimistic" just when its cab is ruled out.
-  A miss is scored by that cab's shortfall, or by the most spare room that was passed up, and counts
-  for at most 10 cm. The result never leans toward a mistake that wasn't made.
+- **A cab that's labeled possible has a way in.** It starts with the whole case on the pavement and
+  ends with all of it in the cabin, to the nearest millimeter. The case keeps 2 mm from every wall, at
+  each pose and on a straight slide to the next. The walls leave no gap but the doorway.
+- **Turning between poses touches nothing either,** though the case's ends swing out along arcs.
+- **Spare room is really there.** With that much taken off the door, the length and the depth, the
+  case still gets in. The figure is measured from the tightest cab that the game found a way into.
+- **A cab that's labeled impossible has no way in at all,** however the case is turned. Its reason
+  measures a piece of this very case. The piece is no smaller than its figure, and the cab has no
+  more room than its figure.
+- **The answer fits,** no smaller cab does, and the cabs stand in order of size.
+- The instrument and size that are handed over for drawing have the shape that was judged.
+- The film of a cab that fits follows that cab's stored way, and no step between a film's poses
+  touches a wall. While the case is going in, is in or has jammed, it's at one of those poses. The
+  door shuts only on a cab that fits, at the last pose.
 
-And these, of a try:
+Of a shift:
 
-- Whatever you do, the case's route starts on the pavement, and every step of it is as clear of the
-  cab's walls as a stored way's. Nor does it touch the fence that it's given. Putting that fence at
-  the chalk lines and the far row is only tested.
-- The case is in just when all of it is in the cabin, and it takes no step after that. Its route is
-  then a way in, and is what your own film holds. It's never in a cab that's labeled impossible.
-- Counting a load changes no pick, timeout or number of the link. It marks a fare only for a way into
-  that fare's smallest cab that isn't flagged as a takeover, always marks an answered fare for one,
-  and never removes a mark. Setting that flag is only tested.
-- The musician moves the case only from within 5 cm, never takes it further out than that, and either
-  gets it in or leaves it just where it was. The push is added to your own route, so all of the above
-  holds for it, and it never happens in a cab that's labeled impossible. It doesn't change the fare,
-  the cab or the takeover flag, which decide whether a load counts. Finding a push is only tested.
+- A fare's margin is 10 cm, less 1 for each fare that's been answered. The answer's spare room is just
+  that, and no cab fits or misses by less. A timeout isn't counted as an answer.
+- A pick is "spot on" just when it's the answer, and "too optimistic" just when its cab is labeled
+  impossible. A miss is scored by that cab's shortfall, or by the most spare room that was passed up,
+  and counts for at most 10 cm. Your average never leans toward a mistake that you didn't make.
+- A link's numbers give exactly the cases and cabs that its sender was scored on, in order, and are
+  read back unchanged. A pick doesn't change them.
+- A friend starts with no timeouts, and each fare is the one that the link named, unless they let it
+  run out.
+- Once you've left a fare unanswered, its four cabs never come back as its replacement.
+- A shift that's rebuilt from what was kept has the same fares, picks, timeouts and loads by hand, and
+  one more timeout if a fare was showing. Its fares are made and checked afresh, as a link's are.
+
+Of a try:
+
+- **Rule 4.** Whatever you do, the case's route starts on the pavement, keeps as clear of the cab's
+  walls as a stored way does, and never gets into a cab that's labeled impossible. It keeps within the
+  try's bounds too, but putting those at the chalk lines and the far row is only tested.
+- The case is in just when all of it is in the cabin, and takes no step after that. Your own film
+  holds the route that it took.
+- **Rule 6, in part.** Counting a load changes no pick, timeout or number of the link. That a try
+  comes only after the verdict, and changes nothing else in the shift, is only tested.
+- A fare is marked "By hand" only for a load of its smallest working cab that wasn't a takeover. Such
+  a load always marks an answered fare, and a later one never removes a mark. Telling a takeover from
+  a start on the pavement is only tested.
+- **Rule 7, in part.** The musician moves the case only from within 5 cm, never takes it further out
+  than that, and either gets it in or leaves it just where it was. That they wait for you to let go,
+  and that they find a push, are only tested.
+- **Rule 8, in part.** The push is added to your own route, so rule 4 holds for it. It changes nothing
+  that decides whether a load counts. That the load is then counted and saved is only tested.
 
 ### Where the proofs stop
 
-- The rules and the margin are checked on every fare as it's made. The proofs say that a fare which
-  passes is right, and not that any passes. If twenty tries in a row were refused, the page would
-  report an error.
-- Each step of a try is checked as it's taken. A check that refused every step would keep the claims
-  too, so that the case moves at all is only tested. The same goes for the musician's push.
-- "No way in" means none as defined above, with its 2 mm of clearance.
-- Nothing says that the snug cab is the tightest possible, so a case may have more room than is
-  shown.
-- A reason's figures are only proved to err in the cab's favor, so a shortfall is a least value.
-- The claim on a miss takes its 10 cm from the code, and a test pins that down.
-- The claim on unseen fares shares with the code the helper that lists a fare's cabs. A test has a
-  shift whose first two draws are alike.
+- Each fare is checked as it's made, and each step of a try or a push as it's taken. What's proved is
+  that whatever passes the check is right. That anything passes is only tested. If twenty fares in a
+  row were refused, the page would report an error.
+- "No way in" means none that keeps 2 mm from the walls.
+- Spare room and shortfalls are least values. A better maneuver may leave more room than is shown,
+  and a cab may miss by more.
+- Nothing limits how far the musician turns the case. It's usually under 5°, but 16° has been seen.
+- The claims share a few things with the code, so one slip there could change both. Tests pin down
+  the 2 mm, the limit of about a degree between poses, the 10 cm that a miss can count for, and what
+  makes two fares' cabs the same. The walls have a claim of their own.
 - The claims are about calls that return. The prover assumes that `Instrument.case`,
   `Docket.lineup` and `Route.is_in` do. The search for an unseen replacement isn't proved to end.
 - No claim reaches the SVG, or the floats that turn a pose into a place on the street.
@@ -217,7 +218,7 @@ And these, of a try:
   - an outline, a shadow, a filter, a mask or a marker, or a color that hides a shape;
   - a style sheet that's added as the page runs.
 - That a click on a cab picks that cab, and that a double click or tap goes on by only one screen.
-- That the page writes and reads a link's numbers, saves the bookmark at the right moments, and
+- That the page writes and reads a link's numbers, saves the shift at the right moments, and
   chooses rightly between a link and the kept shift. Damage, full storage and two tabs are tested
   too.
 - That an old link keeps its fares, which is tested on shift 5.
@@ -232,7 +233,7 @@ And these, of a try:
 - That the case and its handle stay in the picture, that keys and pointers move it as they should, and
   that nothing scrolls.
 - That a try comes only after the verdict, starts where it should, and touches the shift only to count
-  a load. A bookmark from before tries is tested too.
+  a load. A shift that was kept before there were tries is tested too.
 - The half second after a verdict.
 - That a fare and a try need no scrolling and the report doesn't overlap, in fourteen windows down to
   320 by 500 and 568 by 280. Hail a cab is in view on upright phones down to 375 by 553. A try is
