@@ -1,15 +1,12 @@
 import random { Rng }
 import test_tabs { BrowserTab, css, role, wait }
 import ./playing {
-  challenge_link, fare_on, open_first_fare, open_muted, open_shift, play, run_out, text_of,
-  timeouts_on,
+  answer, challenge_link, fare_on, offer_on, open_first_fare, open_muted, open_shift, play, run_out,
+  text_of, timeouts_on, under_way,
 }
 import ./words { letter }
 
 with test_tabs
-
-// What the first screen says of a kept shift or a link, and its buttons.
-fn offer_on(tab: BrowserTab) -> Text { text_of(tab, ".bookmark, .invitation, .panel > button") }
 
 test "a pick counts though the page is reloaded in its film, and the last one leads to the report" {
   set_time_limit(120s)
@@ -108,18 +105,7 @@ test "wherever a shift is left, no answer is lost or changed, and no fare is ask
   }
 }
 
-fn under_way(next: Int) -> Text {
-  "Your shift is under way. Fare {next} of 10 is next. | Carry on | Play a new shift"
-}
-
 const invited = "You'll get the same fares as whoever sent you this link. | Hail a cab"
-
-// Answers one fare, and stops at its verdict.
-fn answer(tab: BrowserTab, key: Str) {
-  wait(1s)
-  tab.press(key)
-  tab.click("Skip ahead")
-}
 
 test "a new shift that's begun after a link's is kept like any other" {
   set_time_limit(120s)

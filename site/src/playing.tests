@@ -124,12 +124,17 @@ pub fn pose_on_page(tab: BrowserTab, place: Int) -> Pose {
   Pose(at.x, at.y, case.radians - bay.radians)
 }
 
+// Answers one fare, and stops at its verdict.
+pub fn answer(tab: BrowserTab, key: Str) {
+  wait(1s)
+  tab.press(key)
+  tab.click("Skip ahead")
+}
+
 // Answers each fare in turn with these keys. Shift 5's answers are 2 4 3 3 4 3 4 1 4 2.
 pub fn play(tab: BrowserTab, keys: Str) {
   for key in keys.split(' ') {
-    wait(1s)
-    tab.press(key)
-    tab.click("Skip ahead")
+    answer(tab, key)
     tab.click(css(".onward"))
   }
 }
@@ -138,6 +143,13 @@ pub fn play(tab: BrowserTab, keys: Str) {
 pub fn run_out(tab: BrowserTab) {
   wait(10s)
   tab.click("Next fare")
+}
+
+// What the first screen says of a kept shift or a link, and its buttons.
+pub fn offer_on(tab: BrowserTab) -> Text { text_of(tab, ".bookmark, .invitation, .panel > button") }
+
+pub fn under_way(next: Int) -> Text {
+  "Your shift is under way. Fare {next} of 10 is next. | Carry on | Play a new shift"
 }
 
 // The case and the four cabs that are on the street, with their figures.

@@ -4,7 +4,7 @@ import ../dispatch/docket { Docket }
 import ../hands/piloting { follow, stored_way }
 import ../hands/trial { Trial }
 import ../playing {
-  challenge_link, click_cab, fare_on, key_of, keys_into, open_first_fare, open_muted, play,
+  answer, challenge_link, click_cab, fare_on, key_of, keys_into, open_first_fare, open_muted, play,
   pose_on_page, press_all, reveal_with, text_of, timeouts_on, try_cab,
 }
 import ../rules/fare { Place }
@@ -29,12 +29,6 @@ fn by_hand(tab: BrowserTab) -> (List<Text>, List<Int>) {
     tab.texts(css(".receipt div", showing: "by hand")),
     List.filled_by(10, i => i + 1).filter(n => tab.count(css("[data-fare='{n}'] .by-hand")) == 1),
   )
-}
-
-fn answer(tab: BrowserTab, key: Str) {
-  wait(1s)
-  tab.press(key)
-  tab.click("Skip ahead")
 }
 
 test "a load that's taken over from the film doesn't count, but one after Start again does" {
