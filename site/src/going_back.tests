@@ -1,0 +1,141 @@
+// The browser's Back and Forward, where they bring a page back without loading it again.
+//
+// A test's own `back` always loads the page. So here each page of one tab's history is a tab of its
+// own, which is sent the events that Chromium sends.
+import test_tabs { BrowserTab, css, wait }
+import ./playing {
+  answer, challenge_link, fare_on, offer_on, open_first_fare, open_muted, play, text_of,
+  timeouts_on, under_way,
+}
+
+with test_tabs
+
+fn leave(page: BrowserTab) {
+  page.fire_event(css("main"), "pagehide")
+  page.hide()
+}
+
+fn bring_back(page: BrowserTab) {
+  page.show()
+  page.fire_event(css("main"), "pageshow")
+}
+
+fn left_at_third_verdict() -> BrowserTab {
+  page = open_first_fare()
+  play(page, "2 4")
+  answer(page, "3")
+  leave(page)
+  page
+}
+
+// Goes through the fares of a report.
+fn picks_on(page: BrowserTab) -> Text {
+  var picks = List<Text>()
+  for fare in 1..=10 {
+    page.click(css("[data-fare='{fare}']"))
+    picks.push(text_of(page, ".cab.watched strong"))
+    page.click("See your report")
+  }
+
+  picks.join(" ")
+}
+
+test "Back to a verdict shows the report of a shift that has been finished since" {
+  set_time_limit(120s)
+  (first, later) = (left_at_third_verdict(), open_muted("/"))
+  later.click("Carry on")
+  play(later, "1 3 4 3 1 4 2")
+  expect text_of(later, "hgroup h2") == "Incurable optimist"
+  leave(later)
+  bring_back(first)
+  for _ in 0..2 {
+    expect text_of(first, "hgroup h2") == "Incurable optimist"
+    expect picks_on(first) == "M XL L S L XL L S XL M"
+    first.reload()
+  }
+}
+
+test "Back at once goes on from the verdict, with the same answers and no timeout" {
+  set_time_limit(120s)
+  page = left_at_third_verdict()
+  bring_back(page)
+  expect text_of(page, ".count, .prompt h2") == "Fare 3 of 10 | Spot on!"
+  page.click("Next fare")
+  play(page, "3 4 3 4 1 4 2")
+  expect picks_on(page) == "M XL L L XL L XL S XL M" and timeouts_on(page) == 0
+}
+
+test "Back to a verdict offers a friend's shift that has been begun since" {
+  set_time_limit(120s)
+  (first, later) = (left_at_third_verdict(), open_muted("/?shift=6"))
+  later.click("Hail a cab")
+  play(later, "1 1")
+  answer(later, "1")
+  leave(later)
+  bring_back(first)
+  expect offer_on(first) == under_way(4) and first.is_focused("Carry on")
+  first.click("Carry on")
+  play(first, "2 2 2 2 2 2 2")
+  expect picks_on(first) == "S S S M M M M M M M" and challenge_link(first) == "/?shift=6"
+}
+
+test "Back to a running meter doesn't offer a fare that has been replaced since" {
+  set_time_limit(120s)
+  first = open_first_fare()
+  bass = fare_on(first)
+  leave(first)
+  later = open_muted("/")
+  later.click("Carry on")
+  answer(later, "1")
+  leave(later)
+  bring_back(first)
+  first.press("2")
+  wait(10s)
+  expect offer_on(first) == under_way(2) and fare_on(first) != bass
+  expect first.count(css(".meter")) == 0
+  first.click("Carry on")
+  play(first, "2 2 2 2 2 2 2 2 2")
+  expect picks_on(first) == "S M M M M M M M M M" and timeouts_on(first) == 1
+}
+
+test "Back to a report shows a later shift's, with that shift's link" {
+  set_time_limit(120s)
+  first = open_first_fare()
+  play(first, "2 4 3 3 4 3 4 1 4 2")
+  leave(first)
+  later = open_muted("/?shift=6")
+  later.click("Hail a cab")
+  play(later, "1 1 1 1 1 1 1 1 1 1")
+  (report, kept) = (text_of(later, ".report, .receipt"), later.stored(:local, "shift"))
+  leave(later)
+  bring_back(first)
+  expect text_of(first, ".report, .receipt") == report and challenge_link(first) == "/?shift=6"
+  expect first.stored(:local, "shift") == kept
+}
+
+test "Back to a report or a try doesn't rely on having heard of the change" {
+  set_time_limit(120s)
+  page = open_first_fare()
+  older = page.stored(:local, "shift")
+  play(page, "2 4 3 3 4 3 4 1 4 2")
+  if each("report", "try") == "try" {
+    page.click(css("[data-fare='1']"))
+    page.click("Try it yourself")
+  }
+
+  leave(page)
+  page.store(:local, "shift", older, is_heard: false)
+  bring_back(page)
+  expect offer_on(page) == under_way(1)
+}
+
+test "a tab that was already behind another when it was left plays on, as it would have" {
+  (behind, ahead) = (open_first_fare(), open_muted("/?shift=6"))
+  ahead.click("Hail a cab")
+  leave(behind)
+  bring_back(behind)
+  answer(behind, "2")
+  expect behind.is_visible("Spot on!")
+  ahead.reload()
+  expect offer_on(ahead) == under_way(2)
+}
