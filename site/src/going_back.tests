@@ -2,6 +2,8 @@
 //
 // A test's own `back` always loads the page. So here each page of one tab's history is a tab of its
 // own, which is sent the events that Chromium sends.
+import json { Json }
+import random { Rng }
 import test_tabs { BrowserTab, css, wait }
 import ./playing {
   answer, challenge_link, fare_on, offer_on, open_first_fare, open_muted, play, text_of,
@@ -138,4 +140,88 @@ test "a tab that was already behind another when it was left plays on, as it wou
   expect behind.is_visible("Spot on!")
   ahead.reload()
   expect offer_on(ahead) == under_way(2)
+}
+
+// One tab's pages, and what its player knows of the latest shift.
+data Browsing {
+  pages: List<Visit>,
+  current: Int = 0,
+  picks: List<Int> = [],
+  seen: List<Text> = [],  // Each fare that has been asked.
+}
+
+// `shown` and `kept` are as they were when the page was left.
+data Visit { page: BrowserTab, shown: Text = "", kept: Text? = none }
+
+data Kept { picks: List<Int>, rest: json.Unknown = json.Unknown.empty() }
+Kept is Json
+
+// The first screen's demonstration and the meter's figure move on by themselves.
+fn shown_on(page: BrowserTab) -> Text {
+  text_of(page, ".bookmark, .invitation, .onward, .count, .prompt, .report, .receipt, .try")
+}
+
+fn Browsing.page(self) -> BrowserTab { @pages[@current].page }
+
+fn Browsing.leave_page(edit self) {
+  page = @page()
+  @pages[@current] = Visit { page, shown: shown_on(page), kept: page.stored(:local, "shift") }
+  leave(page)
+}
+
+fn Browsing.open(edit self, address: Str) {
+  @leave_page()
+  while @pages.size > @current + 1 and @pages.pop() is some(it) { it.page.close() }
+  @pages.push(Visit { page: open_muted(address) })
+  @current += 1
+}
+
+// This is Back or Forward, by any number of pages.
+fn Browsing.return_to(edit self, index: Int) {
+  if index == @current { return }
+  @leave_page()
+  @current = index
+  Visit { page, shown, kept } = @pages[index]
+  (now, loaded) = (page.stored(:local, "shift"), open_muted(page.address()))
+  bring_back(page)
+  expect shown_on(page) == (if now == kept { shown } else { shown_on(loaded) })
+  expect page.stored(:local, "shift") == now
+  loaded.close()
+}
+
+// Does the next thing that the page offers, whatever that is.
+fn Browsing.play_on(edit self, edit rng: Rng) {
+  page = @page()
+  if page.count(css(".meter")) == 1 {
+    if rng.chance(0.2) { return wait(10s) }
+    @picks.push(rng.below(4))
+    answer(page, "{@picks[@picks.size - 1] + 1}")
+    if rng.chance(0.3) { page.click("Try it yourself") }
+    return
+  }
+
+  way_on = page.texts(css(".onward"))[0]
+  wait(1s)
+  page.click(way_on)
+  if way_on is "Hail a cab" | "Play a new shift" { (@picks, @seen) = ([], []) }
+  if way_on == "See your report" { return }
+  expect text_of(page, ".count") == "Fare {@picks.size + 1} of 10" and not @seen.has(fare_on(page))
+  @seen.push(fare_on(page))
+}
+
+test "however one tab goes back and forward, no answer is lost or changed, and no fare comes twice" {
+  set_time_limit(240s)
+  var rng = random.new(each(0..4))
+  var browsing = Browsing { pages: [Visit { page: open_muted("/?shift=5") }] }
+  browsing.play_on(edit rng)
+  for _ in 0..60 {
+    match rng.below(10) {
+      0 => browsing.open(["/", "/", "/?shift=5", "/?shift=6"][rng.below(4)])
+      1..=3 => browsing.return_to(rng.below(browsing.pages.size))
+      else => browsing.play_on(edit rng)
+    }
+
+    kept = browsing.page().stored(:local, "shift") else panic("a shift has been begun")
+    expect json.decode<Kept>(kept).picks == browsing.picks
+  }
 }
