@@ -107,7 +107,8 @@ nearest millimeter, and the musician slides and turns it the rest of the way. Tw
 ### The kept shift
 
 A reload never loses or changes an answer, and never lets you answer a fare that you've seen, so long
-as the browser can save and there's one tab.
+as the browser can save and there's one tab. Nor do Back and Forward lose or change an answer, or let
+you answer a fare twice.
 
 - With a shift under way, the first screen says which fare is next, and offers Carry on and Play a
   new shift. No meter runs until one is chosen. Once all ten are answered, it opens on the report.
@@ -116,6 +117,9 @@ as the browser can save and there's one tab.
 - A link to other fares offers those, and the kept shift goes only when another is begun. The link
   that a shift began from, and the one that it would send, both open the kept shift.
 - The link leaves the address bar once a shift is begun, so that a reload can't start it over.
+- If the kept shift has changed since you left a page, Back or Forward to that page shows what a
+  reload would, and saves nothing. If it hasn't, a page that the browser brings back without loading
+  goes on from where you left it, even with its meter running.
 - If what's kept is damaged, the page starts afresh. There's no checksum, so a changed digit that
   still reads as a shift isn't noticed.
 - If a save fails, the game plays on and says nothing. The older copy is dropped, since it would lead
@@ -221,6 +225,8 @@ Of a try:
 - That the page writes and reads a link's numbers, saves the shift at the right moments, and
   chooses rightly between a link and the kept shift. Damage, full storage and two tabs are tested
   too.
+- That Back and Forward keep every answer, on random walks through one tab's pages. A test's own Back
+  always loads the page, so these tests send the events that Chromium does when it doesn't.
 - That an old link keeps its fares, which is tested on shift 5.
 - That every possible cab can be loaded with the keys. A test copies the stored way a key at a time,
   in 36 fares at a margin of 1 cm, and others do so through the page.

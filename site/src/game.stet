@@ -63,6 +63,18 @@ task reopen_report {
   carry_on()
 }
 
+// A page that's brought back still has the shift as it was left, and would save that over a newer
+// one. So it starts from the first screen, as a reload does.
+task catch_up {
+  loop {
+    if await kept.changes_while_away() {
+      trying.end()
+      projector.clear()
+      @phase = :welcome
+    }
+  }
+}
+
 // A link is used up once the first screen has gone. If it stayed in the address, a reload during a
 // later shift would offer its fares again.
 task drop_link {

@@ -23,4 +23,14 @@ pub fn save_load_by_hand(shift: Shift) {
   @saved.set(latest)
 }
 
+// Waits until the page has been left, and then brought back by Back or Forward without being loaded
+// again. It returns whether what's kept changed in between.
+pub fn changes_while_away() -> Bool {
+  await Window.wait_for(["pagehide"])
+  left = Storage.get(:local, key)
+  await Window.wait_for(["pageshow"])
+  @saved.read_again()  // The slot may not have been told yet.
+  Storage.get(:local, key) != left
+}
+
 pub fn forget() { _ = Storage.set(:local, key, none) }

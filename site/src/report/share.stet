@@ -7,8 +7,10 @@ import ../dispatch/shift { Shift }
 import ../rules/score { Outcome, hits, packer }
 
 pub view ShareButton(shift: Shift) {
-  var link = "{window.origin}{window.location.pathname}?shift={shift.docket.code()}"
+  var address = "{window.origin}{window.location.pathname}"
   var was_refused = false
+
+  live link = "{@address}?shift={shift.docket.code()}"
 
   action share() {
     skip if running
