@@ -1,8 +1,14 @@
 // Clicks and taps in the street's picture, during a try and after it.
+import random
 import test_tabs { BrowserTab, css, wait }
 import ../dispatch/docket { Docket }
 import ../hands/piloting { stored_way }
-import ../playing { number_in, pose_on_page, reveal_on_a_phone, text_of, try_cab }
+import ../playing {
+  number_in, pose_on_page, press_all, reveal_on_a_phone, text_of, try_cab, window_sizes,
+}
+import ../rules/vector { Vector }
+import ./layout { position }
+import ./pointing { Hand, hand_on }
 
 with test_tabs
 
@@ -53,4 +59,87 @@ test "a tap on another cab or on the light from its door leaves a try alone, but
   expect pose_on_page(tab, 1) == start and moved != start
   tab.tap(css(".cab:nth-child(4)"))
   expect watched(tab) == "XL" and tab.count(css(".try")) == 0 and tab.is_visible("Pause")
+}
+
+// Fare 1's bass is then 2.9 cm out of M.
+fn take_over_near_the_end(tab: BrowserTab, is_finger: Bool) -> Hand {
+  tab.press("2")
+  tab.type("Wind the maneuver", "770")
+  tab.click("Try it yourself")
+  hand_on(tab, 0, 1, is_finger: is_finger)
+}
+
+test "in any window, a tap anywhere in the picture leaves the try going on, or gets the case in" {
+  set_time_limit(240s)
+  tab = reveal_on_a_phone("")
+  tab.set_reduced_motion(each(false, true))
+  var rng = random.new(0)
+  for (width, height) in window_sizes {
+    tab.resize(width, height)
+    _ = take_over_near_the_end(tab, true)
+
+    // The taps go on until one lands on the case. If none does, the last is on its handle.
+    for target in List<Text>.filled(6, ".street") + [".knob"] {
+      if tab.count(css(".knob")) == 0 { break }
+      box = tab.bounding_box(css(target))
+      (across, down) = (0.1 + 0.8 * rng.float(), 0.1 + 0.8 * rng.float())
+      tap_at(tab, box.x + box.width * across, box.y + box.height * down)
+      wait(500ms)
+      expect watched(tab) == "M" and tab.count(css(".try")) == 1
+    }
+
+    expect text_of(tab, ".try strong") == "You got it in."
+  }
+}
+
+// The middle of as much of a cab as is in the picture.
+fn on_cab(tab: BrowserTab, place: Int) -> Vector {
+  (cab, street) = (tab.bounding_boxes(css(".paint"))[place], tab.bounding_box(css(".street")))
+  Vector {
+    x: max(cab.x, street.x) + min(cab.x + cab.width, street.x + street.width),
+    y: max(cab.y, street.y) + min(cab.y + cab.height, street.y + street.height),
+  } / 2.0
+}
+
+type Move = nothing | let_go | keys_in | watch_film | pause_film | linger | start_again
+
+fn make(hand: Hand, move: Move) {
+  match move {
+    :nothing => {}
+    :let_go => hand.swipe([hand.on_screen(position(hand.pose()).at)])
+    :keys_in => press_all(hand.tab, ["up", "up", "up"])
+    :watch_film => hand.tab.press("2")
+    :pause_film => hand.tab.press_in("Pause", "enter")
+    :linger => wait(1s)
+    :start_again => hand.tab.press_in("Try it yourself", "enter")
+  }
+}
+
+test "a press on another cab chooses it just when no try was under way at its start or its end" {
+  set_time_limit(240s)
+  (tab, is_finger) = (reveal_on_a_phone(""), each(false, true))
+  tab.resize(1280, 530)  // This is wide enough to show S beside a film of M.
+
+  // What's done before the press, what's done while it's held, and whether it then chooses.
+  timings: List<(List<Move>, Move, Bool)> = [
+    ([], :nothing, false),
+    ([], :keys_in, false),
+    ([], :watch_film, false),
+    ([:let_go], :nothing, false),
+    ([:let_go], :linger, false),
+    ([:keys_in], :start_again, false),
+    ([:keys_in], :nothing, true),
+    ([:let_go, :linger], :nothing, true),
+    ([:let_go, :pause_film], :nothing, true),
+    ([:let_go, :watch_film, :linger], :nothing, true),
+  ]
+
+  for (before, during, chooses) in timings {
+    hand = take_over_near_the_end(tab, is_finger)
+    for move in before { make(hand, move) }
+    hand.hold([on_cab(tab, 0)])
+    make(hand, during)
+    hand.lift()
+    expect (before, during, watched(tab)) == (before, during, if chooses { "S" } else { "M" })
+  }
 }
