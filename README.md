@@ -74,8 +74,10 @@ hold there:
   going on past both its ends.
 - Undo takes back one drag or key press. A held key is one press, and a move that got nowhere isn't
   one. Start again begins a new try on the pavement, with nothing to undo.
-- Choosing a cab, Show me, going on or reloading ends the try. A click on the street's picture of the
-  cab that's being tried does nothing, since it's likely to be a miss at the case.
+- Choosing a cab by its button or key, Show me, going on or reloading ends the try.
+- Until the case is in and any last push is over, no click or tap in the picture chooses a cab. Nor
+  does one that began before then. After that the picture chooses again, except that a click on the
+  cab that you've loaded does nothing, since it's likely to be a late one at the case.
 - As soon as the whole case is inside, the door shuts, and your maneuver becomes the film. After a
   takeover, that begins with the part that you watched.
 - A fare counts as loaded by hand once, when its smallest working cab is loaded from the pavement. A
@@ -238,6 +240,7 @@ Of a try:
   counted and saved at once.
 - That the case and its handle stay in the picture, that keys and pointers move it as they should, and
   that nothing scrolls.
+- That no click or tap in the picture ends a try, wherever it lands and whenever it's lifted.
 - That a try comes only after the verdict, starts where it should, and touches the shift only to count
   a load. A shift that was kept before there were tries is tested too.
 - The half second after a verdict.

@@ -54,7 +54,15 @@ view Page() {
 }
 
 view Stage() {
-  <div class="stage" class.trying={trying.yard is not none}>
+  // A press's click may come after the case is in, and land wherever the picture has moved to.
+  var was_pressed_in_try = false
+
+  <div
+    class="stage"
+    class.trying={trying.yard is not none}
+    class.under-way={trying.is_under_way}
+    on.pointerdown={@was_pressed_in_try = trying.is_under_way}
+  >
     <Street
       key={game.arrivals}
       lineup={game.lineup}
@@ -63,7 +71,7 @@ view Stage() {
       is_labeled={game.is_revealed}
       yard={trying.yard}
       held={trying.held}
-      on.choose={game.choose(value)}
+      on.choose={if not (trying.is_under_way or @was_pressed_in_try) { game.choose(value) }}
     >
       if trying.yard is some(yard) and trying.held is some(pose) {
         <Grips fare={game.lineup.fare} yard={yard} pose={pose}/>

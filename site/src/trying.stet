@@ -42,6 +42,9 @@ pub live held: Pose? = if @trial is some(it) and not it.route.is_in() {
   none
 }
 
+// The case is in the player's hands, or in the musician's.
+pub live is_under_way = @held is not none or @is_being_pushed
+
 fn watched_yard() -> Yard? { Yard(game.lineup.fare, try projector.film?.place) }
 
 pub fn begin() {
@@ -67,7 +70,7 @@ fn take_hold(take fresh: Trial) {
   game.scroll_to_street()
 }
 
-pub fn end() { @trial = none }
+pub fn end() { (@trial, @is_being_pushed) = (none, false) }
 
 pub fn undo() {
   (@drag, @holders) = (none, [])
