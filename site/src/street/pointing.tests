@@ -1,6 +1,6 @@
 // A mouse or a finger, for the tests that take hold of the case in Chromium.
 import test_tabs { BoundingBox, BrowserTab, css, wait }
-import ../dispatch/docket { Docket }
+import ../dispatch/docket { Docket, ShiftNumber }
 import ../playing { pose_on_page }
 import ../rules/fare { Fare, Place }
 import ../rules/shape { Pose }
@@ -11,10 +11,16 @@ import ./layout { position, short_way_round }
 // out, and so shares nothing with the page's own sums.
 pub data Hand { tab: BrowserTab, fare: Fare, place: Place, floor: BoundingBox, is_finger: Bool }
 
-pub fn hand_on(tab: BrowserTab, round: Int, place: Place, is_finger: Bool = false) -> Hand {
+pub fn hand_on(
+  tab: BrowserTab,
+  round: Int,
+  place: Place,
+  is_finger: Bool = false,
+  shift: ShiftNumber = 5,
+) -> Hand {
   wait(1s)
   floor = tab.bounding_boxes(css(".floor"))[place]
-  Hand { tab, fare: Docket(5).lineup(round).fare, place, floor, is_finger }
+  Hand { tab, fare: Docket(shift).lineup(round).fare, place, floor, is_finger }
 }
 
 fn Hand.pixels_per_mm(self) -> F64 { @floor.width / F64(@fare.offers[@place].cab.length) }
