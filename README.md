@@ -209,8 +209,9 @@ Of a try:
 
 - That a fare is always found, that its nearest miss isn't much wider than the margin, and that the
   answer turns up in every place.
-- That a film goes through its poses in order, skips no stretch, and jams no earlier than it must.
-  For one fare's four cabs, each frame of the case going in is read back from the page.
+- That a film goes through its poses in order, skips no stretch, and jams at the last pose that
+  the case can both reach and leave. For one fare's four cabs, each frame of the case going in is
+  read back from the page.
 - That the case touches no cab on its walk to the start of a way, nor the far row on its way in.
 - That a reason's figures are within a centimeter of what they measure.
 - That the picture is what's judged. Every case's outline is within 0.2 mm of its shape at every

@@ -5,7 +5,8 @@
 import ../rules/clearance { clearance }
 import ../rules/route { Route }
 import ../rules/shape { Pose }
-import ./steering { can_rest, longest_turn, notch, step }
+import ../rules/way { can_rest }
+import ./steering { longest_turn, notch, step }
 
 // The poses from the route's end into the cabin. They're close enough together to be eased through.
 pub fn last_push(route: Route) -> List<Pose>? {
@@ -45,7 +46,10 @@ fn turn_to(edit route: Route, radians: F64) -> Bool {
 
   // The front wall is as far from the door post as the case can get.
   frontmost = Pose { ..turned, x: front, y }
-  if not route.is_nearly_in_at(frontmost) or not can_rest(route, frontmost) { return false }
+  if not route.is_nearly_in_at(frontmost) or not can_rest(route.fare.shape, cab, frontmost) {
+    return false
+  }
+
   while not step(edit route, Pose { ..frontmost, x: route.end().x.clamp(front, rear) }) {
     if not inch(edit route, -1, 0) { return false }
   }

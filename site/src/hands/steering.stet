@@ -5,7 +5,7 @@ import ../rules/clearance { clearance }
 import ../rules/route { Route }
 import ../rules/shape { Pose }
 import ../rules/vector { Vector }
-import ../rules/way { can_step }
+import ../rules/way { can_rest }
 import ./contacts { contacts }
 
 // A step is at most this many millimeters, so that a route can be played as a film.
@@ -15,13 +15,9 @@ const longest_push = 10
 pub const notch = pi / 1800.0
 pub const longest_turn = 5
 
-// The check works from guesses, and at the very edge of the clearance it may let the case into a
-// pose and then find no way out. It always finds one where it would let the case stand still.
-pub fn can_rest(route: Route, pose: Pose) -> Bool {
-  can_step(route.fare.shape, route.cab(), pose, pose)
+pub fn step(edit route: Route, to: Pose) -> Bool {
+  can_rest(route.fare.shape, route.cab(), to) and route.step(to)
 }
-
-pub fn step(edit route: Route, to: Pose) -> Bool { can_rest(route, to) and route.step(to) }
 
 // Goes through poses 1 to `count`, by the longest steps that it can. Rounding may refuse a short
 // step and allow a longer one, and trying them all lets a key take back what its opposite did.

@@ -71,6 +71,10 @@ pub fn can_step(shape: Shape, cab: Cab, from: Pose, to: Pose) -> Bool {
   true
 }
 
+// The check works from guesses, and at the very edge of the clearance it may let the case into a
+// pose and then find no way out. It always finds one where it would let the case stand still.
+pub fn can_rest(shape: Shape, cab: Cab, pose: Pose) -> Bool { can_step(shape, cab, pose, pose) }
+
 // How many of the poses the case gets through before it jams. It's always put in the first.
 pub fn poses_reached(shape: Shape, cab: Cab, poses: [Pose]) -> Size {
   claim min(1, poses.size) <= result <= poses.size

@@ -4,7 +4,7 @@ import ../dispatch/outline { Outline }
 import ../rules/fare { Fare, Place }
 import ../rules/route { Route }
 import ../rules/shape { Pose }
-import ../rules/way { is_clear_step, is_way_in, poses_reached }
+import ../rules/way { can_rest, is_clear_step, is_way_in, poses_reached }
 import ./cast { best_way, kept_on_pavement, waiting_position }
 import ./exhibit { Exhibit, exhibit }
 import ./layout { Layout, Position, position }
@@ -80,6 +80,12 @@ fn attempt(fare: Fare, place: Place) -> List<Pose> {
   if offer.verdict is :fits(way, _) { return way }
   var way = best_way(fare)
   way.truncate(poses_reached(fare.shape, offer.cab, way))
+
+  // The player may take over at the jam, so it has to be a pose that the case can leave.
+  while way.size > 1 and not can_rest(fare.shape, offer.cab, way[way.size - 1]) {
+    way.truncate(way.size - 1)
+  }
+
   way
 }
 
