@@ -65,6 +65,9 @@ hold there:
 
 - If the film is paused with the case going in or jammed, you take over just there. At any other
   moment, even if the case is in with the door still open, it starts on the pavement by the door.
+- Wherever you take over, the keys alone can back the case out to the pavement. So if your own film
+  is paused with the case in a wedge that no key gets it out of, you take over just before it went
+  in. That's usually under 2 cm away.
 - Drag the case, and turn it about its middle by the handle. Arrow keys move it 1 cm, the way they
   point on the screen, and Q and E turn it 1°. With Shift, the steps are 1 mm and 0.1°.
 - A blocked move goes as far as it can, with a stored way's 2 mm of clearance, and the spots that
@@ -235,6 +238,8 @@ Of a try:
   in 36 fares at a margin of 1 cm, and others do so through the page.
 - That a blocked move goes as far as it can, slides, is marked and can be backed out of, and that
   Undo takes back the right steps.
+- That the keys can back the case out after a takeover. A search finds the keys, from every jam of
+  400 first fares, from points of each case's films, and from where it was shoved in a player's own.
 - That the musician finds a push, from each pose of a stored way's last 5 cm, and from random poses
   wherever a plain model in floats has one.
 - That only letting go sets the push off, that it's over in half a second, and that its load is

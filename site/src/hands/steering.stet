@@ -59,6 +59,32 @@ pub fn turn(edit route: Route, notches: Int, zero: F64) -> List<Pose> {
   )
 }
 
+// In a wedge, the keys can only rattle the case between a few poses, which are far fewer than this.
+const poses_when_free = 100
+
+// A drag slides, so it can take the case where no key gets it out.
+pub fn is_wedged(route: Route) -> Bool {
+  var probe = copy route, seen = Set<Pose>()
+  not route.is_in() and not roams(edit probe, route.end().radians(), edit seen)
+}
+
+// Tries each key from each pose that keys lead to, until it's plain that the case is free.
+fn roams(edit route: Route, zero: F64, edit seen: Set<Pose>) -> Bool {
+  if seen.has(route.end()) { return false }
+  seen.add(route.end())
+  if seen.size >= poses_when_free { return true }
+  size = route.poses.size
+  for amount in [-10, 10, -1, 1] {
+    for (x, y, notches) in [(0, amount, 0), (amount, 0, 0), (0, 0, amount)] {
+      _ = if notches == 0 { push(edit route, x, y) } else { turn(edit route, notches, zero) }
+      if roams(edit route, zero, edit seen) { return true }
+      route.rewind(size)
+    }
+  }
+
+  false
+}
+
 // Heads for (x, y), and slides along whatever is in the way for as long as that brings it nearer.
 pub fn drag(edit route: Route, x: Int, y: Int) -> List<Pose> {
   loop {

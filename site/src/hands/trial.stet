@@ -26,9 +26,11 @@ pub fn Trial.from_pavement(lineup: Lineup, place: Place) -> Trial {
   }
 }
 
-// Goes on from the last of the poses that a film has been through.
+// Goes on from the last of the poses that a film has been through. A player's own film may have
+// the case in a wedge, and since there'll be nothing to undo, this then goes on from just before.
 pub fn Trial.taking_over(lineup: Lineup, place: Place, shown: [Pose]) -> Trial {
-  route = route_along(shown, lineup, place)
+  var route = route_along(shown, lineup, place)
+  while steering.is_wedged(route) { route.rewind(route.poses.size - 1) }
   Trial { move_starts: [route.poses.size], route, is_taken_over: true }
 }
 
