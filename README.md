@@ -105,6 +105,11 @@ nearest millimeter, and the musician slides and turns it the rest of the way. Tw
 - The musician slides the case straight in. If it meets the far wall, they turn it whichever way is
   shorter, and never draw it more than 5 cm out. If neither way gets it in, it doesn't move at all.
   That's rare in a cab that fits, and takes a case that has gone in on the wrong slant.
+- Whenever you let go within 5 cm and no push comes, the page says why, in place of the hint. That's
+  "No push will do it. This cab is too small." in a cab that's labeled impossible, and "It won't go
+  in from there. Back it out and try another slant." in one that fits. A screen reader hears the
+  words, and they don't move the picture. They stay until the case next moves, or the try ends or
+  starts again. Nothing is said from further out.
 - The push takes about a third of a second, or no time for someone who has asked for less motion.
   The page says "You got it in." when it's over, or as soon as you pause or wind it.
 - The load is earned as you let go, and the push is the end of your own film.
@@ -133,6 +138,16 @@ you answer a fare twice.
   pick. A browser that's killed outright may lose its last saves.
 - A load by hand never costs an answer. If its save fails, the older copy stays, and it isn't saved
   over another tab's different answers. Either way it's on this tab's receipt.
+
+## Limits
+
+- Nothing limits how far the musician turns the case. It's usually under 5°, but 16° has been seen.
+- The smallest windows that are tested are 320 by 500 and 568 by 280. In one that's small both ways,
+  the street may be tiny or missing, and the meter still runs.
+- A long measurement can run out of the picture, and on the smallest phones the film's controls can
+  cover the spot that fails. The figures can still be read.
+- Q and E don't turn the case on a keyboard that doesn't type Latin letters. It takes the handle, or a
+  change of layout.
 
 ## What's proved
 
@@ -200,7 +215,6 @@ Of a try:
 - "No way in" means none that keeps 2 mm from the walls.
 - Spare room and shortfalls are least values. A better maneuver may leave more room than is shown,
   and a cab may miss by more.
-- Nothing limits how far the musician turns the case. It's usually under 5°, but 16° has been seen.
 - The claims share a few things with the code, so one slip there could change both. Tests pin down
   the 2 mm, the limit of about a degree between poses, the 10 cm that a miss can count for, and what
   makes two fares' cabs the same. The walls have a claim of their own.
