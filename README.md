@@ -258,6 +258,8 @@ Of a try:
   wherever a plain model in floats has one.
 - That only letting go sets the push off, that it's over in half a second, and that its load is
   counted and saved at once.
+- That the page says why no push came, for just as long as it should, and that this moves nothing in
+  any of the fourteen windows. No real screen reader was tried, but the words are in a status region.
 - That the case and its handle stay in the picture, that keys and pointers move it as they should, and
   that nothing scrolls.
 - That no click or tap in the picture ends a try, wherever it lands and whenever it's lifted.

@@ -1,9 +1,10 @@
 // The musician's last push, on the page.
-import test_tabs { BrowserTab, css, wait }
+import test_tabs { BoundingBox, BrowserTab, css, role, wait }
 import ./dispatch/docket { Docket }
 import ./hands/piloting { sticks_out, stored_way, way_to_doorway }
 import ./playing {
-  number_in, open_first_fare, play, press_all, reveal_on_a_phone, reveal_with, text_of, try_cab,
+  answer, number_in, open_first_fare, open_muted, play, press_all, reveal_on_a_phone, reveal_with,
+  text_of, try_cab, window_sizes,
 }
 import ./rules/fare { Place }
 import ./rules/shape { Pose }
@@ -15,6 +16,8 @@ import ./words { letter }
 with test_tabs
 
 const counted = "You got it in. | That goes on your receipt."
+const too_small = "No push will do it. This cab is too small."
+const wrong_slant = "It won't go in from there. Back it out and try another slant."
 
 fn said(hand: Hand) -> Text { text_of(hand.tab, ".try p > *") }
 
@@ -55,10 +58,10 @@ fn bass_held(tab: BrowserTab, neck: Int, is_finger: Bool = false) -> Hand {
   hand
 }
 
-fn stays(hand: Hand) -> Bool {
+fn stays(hand: Hand, saying: Str = "") -> Bool {
   left = hand.pose()
   wait(2s)
-  hand.pose() == left and said(hand) == "" and hand.tab.is_visible("Undo")
+  hand.pose() == left and said(hand) == saying and hand.tab.is_visible("Undo")
 }
 
 fn goes_in(hand: Hand) -> Bool {
@@ -147,12 +150,95 @@ test "on a small phone, a bass that has met the far wall is turned in, from the 
   expect tab.bounding_box(css(".street")) == picture
 }
 
-test "in a cab that's labeled impossible, a bass that's let go within 5 cm stays" {
+test "in a cab that's labeled impossible, a bass that's let go within 5 cm stays, and it's said why" {
   set_time_limit(180s)
   hand = bass_held_in_fare_10(0, 32.5, 781)
-  expect 40 < out(hand) <= 50
+  (tab, picture) = (hand.tab, hand.tab.bounding_box(css(".street")))
+  expect out(hand) == 48 and stays(hand)
   hand.lift()
-  expect stays(hand) and hand.tab.count(css(".stop")) >= 1
+  expect stays(hand, saying: too_small) and tab.count(css(".stop")) >= 1
+  expect tab.texts(role(:status)).has(too_small)
+  expect tab.bounding_box(css(".street")) == picture and tab.is_visible("See your report")
+  for box in tab.bounding_boxes(css("header, .try, .try button, .onward")) {
+    expect box.y >= 0.0 and box.y + box.height <= 553.5
+  }
+
+  tab.press("down")
+  expect stays(hand) and out(hand) == 58
+  hand.swipe([on_case(hand)])
+  expect stays(hand) and out(hand) == 58
+  expect tab.has_text(css(".try p"), "Let go within 5 cm for a last push.")
+}
+
+test "why no push came is said at each letting go, until the case moves or the try starts again" {
+  set_time_limit(180s)
+  hand = bass_held_in_fare_10(0, 32.5, 781)
+  tab = hand.tab
+  tab.cancel_touch()
+  expect stays(hand)
+  hand.swipe([on_handle(hand)])
+  expect stays(hand, saying: too_small)
+
+  // Neither a key that's blocked nor taking hold moves the case.
+  tab.press("up")
+  hand.hold([on_case(hand)])
+  expect stays(hand, saying: too_small) and out(hand) == 48
+  hand.lift()
+  for (away, out_then) in [(2, 50), (3, 51)] {
+    press_all(tab, List<Text>.filled(away, "shift+down"))
+    expect stays(hand) and out(hand) == out_then
+    hand.swipe([on_case(hand)])
+    expect stays(hand, saying: if out_then <= 50 { too_small } else { "" })
+    for _ in 0..away { tab.click("Undo") }
+    expect stays(hand) and out(hand) == 48
+  }
+
+  hand.swipe([on_case(hand)])
+  expect stays(hand, saying: too_small)
+  if each("start again", "end") == "end" { try_cab(tab, "S") } else { tab.click("Start again") }
+  expect stays(hand)
+}
+
+test "in any window, saying why no push came doesn't move the picture or the buttons" {
+  set_time_limit(180s)
+  hand = bass_held_in_fare_10(0, 32.5, 781)
+  (tab, parts) = (hand.tab, css(".street, .try, .try button, .onward"))
+  var laid_out = List<List<BoundingBox>>()
+  hand.lift()
+  for is_said in [true, false] {
+    for i, (width, height) in window_sizes {
+      tab.resize(width, height)
+      expect said(hand) == (if is_said { too_small } else { "" })
+      if is_said { laid_out.push(tab.bounding_boxes(parts)) }
+      expect tab.bounding_boxes(parts) == laid_out[i]
+      expect not tab.overflows_horizontally(css("html, .try"))
+    }
+
+    tab.press("down")
+  }
+}
+
+test "in a cab that fits, a saxophone that's let go on the wrong slant stays, and it's said why" {
+  set_time_limit(180s)
+  tab = open_muted("/?shift=12")
+  tab.click("Hail a cab")
+  play(tab, "1")
+  answer(tab, "4")
+  try_cab(tab, "XL")
+  expect text_of(tab, ".details h3") == "Cab XL door 118 cm, cabin 181 × 154 cm"
+  hand = hand_on(tab, 1, 3, shift: 12)
+
+  // It only gets through the door at a steeper slant.
+  hand.turn_to(F64(-62).to_radians())
+  for (x, y) in [(800, -900), (601, 730)] { hand.drag_to(x, y) }
+  for _ in 0..5 {
+    tab.press("e")
+    hand.drag_to(601, 768)
+  }
+
+  expect hand.is_at(601, 768) and out(hand) == 45
+  expect hand.pose().radians().to_degrees().is_near(-57.0, 0.05)
+  expect stays(hand, saying: wrong_slant) and tab.texts(role(:status)).has(wrong_slant)
 }
 
 test "a takeover doesn't set the push off, and its load doesn't count" {

@@ -24,6 +24,9 @@ pub var credit: Credit? = none
 // The musician is still easing the case in. A replay of the push doesn't count.
 pub var is_being_pushed = false
 
+// The case was let go within reach of a push, but none came, and it hasn't moved since.
+pub var is_left_short = false
+
 live is_going_in =
   projector.is_playing and projector.film is some(it) and projector.seconds < it.climax()
 
@@ -67,6 +70,7 @@ fn take_hold(take fresh: Trial) {
   if not game.is_revealed { return }
   projector.pause()
   (@trial, @credit, @drag, @holders) = (fresh, none, none, [])
+  @is_left_short = false
   game.scroll_to_street()
 }
 
@@ -151,7 +155,9 @@ pub fn pull(pointer: Int, point: Vector) {
 pub fn let_go(pointer: Int) {
   is_last = @holders == [pointer]
   lose_hold(pointer)
-  if is_last { move(it => it.let_go()) }
+  if not is_last { return }
+  move(it => it.let_go())
+  @is_left_short = @held is some(pose) and @trial is some(it) and it.route.is_nearly_in_at(pose)
 }
 
 // By itself, this is for a touch that the phone interrupts.
@@ -161,8 +167,9 @@ pub fn lose_hold(pointer: Int) {
 }
 
 fn move(make: fn(edit Trial)) {
-  if @held is none { return }
+  before = @held else return
   if edit @trial is some(it) { make(edit it) }
+  if @held != before { @is_left_short = false }
   if @trial is some(it) and it.route.is_in() {
     @credit = game.credit(it)
     projector.show_own(game.lineup, it.route, it.pushed)

@@ -73,6 +73,12 @@ pub fn credit_note(credit: Credit, fare: Fare) -> Text {
   }
 }
 
+// Why a case that was let go within 5 cm stays where it is.
+pub table no_push_note(verdict: Verdict) -> Str {
+  :ruled_out(_) => "No push will do it. This cab is too small."
+  :fits(_, _)   => "It won't go in from there. Back it out and try another slant."
+}
+
 pub fn outcome_label(outcome: Outcome) -> Text {
   match outcome {
     :spot_on => "Spot on"

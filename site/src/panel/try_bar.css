@@ -2,6 +2,11 @@
 .try:focus-visible { outline: none; }
 p { display: grid; align-content: center; min-height: 2.5em; margin: 0; color: #c5c8d4; line-height: 1.25; text-align: center; }
 strong { color: var(--good); font-size: 1.15em; line-height: 1.05; }
+
+/* An unseen copy of the hint keeps its room, so that the picture doesn't move. */
+.no-push { grid-area: 1 / 1; align-self: center; color: var(--taxi); font-weight: 700; }
+p:has(.no-push)::after { grid-area: 1 / 1; content: attr(data-hint); visibility: hidden; }
+
 .buttons { display: flex; justify-content: center; gap: 0.4rem; }
 button { border-radius: 99px; touch-action: manipulation; }
 

@@ -5,6 +5,8 @@ import ../trying
 import ../words
 import ./controls { Controls }
 
+const hint = "Drag the case, and turn it by its handle. Or use the arrows, Q and E. Shift makes smaller steps. Let go within 5 cm for a last push."
+
 pub view TryBar() {
   <div
     class="try"
@@ -14,12 +16,14 @@ pub view TryBar() {
     tabindex="-1"
     autofocus
   >
-    <p id="try-says" role="status">
+    <p id="try-says" role="status" data-hint={hint}>
       if trying.credit is some(credit) and not trying.is_being_pushed {
         <strong>"You got it in."</strong> " "
         <span>{words.credit_note(credit, game.lineup.fare)}</span>
+      } else if trying.is_left_short and trying.trial is some(it) {
+        <span class="no-push">{words.no_push_note(it.route.fare.offers[it.route.place].verdict)}</span>
       } else {
-        "Drag the case, and turn it by its handle. Or use the arrows, Q and E. Shift makes smaller steps. Let go within 5 cm for a last push."
+        {hint}
       }
     </p>
     if trying.held is none { <Controls/> } else { <Buttons/> }
