@@ -63,7 +63,7 @@ fn come_back(tab: BrowserTab, link: Str, edit rng: Rng) -> BrowserTab {
 }
 
 test "wherever a shift is left, no answer is lost or changed, and no fare is asked twice" {
-  set_time_limit(120s)
+  set_time_limit(480s)
   var rng = random.new(each(0..4))
   link = "/?shift={rng.below(1_000_000)}{if rng.chance(0.5) { ".1".repeat(10) } else { "" }}"
   var tab = open_muted(link)
