@@ -21,7 +21,9 @@ pub view TryBar() {
         <strong>"You got it in."</strong> " "
         <span>{words.credit_note(credit, game.lineup.fare)}</span>
       } else if trying.is_left_short and trying.trial is some(it) {
-        <span class="no-push">{words.no_push_note(it.route.fare.offers[it.route.place].verdict)}</span>
+        <span class="no-push">
+          {words.no_push_note(it.route.fare.offers[it.route.place].verdict)}
+        </span>
       } else {
         {hint}
       }
