@@ -1,8 +1,9 @@
 import random { Rng }
 import ../dispatch/docket { Docket }
 import ../dispatch/instruments { Instrument }
-import ../dispatch/lineup { Lineup, line_up }
+import ../dispatch/lineup { Lineup }
 import ../dispatch/outline { Outline }
+import ../dispatch/samples { seeded_lineup, seeded_lineup_and_rng }
 import ../dispatch/search { room_taken }
 import ../rules/cab { Cab }
 import ../rules/fare { Place }
@@ -50,9 +51,7 @@ test "in a cab that's 1 cm short, the bass stays where it's left, though it's ne
 
 test "any case that has followed its stored way to within 5 cm is pushed in" {
   set_time_limit(120s)
-  instrument = each(Instrument.all)
-  var rng = random.stream(each(0..2), Int(instrument))
-  lineup = line_up(instrument, 10, edit rng)
+  lineup = seeded_lineup(each(Instrument.all), 10, each(0..2))
   for place, offer in lineup.fare.offers {
     if not offer.fits() { continue }
     way = stored_way(lineup, place)
@@ -91,9 +90,7 @@ fn notches_needed(model: [F64?], from: Int, sense: Int) -> Int? {
 // The case comes from the pavement by its stored way, and wanders about the doorway at random.
 test "wherever a plain model has a way in, the musician finds one, in short steps" {
   set_time_limit(120s)
-  instrument = each(Instrument.all)
-  var rng = random.stream(each(0..3), Int(instrument))
-  lineup = line_up(instrument, 10, edit rng)
+  var (lineup, rng) = seeded_lineup_and_rng(each(Instrument.all), 10, each(0..3))
   shape = lineup.fare.shape
   var pushes = 0
   for place, offer in lineup.fare.offers {

@@ -1,8 +1,8 @@
 // Wherever a film is taken over, the keys alone can back the case out to the pavement.
-import random
 import ../dispatch/docket { Docket }
 import ../dispatch/instruments { Instrument }
-import ../dispatch/lineup { Lineup, line_up }
+import ../dispatch/lineup { Lineup }
+import ../dispatch/samples { seeded_lineup_and_rng }
 import ../rules/fare { Place }
 import ../rules/shape { Pose }
 import ../rules/way { is_outside }
@@ -64,8 +64,7 @@ test "the keys back a case out from wherever a first fare jams, and it's taken o
 test "the keys back any case out from any point of any cab's film" {
   set_time_limit(120s)
   (instrument, seed) = (each(Instrument.all), each(0..4))
-  var rng = random.stream(seed, Int(instrument))
-  lineup = line_up(instrument, 10 + 30 * seed, edit rng)
+  var (lineup, rng) = seeded_lineup_and_rng(instrument, 10 + 30 * seed, seed)
   for place in 0..4 {
     // A film goes on a little after the case is in, when it can't be taken over.
     poses = Trial.taking_over(lineup, place, Film(lineup, place).poses).route.poses

@@ -1,18 +1,13 @@
 import random { Rng }
 import ../dispatch/docket { Docket }
 import ../dispatch/instruments { Instrument }
-import ../dispatch/lineup { line_up }
+import ../dispatch/samples { seeded_lineup, seeded_lineup_and_rng }
 import ../street/film { Film }
 import ./piloting { Stroke, follow, stored_way, strike }
 
-fn tightest(instrument: Instrument, seed: Int) -> Lineup {
-  var rng = random.stream(seed, Int(instrument))
-  line_up(instrument, 10, edit rng)
-}
-
 test "every cab that's labeled possible can be loaded with the keys, and no other" {
   set_time_limit(120s)
-  lineup = tightest(each(Instrument.all), each(0..4))
+  lineup = seeded_lineup(each(Instrument.all), 10, each(0..4))
   for place, offer in lineup.fare.offers {
     var trial = Trial.from_pavement(lineup, place)
     _ = follow(
@@ -24,7 +19,7 @@ test "every cab that's labeled possible can be loaded with the keys, and no othe
 }
 
 test "on the pavement, the case can be turned right round, and comes back to just where it was" {
-  (lineup, place) = (tightest(each(Instrument.all), 0), each(0, 3))
+  (lineup, place) = (seeded_lineup(each(Instrument.all), 10, 0), each(0, 3))
   var trial = Trial.from_pavement(lineup, place)
   start = trial.route.end()
   for _ in 0..900 { trial.turn(1) }
@@ -58,7 +53,7 @@ fn in_a_tight_spot(lineup: Lineup, place: Place) -> Trial {
 
 test "whatever a key has done, its opposite can back out of" {
   set_time_limit(120s)
-  (lineup, place) = (tightest(each(Instrument.all), 1), each(0..4))
+  (lineup, place) = (seeded_lineup(each(Instrument.all), 10, 1), each(0..4))
   var trial = in_a_tight_spot(lineup, place), rng = random.new(place)
   for _ in 0..400 {
     (before, stroke) = (trial.route.end(), random_stroke(edit rng))
@@ -163,7 +158,7 @@ test "thousands of random drags, turns and keys don't load a cab that's 1 cm sho
 
 test "wherever a case is taken, what stops it is marked, and it's never stuck" {
   set_time_limit(120s)
-  (lineup, place) = (tightest(each(Instrument.all), 2), each(0..4))
+  (lineup, place) = (seeded_lineup(each(Instrument.all), 10, 2), each(0..4))
   var trial = in_a_tight_spot(lineup, place), rng = random.new(place)
   for _ in 0..150 {
     is_blocked = move_at_random(edit trial, edit rng)
@@ -183,8 +178,8 @@ test "wherever a case is taken, what stops it is marked, and it's never stuck" {
 }
 
 test "a saxophone that's dragged to the very edge of the clearance can be dragged away again" {
-  var rng = random.stream(1059, Int(Instrument.saxophone))
-  var trial = in_a_tight_spot(line_up(:saxophone, 100, edit rng), 0)
+  var (lineup, rng) = seeded_lineup_and_rng(:saxophone, 100, 1059)
+  var trial = in_a_tight_spot(lineup, 0)
   jammed = trial.route.end()
   trial.drag(jammed.x + rng.between(-300, 300), jammed.y + rng.between(-100, 400))
   shoved = trial.route.end()

@@ -1,19 +1,15 @@
 import random
 import ../dispatch/instruments { Instrument }
-import ../dispatch/lineup { line_up }
+import ../dispatch/samples { seeded_lineup }
 import ../rules/vector { center }
 import ../street/film { Film }
 import ../street/layout { position }
 import ./trial { Trial }
 
-fn lineup_for(instrument: Instrument, seed: Int) -> Lineup {
-  var rng = random.stream(seed, Int(instrument))
-  line_up(instrument, 10 + 30 * seed, edit rng)
-}
-
 test "every film stays in the yard, so it can be taken over anywhere" {
   set_time_limit(120s)
-  lineup = lineup_for(each(Instrument.all), each(0..4))
+  (instrument, seed) = (each(Instrument.all), each(0..4))
+  lineup = seeded_lineup(instrument, 10 + 30 * seed, seed)
   for place, offer in lineup.fare.offers {
     film = Film(lineup, place)
     route = Trial.taking_over(lineup, place, film.poses).route
@@ -30,7 +26,7 @@ fn is_in_view(camera: Camera, at: Vector, radius: F64) -> Bool {
 
 test "wherever it's flung, a case stays in the picture with room for its handle, and off the other cabs" {
   set_time_limit(120s)
-  (lineup, place) = (lineup_for(each(Instrument.all), 1), each(0..4))
+  (lineup, place) = (seeded_lineup(each(Instrument.all), 40, 1), each(0..4))
   (layout, yard) = (Layout(lineup.fare), Yard(lineup.fare, place))
   var trial = Trial.from_pavement(lineup, place), rng = random.new(place)
   for _ in 0..25 {

@@ -1,6 +1,5 @@
-import random
 import ../dispatch/instruments { Instrument }
-import ../dispatch/lineup { line_up }
+import ../dispatch/samples { seeded_lineup }
 import ../rules/reason { thinnest }
 import ./cast { best_way }
 
@@ -13,9 +12,7 @@ fn Exhibit.is_on_rim(self, point: Vector, disc: Disc) -> Bool {
 }
 
 test "each tape is as long as its figure, and lies across what it measures" {
-  instrument = each(Instrument.all)
-  var rng = random.stream(each(0..5), Int(instrument))
-  fare = line_up(instrument, 40, edit rng).fare
+  fare = seeded_lineup(each(Instrument.all), 40, each(0..5)).fare
   for offer in fare.offers {
     :ruled_out(reason) = offer.verdict else continue
     shown = exhibit(reason, offer.cab, best_way(fare))

@@ -2,6 +2,7 @@ import random
 import ../dispatch/docket { Docket }
 import ../dispatch/instruments { Instrument }
 import ../dispatch/lineup { line_up }
+import ../dispatch/samples { seeded_lineup }
 import ../hands/piloting { follow, way_to_doorway }
 import ../hands/trial { Trial }
 import ../rules/vector { Vector, center }
@@ -96,8 +97,7 @@ test "an alphorn isn't swung through the side of its cab as it's carried to the 
 test "until it's lifted, a case touches no cab on its walk, nor the far row on its way in" {
   set_time_limit(120s)
   (instrument, seed) = (each(Instrument.all), each(0..10))
-  var rng = random.stream(seed, Int(instrument))
-  lineup = line_up(instrument, 10 + 10 * seed, edit rng)
+  lineup = seeded_lineup(instrument, 10 + 10 * seed, seed)
   (layout, discs) = (Layout(lineup.fare), lineup.fare.shape.discs())
   for place in 0..4 {
     film = Film(lineup, place)

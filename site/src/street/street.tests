@@ -1,9 +1,8 @@
 // Reads the picture back from the page, and holds it against the fare that was judged.
-import random
 import test_tabs { BoundingBox, BrowserTab, css, wait }
 import ../dispatch/docket { Docket }
 import ../dispatch/instruments { Instrument }
-import ../dispatch/lineup { line_up }
+import ../dispatch/samples { seeded_lineup }
 import ../playing {
   at_each_fare, click_cab, drawn_position, number_in, open_first_fare, play, point_in,
 }
@@ -207,8 +206,7 @@ fn breadth_in_cm(shape: Shape, along: Vector) -> Int {
 
 test "every case is described with the length and the width that it's drawn with" {
   instrument = each(Instrument.all)
-  var rng = random.stream(each(0..3), Int(instrument))
-  lineup = line_up(instrument, 50, edit rng)
+  lineup = seeded_lineup(instrument, 50, each(0..3))
   shape = lineup.fare.shape
   (long, wide) = (breadth_in_cm(shape, Vector { x: 1.0 }), breadth_in_cm(shape, Vector { y: 1.0 }))
   expect description(lineup)
