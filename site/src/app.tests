@@ -1,8 +1,8 @@
 import test_tabs { BrowserTab, becomes_true, css, open_blank_tab, wait }
-import ./playing {
-  click_cab, number_in, open_first_fare, open_muted, open_shift, play, point_in, text_of,
-  window_sizes,
-}
+import ./testing/opening { open_first_fare, open_muted, open_shift, window_sizes }
+import ./testing/playing { click_cab, play }
+import ./testing/pointing { point_in }
+import ./testing/reading { number_in, text_of }
 
 with test_tabs
 

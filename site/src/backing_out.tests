@@ -1,11 +1,13 @@
 // Backing a case out to the pavement, after taking over from a film.
 import test_tabs { BrowserTab, css, wait }
 import ./dispatch/docket { Docket, ShiftNumber }
-import ./playing { answer, open_muted, pose_on_page, text_of }
 import ./rules/fare { Place }
 import ./rules/shape { Pose }
 import ./rules/way { is_outside }
-import ./street/pointing { hand_on }
+import ./testing/opening { open_muted }
+import ./testing/playing { answer }
+import ./testing/pointing { hand_on }
+import ./testing/reading { pose_on_page, text_of }
 
 // Takes over just where fare 1's bass has jammed.
 fn take_over_jam(shift: ShiftNumber, place: Place) -> BrowserTab {

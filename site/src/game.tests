@@ -1,9 +1,8 @@
 import random { Rng }
 import test_tabs { BrowserTab, css, role, wait }
-import ./playing {
-  answer, challenge_link, fare_on, offer_on, open_first_fare, open_muted, open_shift, play, run_out,
-  text_of, timeouts_on, under_way,
-}
+import ./testing/opening { open_first_fare, open_muted, open_shift }
+import ./testing/playing { answer, play, run_out }
+import ./testing/reading { challenge_link, fare_on, offer_on, text_of, timeouts_on, under_way }
 import ./words { letter }
 
 with test_tabs

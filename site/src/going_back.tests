@@ -5,10 +5,9 @@
 import json { Json }
 import random { Rng }
 import test_tabs { BrowserTab, css, wait }
-import ./playing {
-  answer, challenge_link, fare_on, offer_on, open_first_fare, open_muted, play, text_of,
-  timeouts_on, under_way,
-}
+import ./testing/opening { open_first_fare, open_muted }
+import ./testing/playing { answer, play }
+import ./testing/reading { challenge_link, fare_on, offer_on, text_of, timeouts_on, under_way }
 
 with test_tabs
 

@@ -2,15 +2,15 @@
 import test_tabs { BoundingBox, BrowserTab, css, role, wait }
 import ./dispatch/docket { Docket }
 import ./hands/piloting { sticks_out, stored_way, way_to_doorway }
-import ./playing {
-  answer, number_in, open_first_fare, open_muted, play, press_all, reveal_on_a_phone, reveal_with,
-  text_of, try_cab, window_sizes,
-}
 import ./rules/fare { Place }
 import ./rules/shape { Pose }
 import ./rules/vector { Vector }
 import ./street/layout { position, short_way_round }
-import ./street/pointing { Hand, hand_on }
+import ./testing/keying { press_all }
+import ./testing/opening { open_first_fare, open_muted, window_sizes }
+import ./testing/playing { answer, play, reveal_on_a_phone, reveal_with, try_cab }
+import ./testing/pointing { Hand, hand_on }
+import ./testing/reading { number_in, text_of }
 import ./words { letter }
 
 with test_tabs

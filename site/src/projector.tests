@@ -1,6 +1,8 @@
 import test_tabs { BrowserTab, css, open_blank_tab, wait }
-import ./playing { click_cab, drawn_position, number_in, open_first_fare, text_of }
 import ./rules/vector { Vector }
+import ./testing/opening { open_first_fare }
+import ./testing/playing { click_cab }
+import ./testing/reading { drawn_position, number_in, text_of }
 
 with test_tabs
 

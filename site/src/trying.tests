@@ -3,11 +3,11 @@ import widgets/shortcuts
 import ./dispatch/docket { Docket }
 import ./hands/piloting { follow, stored_way }
 import ./hands/trial { Trial }
-import ./playing {
-  click_cab, drawn_position, keys_into, number_in, press_all, open_first_fare, play, pose_on_page,
-  reveal_with, text_of, try_cab,
-}
 import ./rules/vector { Vector }
+import ./testing/keying { keys_into, press_all }
+import ./testing/opening { open_first_fare }
+import ./testing/playing { click_cab, play, reveal_with, try_cab }
+import ./testing/reading { drawn_position, number_in, pose_on_page, text_of }
 
 with test_tabs
 

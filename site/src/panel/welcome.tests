@@ -1,5 +1,6 @@
 import test_tabs { becomes_true, css, open_tab, wait }
-import ../playing { open_muted, open_shift, text_of }
+import ../testing/opening { open_muted, open_shift }
+import ../testing/reading { text_of }
 
 with test_tabs
 

@@ -3,11 +3,11 @@ import test_tabs { BrowserTab, css, wait }
 import ../dispatch/docket { Docket }
 import ../hands/piloting { follow, stored_way }
 import ../hands/trial { Trial }
-import ../playing {
-  answer, challenge_link, click_cab, fare_on, key_of, keys_into, open_first_fare, open_muted, play,
-  pose_on_page, press_all, reveal_with, text_of, timeouts_on, try_cab,
-}
 import ../rules/fare { Place }
+import ../testing/keying { key_of, keys_into, press_all }
+import ../testing/opening { open_first_fare, open_muted }
+import ../testing/playing { answer, play, reveal_with, try_cab }
+import ../testing/reading { challenge_link, fare_on, pose_on_page, text_of, timeouts_on }
 import ../words { letter }
 
 with test_tabs

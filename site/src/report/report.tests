@@ -1,5 +1,7 @@
 import test_tabs { BrowserTab, css, wait }
-import ../playing { open_first_fare, play, text_of, window_sizes }
+import ../testing/opening { open_first_fare, window_sizes }
+import ../testing/playing { play }
+import ../testing/reading { text_of }
 
 with test_tabs
 

@@ -1,8 +1,8 @@
 import random
 import test_tabs { css }
-import ../playing {
-  challenge_link, fare_on, open_first_fare, open_muted, play, run_out, text_of, timeouts_on,
-}
+import ../testing/opening { open_first_fare, open_muted }
+import ../testing/playing { play, run_out }
+import ../testing/reading { challenge_link, fare_on, text_of, timeouts_on }
 
 with test_tabs
 

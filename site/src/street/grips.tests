@@ -2,12 +2,12 @@
 import test_tabs { BoundingBox, BrowserTab, css, wait }
 import ../dispatch/docket { Docket }
 import ../hands/piloting { stored_way }
-import ../playing {
-  open_first_fare, play, pose_on_page, press_all, reveal_on_a_phone, reveal_with, text_of, try_cab,
-  window_sizes,
-}
+import ../testing/keying { press_all }
+import ../testing/opening { open_first_fare, window_sizes }
+import ../testing/playing { reveal_on_a_phone, reveal_with, try_cab }
+import ../testing/pointing { Hand, hand_on }
+import ../testing/reading { text_of }
 import ./layout { short_way_round }
-import ./pointing { Hand, hand_on }
 import ./tracing { true_reach }
 
 with test_tabs

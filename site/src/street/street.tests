@@ -3,10 +3,11 @@ import test_tabs { BoundingBox, BrowserTab, css, wait }
 import ../dispatch/docket { Docket }
 import ../dispatch/instruments { Instrument }
 import ../dispatch/samples { seeded_lineup }
-import ../playing {
-  at_each_fare, click_cab, drawn_position, number_in, open_first_fare, play, point_in,
-}
 import ../rules/vector { Vector }
+import ../testing/opening { open_first_fare }
+import ../testing/playing { at_each_fare, click_cab, play }
+import ../testing/pointing { point_in }
+import ../testing/reading { drawn_position, number_in }
 import ./cast { best_way }
 import ./tracing { true_reach, worst_error }
 

@@ -3,12 +3,13 @@ import random
 import test_tabs { BrowserTab, css, wait }
 import ../dispatch/docket { Docket }
 import ../hands/piloting { stored_way }
-import ../playing {
-  number_in, pose_on_page, press_all, reveal_on_a_phone, text_of, try_cab, window_sizes,
-}
 import ../rules/vector { Vector }
+import ../testing/keying { press_all }
+import ../testing/opening { window_sizes }
+import ../testing/playing { reveal_on_a_phone, try_cab }
+import ../testing/pointing { Hand, hand_on }
+import ../testing/reading { number_in, pose_on_page, text_of }
 import ./layout { position }
-import ./pointing { Hand, hand_on }
 
 with test_tabs
 

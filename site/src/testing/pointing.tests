@@ -1,11 +1,17 @@
-// A mouse or a finger, for the tests that take hold of the case in Chromium.
+// A mouse or a finger, for the tests that point at the picture in Chromium.
 import test_tabs { BoundingBox, BrowserTab, css, wait }
 import ../dispatch/docket { Docket, ShiftNumber }
-import ../playing { pose_on_page }
 import ../rules/fare { Fare, Place }
 import ../rules/shape { Pose }
 import ../rules/vector { Vector }
-import ./layout { position, short_way_round }
+import ../street/layout { position, short_way_round }
+import ./reading { pose_on_page }
+
+// Points at whatever is on top, at these shares of the way across and down a box on the screen.
+pub fn point_in(tab: BrowserTab, box: BoundingBox, across: F64, down: F64) {
+  page = tab.bounding_box(css("main"))
+  tab.point_at(css("main"), box.x + box.width * across - page.x, box.y + box.height * down - page.y)
+}
 
 // A pointer that works in one cab's frame. It measures from the floor as the browser has laid it
 // out, and so shares nothing with the page's own sums.
