@@ -1,8 +1,8 @@
-import test_tabs { BrowserTab, becomes_true, css, open_blank_tab, wait }
-import ./testing/opening { open_first_fare, open_muted, open_shift, window_sizes }
-import ./testing/playing { click_cab, play }
+import test_tabs { BrowserTab, becomes_true, css, wait }
+import ./testing/opening { open_first_fare, open_muted, open_shift, open_shift_in, window_sizes }
+import ./testing/playing { click_cab, play, reveal_with }
 import ./testing/pointing { point_in }
-import ./testing/reading { number_in, text_of }
+import ./testing/reading { is_in_view, number_in, text_of, watched }
 
 with test_tabs
 
@@ -84,7 +84,7 @@ test "a click on the back of L picks L, though XL's headlights shine on it" {
   point_in(tab, tab.bounding_box(css(".bay[data-place='2'] .paint")), 0.93, 0.13)
   tab.pointer_down()
   tab.pointer_up()
-  expect text_of(tab, ".cab.watched strong") == "L"
+  expect watched(tab) == "L"
 }
 
 test "only the first pick counts" {
@@ -112,7 +112,7 @@ test "the meter runs for eight seconds, and a fare that times out is replaced" {
   wait(7500ms)
   expect text_of(tab, ".meter span") == "1 s"
   wait(1s)
-  expect text_of(tab, ".cab.watched strong") == "M"
+  expect watched(tab) == "M"
   tab.press("2")
   wait(7s)
   expect text_of(tab, ".prompt > *")
@@ -210,15 +210,11 @@ test "a timeout's verdict stays for half a second too, with or without motion" {
 }
 
 test "there's no wait after Skip ahead, or in a film that comes after the verdict" {
-  tab = open_first_fare()
-  match each("skipped", "another cab", "timed out") {
-    "skipped" => {
-      tab.press("1")
-      tab.click("Skip ahead")
-    }
+  course = each("skipped", "another cab", "timed out")
+  tab = if course == "timed out" { open_first_fare() } else { reveal_with("1") }
+  match course {
+    "skipped" => {}
     "another cab" => {
-      tab.press("1")
-      tab.click("Skip ahead")
       tab.press("2")
       expect becomes_true(7s, () => tab.count(css(".door:not([width='0'])")) == 1)
     }
@@ -244,14 +240,9 @@ fn press_twice(tab: BrowserTab, target: Str, is_touch: Bool) {
 test "someone who presses everything twice sees every screen of a shift" {
   set_time_limit(120s)
   is_touch = each(false, true)
-  tab = open_blank_tab()
-  if is_touch { tab.add_touch_screen() }
 
   // At this size, Play a new shift turns up where See your report was.
-  tab.resize(1280, 530)
-  tab.visit("/?shift=5")
-  tab.store(:local, "settings", `{"is_muted": true}`)
-  tab.set_frame_rate(10)
+  tab = open_shift_in(1280, 530, is_touch)
   press_twice(tab, "Hail a cab", is_touch)
   for fare in [1, 10] {
     if fare == 10 { play(tab, "4 3 3 4 3 4 1 4") }
@@ -295,15 +286,6 @@ test "on a phone whose browser takes some of the screen, the meter is still in v
   tab.resize(375, 553)
   meter = tab.bounding_box(css(".meter"))
   expect meter.y + meter.height <= 553.0
-}
-
-fn is_in_view(tab: BrowserTab, selector: Str, width: Int, height: Int) -> Bool {
-  tab.bounding_boxes(css(selector)).all(box => {
-    box.x >= 0.0
-      and box.x + box.width <= F64(width) + 0.5
-      and box.y >= 0.0
-      and box.y + box.height <= F64(height) + 0.5
-  })
 }
 
 test "in any window, a fare is asked and answered with no scrolling, and no cab's button moves" {

@@ -2,7 +2,9 @@ import random { Rng }
 import test_tabs { BrowserTab, css, role, wait }
 import ./testing/opening { open_first_fare, open_muted, open_shift }
 import ./testing/playing { answer, play, run_out }
-import ./testing/reading { challenge_link, fare_on, offer_on, text_of, timeouts_on, under_way }
+import ./testing/reading {
+  answers_on, challenge_link, fare_on, offer_on, text_of, timeouts_on, under_way,
+}
 import ./words { letter }
 
 with test_tabs
@@ -97,11 +99,7 @@ test "wherever a shift is left, no answer is lost or changed, and no fare is ask
   tab = come_back(tab, link, edit rng)
   expect text_of(tab, ".report, .receipt") == report and challenge_link(tab) == challenge
   expect timeouts_on(tab) == seen.size - 10
-  for index, answer in answers {
-    tab.click(css("[data-fare='{index + 1}']"))
-    expect (fare_on(tab), text_of(tab, ".cab.watched strong")) == answer
-    tab.click("See your report")
-  }
+  expect answers_on(tab) == answers
 }
 
 const invited = "You'll get the same fares as whoever sent you this link. | Hail a cab"

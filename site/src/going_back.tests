@@ -7,7 +7,9 @@ import random { Rng }
 import test_tabs { BrowserTab, css, wait }
 import ./testing/opening { open_first_fare, open_muted }
 import ./testing/playing { answer, play }
-import ./testing/reading { challenge_link, fare_on, offer_on, text_of, timeouts_on, under_way }
+import ./testing/reading {
+  challenge_link, fare_on, offer_on, picks_on, text_of, timeouts_on, under_way,
+}
 
 with test_tabs
 
@@ -27,18 +29,6 @@ fn left_at_third_verdict() -> BrowserTab {
   answer(page, "3")
   leave(page)
   page
-}
-
-// Goes through the fares of a report.
-fn picks_on(page: BrowserTab) -> Text {
-  var picks = List<Text>()
-  for fare in 1..=10 {
-    page.click(css("[data-fare='{fare}']"))
-    picks.push(text_of(page, ".cab.watched strong"))
-    page.click("See your report")
-  }
-
-  picks.join(" ")
 }
 
 test "Back to a verdict shows the report of a shift that has been finished since" {

@@ -8,18 +8,15 @@ import ./rules/vector { Vector }
 import ./street/layout { position, short_way_round }
 import ./testing/keying { press_all }
 import ./testing/opening { open_first_fare, open_muted, window_sizes }
-import ./testing/playing { answer, play, reveal_on_a_phone, reveal_with, try_cab }
+import ./testing/playing { answer, play, reveal_on_a_phone, reveal_with, take_over_at, try_cab }
 import ./testing/pointing { Hand, hand_on }
-import ./testing/reading { number_in, text_of }
+import ./testing/reading { case_at, counted, is_in_view, number_in, said, text_of }
 import ./words { letter }
 
 with test_tabs
 
-const counted = "You got it in. | That goes on your receipt."
 const too_small = "No push will do it. This cab is too small."
 const wrong_slant = "It won't go in from there. Back it out and try another slant."
-
-fn said(hand: Hand) -> Text { text_of(hand.tab, ".try p > *") }
 
 // The page rounds an angle, which could put this out by a millimeter.
 fn out(hand: Hand) -> Int { sticks_out(hand.fare.shape, hand.pose()) }
@@ -61,7 +58,7 @@ fn bass_held(tab: BrowserTab, neck: Int, is_finger: Bool = false) -> Hand {
 fn stays(hand: Hand, saying: Str = "") -> Bool {
   left = hand.pose()
   wait(2s)
-  hand.pose() == left and said(hand) == saying and hand.tab.is_visible("Undo")
+  hand.pose() == left and said(hand.tab) == saying and hand.tab.is_visible("Undo")
 }
 
 fn goes_in(hand: Hand) -> Bool {
@@ -79,8 +76,8 @@ test "a bass that's held stays, and once it's let go it eases in, and ends the p
   var seen = [out(hand)].list()
   for _ in 0..10 {
     // A frame may pass between two looks, so their order matters.
-    if said(hand) != "" or shut(hand) > 0.0 { expect out(hand) == 0 }
-    if shut(hand) > 0.0 { expect said(hand) == counted }
+    if said(tab) != "" or shut(hand) > 0.0 { expect out(hand) == 0 }
+    if shut(hand) > 0.0 { expect said(tab) == counted }
     wait(50ms)
     seen.push(out(hand))
   }
@@ -88,7 +85,7 @@ test "a bass that's held stays, and once it's let go it eases in, and ends the p
   expect seen == seen.sorted().reversed() and seen.last() == 0
   expect seen.count(it => 0 < it < 30) >= 4
   wait(1s)
-  expect shut(hand).is_near(850.0, 0.01) and said(hand) == counted
+  expect shut(hand).is_near(850.0, 0.01) and said(tab) == counted
 
   // The replay comes from the pavement, and goes through where the bass was let go.
   tab.click("Play")
@@ -97,7 +94,7 @@ test "a bass that's held stays, and once it's let go it eases in, and ends the p
   while tab.is_visible("Pause") {
     wait(50ms)
     if hand.pose().x == left.x and hand.pose().y >= left.y { pushed.push(out(hand)) }
-    expect said(hand) == counted
+    expect said(tab) == counted
   }
 
   expect pushed.count(it => 0 < it < 30) >= 4 and hand.pose() == Pose { ..left, y: left.y + 30 }
@@ -117,7 +114,7 @@ test "exactly 5 cm is near enough for a click, and keys never set the push off" 
   hand.tab.right_click(css(".body"))
   expect stays(hand) and out(hand) == 50
   hand.swipe([on_case(hand)])
-  expect goes_in(hand) and said(hand) == counted
+  expect goes_in(hand) and said(hand.tab) == counted
 }
 
 fn bass_held_in_fare_10(place: Place, slant: F64, x: Int) -> Hand {
@@ -134,9 +131,7 @@ test "on a small phone, a bass that has met the far wall is turned in, from the 
   (tab, left, picture) = (hand.tab, hand.pose(), hand.tab.bounding_box(css(".street")))
   expect out(hand) == 38
   expect tab.has_text(css(".try p"), "Let go within 5 cm for a last push.")
-  for box in tab.bounding_boxes(css("header, .try, .try button, .onward")) {
-    expect box.y >= 0.0 and box.y + box.height <= 553.5
-  }
+  expect is_in_view(tab, "header, .try, .try button, .onward", 375, 553)
 
   if each("case", "handle") == "handle" {
     tab.cancel_touch()
@@ -145,7 +140,7 @@ test "on a small phone, a bass that has met the far wall is turned in, from the 
   }
 
   hand.lift()
-  expect goes_in(hand) and said(hand) == counted and tab.is_visible("See your report")
+  expect goes_in(hand) and said(tab) == counted and tab.is_visible("See your report")
   expect 1.85 <= short_way_round(left.radians() - hand.pose().radians()).to_degrees() <= 2.5
   expect tab.bounding_box(css(".street")) == picture
 }
@@ -159,10 +154,7 @@ test "in a cab that's labeled impossible, a bass that's let go within 5 cm stays
   expect stays(hand, saying: too_small) and tab.count(css(".stop")) >= 1
   expect tab.texts(role(:status)).has(too_small)
   expect tab.bounding_box(css(".street")) == picture and tab.is_visible("See your report")
-  for box in tab.bounding_boxes(css("header, .try, .try button, .onward")) {
-    expect box.y >= 0.0 and box.y + box.height <= 553.5
-  }
-
+  expect is_in_view(tab, "header, .try, .try button, .onward", 375, 553)
   tab.press("down")
   expect stays(hand) and out(hand) == 58
   hand.swipe([on_case(hand)])
@@ -208,7 +200,7 @@ test "in any window, saying why no push came doesn't move the picture or the but
   for is_said in [true, false] {
     for i, (width, height) in window_sizes {
       tab.resize(width, height)
-      expect said(hand) == (if is_said { too_small } else { "" })
+      expect said(tab) == (if is_said { too_small } else { "" })
       if is_said { laid_out.push(tab.bounding_boxes(parts)) }
       expect tab.bounding_boxes(parts) == laid_out[i]
       expect not tab.overflows_horizontally(css("html, .try"))
@@ -244,13 +236,12 @@ test "in a cab that fits, a saxophone that's let go on the wrong slant stays, an
 test "a takeover doesn't set the push off, and its load doesn't count" {
   set_time_limit(120s)
   tab = reveal_with("2")
-  tab.type("Wind the maneuver", "770")
-  tab.click("Try it yourself")
+  take_over_at(tab, 770)
   hand = hand_on(tab, 0, 1)
   expect stays(hand) and out(hand) == 29
   hand.swipe([on_case(hand)])
   expect goes_in(hand)
-  expect said(hand) == "You got it in. | It doesn't count, because you took over from the film."
+  expect said(tab) == "You got it in. | It doesn't count, because you took over from the film."
 }
 
 test "a load that the musician finishes doesn't count in a larger cab" {
@@ -265,7 +256,7 @@ test "a load that the musician finishes doesn't count in a larger cab" {
   expect 30 <= out(hand) <= 35
   hand.lift()
   expect goes_in(hand)
-    and said(hand) == "You got it in. | It doesn't count, because S would have done."
+    and said(tab) == "You got it in. | It doesn't count, because S would have done."
 }
 
 test "a load that the musician finishes doesn't count in a fare that timed out" {
@@ -275,7 +266,7 @@ test "a load that the musician finishes doesn't count in a fare that timed out" 
   hand = bass_held(tab, 30)
   hand.lift()
   expect goes_in(hand)
-    and said(hand) == "You got it in. | It doesn't count, because this fare timed out."
+    and said(tab) == "You got it in. | It doesn't count, because this fare timed out."
 }
 
 test "reloading or going on during the push doesn't lose the load" {
@@ -294,7 +285,7 @@ test "reloading or going on during the push doesn't lose the load" {
 
   wait(1s)
   expect tab.is_visible("Will the harp fit?") and tab.count(css(".try")) == 0
-  expect (tab.attribute(css(".luggage"), "transform") else "").starts_with("translate(0.0 0.0)")
+  expect case_at(tab).starts_with("translate(0.0 0.0)")
   play(tab, "4 3 3 4 3 4 1 4 2")
   expect tab.texts(css(".receipt div", showing: "by hand")) == ["Loaded by hand 1 of 10"]
   expect tab.count(css("[data-fare='1'] .by-hand")) == 1
@@ -314,8 +305,8 @@ test "an interrupted touch and Undo don't set the push off, and with less motion
   tab.set_reduced_motion(is_still)
   hand.swipe([on_case(hand)])
   expect (out(hand), shut(hand)) == (if is_still { (0, 850.0) } else { (30, 0.0) })
-  expect said(hand) == (if is_still { counted } else { "" })
-  expect goes_in(hand) and said(hand) == counted
+  expect said(tab) == (if is_still { counted } else { "" })
+  expect goes_in(hand) and said(tab) == counted
 }
 
 test "the case stays for as long as a second finger is on it or its handle" {
@@ -332,5 +323,5 @@ test "the case stays for as long as a second finger is on it or its handle" {
   tab.finger_up()
   expect stays(hand)
   tab.finger_up(finger: 2)
-  expect goes_in(hand) and said(hand) == counted
+  expect goes_in(hand) and said(tab) == counted
 }

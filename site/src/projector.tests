@@ -1,12 +1,10 @@
-import test_tabs { BrowserTab, css, open_blank_tab, wait }
+import test_tabs { BrowserTab, css, wait }
 import ./rules/vector { Vector }
 import ./testing/opening { open_first_fare }
-import ./testing/playing { click_cab }
-import ./testing/reading { drawn_position, number_in, text_of }
+import ./testing/playing { click_cab, reveal_by_button }
+import ./testing/reading { case_at, drawn_position, number_in, text_of }
 
 with test_tabs
-
-fn case_at(tab: BrowserTab) -> Text { tab.attribute(css(".luggage"), "transform") else "" }
 
 test "nothing gives the verdict away until the case is in, or has jammed" {
   tab = open_first_fare()
@@ -30,9 +28,7 @@ test "skipping ahead gives the verdict at once, with the door shut on a case tha
 }
 
 test "any other cab can be watched afterward, which leaves the verdict as it was" {
-  tab = open_first_fare()
-  click_cab(tab, "S")
-  tab.click("Skip ahead")
+  tab = reveal_by_button("S")
   click_cab(tab, "XL")
   expect text_of(tab, ".details h3") == "Cab XL door 92 cm, cabin 220 × 158 cm"
   expect text_of(tab, ".why")
@@ -41,9 +37,7 @@ test "any other cab can be watched afterward, which leaves the verdict as it was
 }
 
 test "the sentence under a cab gives its spare room as a least value, and its button doesn't" {
-  tab = open_first_fare()
-  click_cab(tab, "M")
-  tab.click("Skip ahead")
+  tab = reveal_by_button("M")
   expect text_of(tab, ".details h3") == "Cab M door 85 cm, cabin 172 × 134 cm"
   expect text_of(tab, ".why")
     == "It turns in without touching a thing, with at least 10 cm to spare: it would still do so if the door and the cabin were that much smaller."
@@ -72,9 +66,7 @@ test "a film can be wound back, paused and played again" {
 }
 
 test "stepping back or going on in the middle of a film puts an end to it" {
-  tab = open_first_fare()
-  click_cab(tab, "M")
-  tab.click("Skip ahead")
+  tab = reveal_by_button("M")
   click_cab(tab, "XL")
   wait(1s)
   tab.click(each("All cabs", "Next fare"))
@@ -98,9 +90,7 @@ test "a door that's too narrow is measured against a circle of the case" {
 test "a cabin that's too small is measured from corner to corner" {
   // The ends' radii are 35 and 9.5 cm, which leaves 103.5 by 77.5 for their centers. That has a
   // diagonal of 129.3 cm, and with the ends it comes to 173.8.
-  tab = open_first_fare()
-  click_cab(tab, "S")
-  tab.click("Skip ahead")
+  tab = reveal_by_button("S")
   expect text_of(tab, ".tape") == "cabin 174 cm | case 184 cm"
 
   // This cab is drawn upside down, so its figures have to be turned back.
@@ -111,9 +101,7 @@ test "a cabin that's too small is measured from corner to corner" {
 
 test "a harp is measured by its triangle" {
   // Its third corner is 66 cm from its longest side, and it has 13 cm of padding all round.
-  tab = open_first_fare()
-  click_cab(tab, "M")
-  tab.click("Skip ahead")
+  tab = reveal_by_button("M")
   tab.click("Next fare")
   wait(1s)
   click_cab(tab, "L")
@@ -133,9 +121,7 @@ test "someone who has asked for less motion gets the end of the film at once" {
 test "the case is drawn inside the cabin that takes it, and across the wall of one that doesn't" {
   set_time_limit(120s)
   (letter, place, fits) = each(("S", 0, false), ("M", 1, true), ("XL", 3, true))
-  tab = open_first_fare()
-  click_cab(tab, letter)
-  tab.click("Skip ahead")
+  tab = reveal_by_button(letter)
   wait(2s)
   expect is_drawn_inside(tab, place) == fits
 }

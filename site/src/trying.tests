@@ -6,12 +6,10 @@ import ./hands/trial { Trial }
 import ./rules/vector { Vector }
 import ./testing/keying { keys_into, press_all }
 import ./testing/opening { open_first_fare }
-import ./testing/playing { click_cab, play, reveal_with, try_cab }
-import ./testing/reading { drawn_position, number_in, pose_on_page, text_of }
+import ./testing/playing { answer, click_cab, play, reveal_with, try_cab }
+import ./testing/reading { case_at, drawn_position, number_in, pose_on_page, text_of }
 
 with test_tabs
-
-fn case_at(tab: BrowserTab) -> Text { tab.attribute(css(".luggage"), "transform") else "" }
 
 fn is_offered(tab: BrowserTab) -> Bool { tab.is_visible("Try it yourself") }
 
@@ -160,9 +158,7 @@ test "keys alone load a cab with 1 cm to spare, and the film is then the player'
   lineup = Docket(5).lineup(9)
   tab = open_first_fare()
   play(tab, "1 1 1 1 1 1 1 1 1")
-  wait(1s)
-  tab.press("1")
-  tab.click("Skip ahead")
+  answer(tab, "1")
   try_cab(tab, "M")
   expect text_of(tab, ".details h3") == "Cab M door 73 cm, cabin 165 × 115 cm"
 

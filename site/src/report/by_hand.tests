@@ -7,14 +7,12 @@ import ../rules/fare { Place }
 import ../testing/keying { key_of, keys_into, press_all }
 import ../testing/opening { open_first_fare, open_muted }
 import ../testing/playing { answer, play, reveal_with, try_cab }
-import ../testing/reading { challenge_link, fare_on, pose_on_page, text_of, timeouts_on }
+import ../testing/reading {
+  challenge_link, counted, fare_on, picks_on, pose_on_page, said, text_of, timeouts_on,
+}
 import ../words { letter }
 
 with test_tabs
-
-const counted = "You got it in. | That goes on your receipt."
-
-fn said(tab: BrowserTab) -> Text { text_of(tab, ".try p > *") }
 
 // Loads a cab of shift 5 from the pavement, and returns what the page says to that.
 fn load(tab: BrowserTab, round: Int, place: Place) -> Text {
@@ -112,11 +110,7 @@ test "a shift that the older page kept carries on, at zero" {
   expect text_of(tab, ".count") == "Fare 4 of 10"
   play(tab, "3 4 3 4 1 4 2")
   expect by_hand(tab) == ([], []) and timeouts_on(tab) == 0
-  for index, pick in ["S", "XL", "M"] {
-    tab.click(css("[data-fare='{index + 1}']"))
-    expect text_of(tab, ".cab.watched strong") == pick
-    tab.click("See your report")
-  }
+  expect picks_on(tab) == "S XL M L XL L XL S XL M"
 }
 
 test "with storage full, a load is still on the receipt, and doesn't cost the shift that was kept" {

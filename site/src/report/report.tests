@@ -1,7 +1,7 @@
 import test_tabs { BrowserTab, css, wait }
 import ../testing/opening { open_first_fare, window_sizes }
 import ../testing/playing { play }
-import ../testing/reading { text_of }
+import ../testing/reading { text_of, watched }
 
 with test_tabs
 
@@ -49,7 +49,7 @@ test "a fare can be watched again without changing the report, and a new shift s
   tab.click(css("[data-fare='2']"))
   expect text_of(tab, ".progress span") == "Fare 2 of 10 | Margin 9 cm"
   expect tab.count(css(".case-harp")) == 1 and tab.is_visible("Spot on!")
-  expect text_of(tab, ".cab.watched strong") == "XL"
+  expect watched(tab) == "XL"
   tab.press("1")
   tab.click("See your report")
   expect text_of(tab, ".receipt dd") == "10 of 10 | 0 | 0 | 1 cm"

@@ -6,7 +6,7 @@ import ../testing/keying { press_all }
 import ../testing/opening { open_first_fare, window_sizes }
 import ../testing/playing { reveal_on_a_phone, reveal_with, try_cab }
 import ../testing/pointing { Hand, hand_on }
-import ../testing/reading { text_of }
+import ../testing/reading { case_at, is_in_view, text_of }
 import ./layout { short_way_round }
 import ./tracing { true_reach }
 
@@ -17,13 +17,13 @@ test "before the verdict, a drag does nothing" {
   tab = open_first_fare()
   for is_picked in [false, true] {
     if is_picked { tab.press("1") }
-    (drawn, box) = (tab.attribute(css(".luggage"), "transform"), tab.bounding_box(css(".shell")))
+    (drawn, box) = (case_at(tab), tab.bounding_box(css(".shell")))
     middle = Vector { x: box.x + box.width / 2.0, y: box.y + box.height / 2.0 }
     Hand { tab, fare: Docket(5).lineup(0).fare, place: 0, floor: box, is_finger: false }.swipe([
       middle,
       middle + Vector { x: 40.0 },
     ])
-    expect tab.attribute(css(".luggage"), "transform") == drawn and tab.count(css(".handle")) == 0
+    expect case_at(tab) == drawn and tab.count(css(".handle")) == 0
   }
 }
 
@@ -146,9 +146,7 @@ test "in any window, a try has the case, its buttons and the way on in view" {
     tab.resize(width, height)
     press_all(tab, ["down", "up", "down"])
     expect sees_it_all(hand_on(tab, 0, 3)) and not tab.overflows_horizontally(css("html, .try"))
-    for box in tab.bounding_boxes(css("header, .try, .prompt, .cab, .onward")) {
-      expect box.y >= 0.0 and box.y + box.height <= F64(height) + 0.5
-    }
+    expect is_in_view(tab, "header, .try, .prompt, .cab, .onward", width, height)
   }
 }
 

@@ -6,9 +6,9 @@ import ../hands/piloting { stored_way }
 import ../rules/vector { Vector }
 import ../testing/keying { press_all }
 import ../testing/opening { window_sizes }
-import ../testing/playing { reveal_on_a_phone, try_cab }
+import ../testing/playing { reveal_on_a_phone, take_over_at, try_cab }
 import ../testing/pointing { Hand, hand_on }
-import ../testing/reading { number_in, pose_on_page, text_of }
+import ../testing/reading { number_in, pose_on_page, said, text_of, watched }
 import ./layout { position }
 
 with test_tabs
@@ -18,22 +18,18 @@ fn tap_at(tab: BrowserTab, x: F64, y: F64) {
   tab.finger_up()
 }
 
-fn watched(tab: BrowserTab) -> Text { text_of(tab, ".cab.watched strong") }
-
 test "a tap that sets off the push doesn't choose the cab that comes under the finger" {
   set_time_limit(180s)
   tab = reveal_on_a_phone("2 4 3 3 4 3 4 1 4")
   tab.resize(568, 280)
   tab.set_reduced_motion(each(false, true))
   tab.press("2")
-  tab.type("Wind the maneuver", "810")
-  tab.click("Try it yourself")
+  take_over_at(tab, 810)
   wait(1s)
   tap_at(tab, 54.0, 38.0)
   wait(2s)
   expect watched(tab) == "M"
-  expect text_of(tab, ".try p > *")
-    == "You got it in. | It doesn't count, because you took over from the film."
+  expect said(tab) == "You got it in. | It doesn't count, because you took over from the film."
   expect number_in(tab, ".bay[data-place='1'] .door", "width").is_near(730.0, 0.01)
 
   // The cab's own film would begin where the musician waits.
@@ -65,8 +61,7 @@ test "a tap on another cab or on the light from its door leaves a try alone, but
 // Fare 1's bass is then 2.9 cm out of M.
 fn take_over_near_the_end(tab: BrowserTab, is_finger: Bool) -> Hand {
   tab.press("2")
-  tab.type("Wind the maneuver", "770")
-  tab.click("Try it yourself")
+  take_over_at(tab, 770)
   hand_on(tab, 0, 1, is_finger: is_finger)
 }
 

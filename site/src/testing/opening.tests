@@ -1,5 +1,5 @@
 // Opens the page, in the windows that the tests use.
-import test_tabs { BrowserTab, open_tab, wait }
+import test_tabs { BrowserTab, open_blank_tab, open_tab, wait }
 
 // Shift 5 opens with a bass that's 70 cm across and 184 cm long, and these cabs:
 //
@@ -9,9 +9,20 @@ import test_tabs { BrowserTab, open_tab, wait }
 //     XL  door 92, cabin 220 × 158   fits
 pub fn open_shift() -> BrowserTab { open_muted("/?shift=5") }
 
-// Sound would move a test from the simulated browser to Chromium, which is much slower.
+pub fn open_shift_in(width: Int, height: Int, is_touch: Bool) -> BrowserTab {
+  tab = open_blank_tab()
+  if is_touch { tab.add_touch_screen() }
+  tab.resize(width, height)
+  tab.visit("/?shift=5")
+  muted(tab)
+}
+
 pub fn open_muted(address: Str, browser: Str = "tab") -> BrowserTab {
-  tab = open_tab(address, browser: browser)
+  muted(open_tab(address, browser: browser))
+}
+
+// Sound would move a test from the simulated browser to Chromium, which is much slower.
+fn muted(tab: BrowserTab) -> BrowserTab {
   tab.store(:local, "settings", `{"is_muted": true}`)
   tab.set_frame_rate(10)
   tab
