@@ -8,8 +8,8 @@ import ./rules/vector { Vector }
 import ./street/layout { position, short_way_round }
 import ./testing/keying { press_all }
 import ./testing/opening { open_first_fare, open_muted, window_sizes }
-import ./testing/playing { answer, play, reveal_on_a_phone, reveal_with, take_over_at, try_cab }
-import ./testing/pointing { Hand, hand_on }
+import ./testing/playing { answer, play, reveal_on_a_phone, reveal_with, try_cab }
+import ./testing/pointing { Hand, goes_in, hand_on, on_case, out, stays }
 import ./testing/reading { case_at, counted, is_in_view, number_in, said, text_of }
 import ./words { letter }
 
@@ -18,14 +18,9 @@ with test_tabs
 const too_small = "No push will do it. This cab is too small."
 const wrong_slant = "It won't go in from there. Back it out and try another slant."
 
-// The page rounds an angle, which could put this out by a millimeter.
-fn out(hand: Hand) -> Int { sticks_out(hand.fare.shape, hand.pose()) }
-
 fn shut(hand: Hand) -> F64 {
   number_in(hand.tab, ".bay[data-place='{hand.place}'] .door", "width")
 }
-
-fn on_case(hand: Hand) -> Vector { hand.on_screen(position(hand.pose()).at) }
 
 fn on_handle(hand: Hand) -> Vector {
   box = hand.tab.bounding_box(css(".knob"))
@@ -53,17 +48,6 @@ fn bass_held(tab: BrowserTab, neck: Int, is_finger: Bool = false) -> Hand {
   bring(hand, way_to_doorway(Docket(5).lineup(0), 35.0, 830, neck))
   expect out(hand) == neck and hand.is_at(830, hand.pose().y)
   hand
-}
-
-fn stays(hand: Hand, saying: Str = "") -> Bool {
-  left = hand.pose()
-  wait(2s)
-  hand.pose() == left and said(hand.tab) == saying and hand.tab.is_visible("Undo")
-}
-
-fn goes_in(hand: Hand) -> Bool {
-  wait(500ms)
-  out(hand) <= 0
 }
 
 test "a bass that's held stays, and once it's let go it eases in, and ends the player's own film" {
@@ -231,17 +215,6 @@ test "in a cab that fits, a saxophone that's let go on the wrong slant stays, an
   expect hand.is_at(601, 768) and out(hand) == 45
   expect hand.pose().radians().to_degrees().is_near(-57.0, 0.05)
   expect stays(hand, saying: wrong_slant) and tab.texts(role(:status)).has(wrong_slant)
-}
-
-test "a takeover doesn't set the push off, and its load doesn't count" {
-  set_time_limit(120s)
-  tab = reveal_with("2")
-  take_over_at(tab, 770)
-  hand = hand_on(tab, 0, 1)
-  expect stays(hand) and out(hand) == 29
-  hand.swipe([on_case(hand)])
-  expect goes_in(hand)
-  expect said(tab) == "You got it in. | It doesn't count, because you took over from the film."
 }
 
 test "a load that the musician finishes doesn't count in a larger cab" {

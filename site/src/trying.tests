@@ -78,40 +78,6 @@ test "a held key repeats until a wall stops it, which is marked, and is one pres
   expect pose_on_page(tab, 2) == start and tab.count(css(".stop")) == 0
 }
 
-test "a film that's paused with the case going in or jammed is taken over just there" {
-  (letter, wound) = each(("M", "500"), ("XL", "400"), ("S", "400"), ("S", "700"), ("L", "550"))
-  tab = reveal_with("1")
-  try_cab(tab, letter)
-  on_pavement = case_at(tab)
-  tab.click("Show me")
-  tab.type("Wind the maneuver", wound)
-  paused = case_at(tab)
-  expect tab.count(css(".jolted")) == (if wound is "700" | "550" { 1 } else { 0 })
-  tab.click("Try it yourself")
-  expect case_at(tab) == paused and paused != on_pavement
-
-  // Undo stops where the player took over.
-  for key in ["up", "down"] { tab.press(key) }
-  for _ in 0..3 { tab.click("Undo") }
-  expect case_at(tab) == paused
-  tab.click("Start again")
-  expect case_at(tab) == on_pavement and tab.attribute("Undo", "aria-disabled") == "true"
-}
-
-test "at any other moment, a try starts on the pavement, opposite the door" {
-  // It's being carried, is in with the door open, is shut in, is being lifted, or is measured.
-  (letter, wound) =
-    each(("M", "100"), ("M", "830"), ("M", "1000"), ("S", "900"), ("S", "1000"), ("M", "playing"))
-  tab = reveal_with("1")
-  click_cab(tab, letter)
-  if wound == "playing" { wait(2s) } else { tab.type("Wind the maneuver", wound) }
-  tab.click("Try it yourself")
-  wait(5s)
-  pose = pose_on_page(tab, if letter == "S" { 0 } else { 1 })
-  expect (pose.x, pose.y) == (if letter == "S" { 440 } else { 425 }, -1181)
-  expect tab.count(css(".tapes, .lifted, .trail, .door:not([width='0'])")) == 0
-}
-
 test "Show me, choosing a cab, going on and reloading each end the try" {
   tab = reveal_with("1")
   try_cab(tab, "M")

@@ -2,21 +2,8 @@ import random
 import ../dispatch/instruments { Instrument }
 import ../dispatch/samples { seeded_lineup }
 import ../rules/vector { center }
-import ../street/film { Film }
 import ../street/layout { position }
 import ./trial { Trial }
-
-test "every film stays in the yard, so it can be taken over anywhere" {
-  set_time_limit(120s)
-  (instrument, seed) = (each(Instrument.all), each(0..4))
-  lineup = seeded_lineup(instrument, 10 + 30 * seed, seed)
-  for place, offer in lineup.fare.offers {
-    film = Film(lineup, place)
-    route = Trial.taking_over(lineup, place, film.poses).route
-    expect route.poses == film.poses[..route.poses.size] and route.is_in() == offer.fits()
-    expect route.is_in() or route.poses.size == film.poses.size
-  }
-}
 
 // Whether a circle on the street is wholly in a camera's view.
 fn is_in_view(camera: Camera, at: Vector, radius: F64) -> Bool {

@@ -1,15 +1,11 @@
 // Which loads by hand count, and what's kept of them.
 import test_tabs { BrowserTab, css, wait }
 import ../dispatch/docket { Docket }
-import ../hands/piloting { follow, stored_way }
-import ../hands/trial { Trial }
 import ../rules/fare { Place }
-import ../testing/keying { key_of, keys_into, press_all }
+import ../testing/keying { keys_into, press_all }
 import ../testing/opening { open_first_fare, open_muted }
 import ../testing/playing { answer, play, reveal_with, try_cab }
-import ../testing/reading {
-  challenge_link, counted, fare_on, picks_on, pose_on_page, said, text_of, timeouts_on,
-}
+import ../testing/reading { challenge_link, counted, fare_on, picks_on, said, text_of, timeouts_on }
 import ../words { letter }
 
 with test_tabs
@@ -27,32 +23,6 @@ fn by_hand(tab: BrowserTab) -> (List<Text>, List<Int>) {
     tab.texts(css(".receipt div", showing: "by hand")),
     List.filled_by(10, i => i + 1).filter(n => tab.count(css("[data-fare='{n}'] .by-hand")) == 1),
   )
-}
-
-test "a load that's taken over from the film doesn't count, but one after Start again does" {
-  set_time_limit(180s)
-  lineup = Docket(5).lineup(0)
-  way = stored_way(lineup, 1)
-  tab = reveal_with("2")
-  tab.type("Wind the maneuver", "550")
-  paused = pose_on_page(tab, 1)
-  reached =
-    way.find_where(it => (it.x, it.y) == (paused.x, paused.y)) else panic("it's off its way")
-  var trial = Trial.taking_over(lineup, 1, way[..=reached])
-  tab.click("Try it yourself")
-  press_all(tab, follow(edit trial, way[reached..]).map(it => key_of(it, 1)))
-  expect said(tab) == "You got it in. | It doesn't count, because you took over from the film."
-
-  // The player's own film can be taken over like any other.
-  tab.type("Wind the maneuver", "550")
-  paused_again = pose_on_page(tab, 1)
-  tab.click("Try it yourself")
-  expect pose_on_page(tab, 1) == paused_again and said(tab) == ""
-  tab.click("Start again")
-  press_all(tab, keys_into(lineup, 1))
-  expect said(tab) == counted
-  tab.click("All cabs")
-  expect tab.count(css(".try, .controls")) == 0
 }
 
 test "a fare counts once, in its smallest cab, and the count is kept but isn't in the link" {

@@ -5,7 +5,7 @@ import ../hands/piloting { stored_way }
 import ../testing/keying { press_all }
 import ../testing/opening { open_first_fare, window_sizes }
 import ../testing/playing { reveal_on_a_phone, reveal_with, try_cab }
-import ../testing/pointing { Hand, hand_on }
+import ../testing/pointing { Hand, hand_on, on_case }
 import ../testing/reading { case_at, is_in_view, text_of }
 import ./layout { short_way_round }
 import ./tracing { true_reach }
@@ -132,7 +132,7 @@ test "wherever a finger takes the alphorn, all of it and its handle are in view"
   ] {
     hand.drag_to(0, -1550)
     hand.turn_to(F64(degrees).to_radians())
-    hand.swipe([hand.on_screen(position(hand.pose()).at), Vector { x: F64(x), y: F64(y) }])
+    hand.swipe([on_case(hand), Vector { x: F64(x), y: F64(y) }])
     expect sees_it_all(hand) and tab.count(css(".stop")) >= 1
     expect tab.bounding_box(css("main")).y == 0.0
   }
@@ -155,8 +155,7 @@ test "a second finger doesn't disturb a drag, and an interrupted one is let go" 
   tab = reveal_with("1")
   try_cab(tab, "L")
   hand = hand_on(tab, 0, 2, is_finger: true)
-  (from, to) =
-    (hand.on_screen(position(hand.pose()).at), hand.on_screen(Vector { x: 900.0, y: -1200.0 }))
+  (from, to) = (on_case(hand), hand.on_screen(Vector { x: 900.0, y: -1200.0 }))
   tab.finger_down(css("main"), from.x, from.y)
   tab.finger_down(css("main"), from.x + 20.0, from.y, finger: 2)
   tab.finger_move(css("main"), from.x - 90.0, from.y, finger: 2)

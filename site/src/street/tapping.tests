@@ -7,9 +7,8 @@ import ../rules/vector { Vector }
 import ../testing/keying { press_all }
 import ../testing/opening { window_sizes }
 import ../testing/playing { reveal_on_a_phone, take_over_at, try_cab }
-import ../testing/pointing { Hand, hand_on }
+import ../testing/pointing { Hand, hand_on, on_case }
 import ../testing/reading { number_in, pose_on_page, said, text_of, watched }
-import ./layout { position }
 
 with test_tabs
 
@@ -102,7 +101,7 @@ type Move = nothing | let_go | keys_in | watch_film | pause_film | linger | star
 fn make(hand: Hand, move: Move) {
   match move {
     :nothing => {}
-    :let_go => hand.swipe([hand.on_screen(position(hand.pose()).at)])
+    :let_go => hand.swipe([on_case(hand)])
     :keys_in => press_all(hand.tab, ["up", "up", "up"])
     :watch_film => hand.tab.press("2")
     :pause_film => hand.tab.press_in("Pause", "enter")

@@ -1,11 +1,12 @@
 // A mouse or a finger, for the tests that point at the picture in Chromium.
 import test_tabs { BoundingBox, BrowserTab, css, wait }
 import ../dispatch/docket { Docket, ShiftNumber }
+import ../hands/piloting { sticks_out }
 import ../rules/fare { Fare, Place }
 import ../rules/shape { Pose }
 import ../rules/vector { Vector }
 import ../street/layout { position, short_way_round }
-import ./reading { pose_on_page }
+import ./reading { pose_on_page, said }
 
 // Points at whatever is on top, at these shares of the way across and down a box on the screen.
 pub fn point_in(tab: BrowserTab, box: BoundingBox, across: F64, down: F64) {
@@ -81,4 +82,22 @@ pub fn Hand.turn_to(self, radians: F64) {
 
 pub fn Hand.is_at(self, x: Int, y: Int) -> Bool {
   (@pose().x - x).abs() <= 1 and (@pose().y - y).abs() <= 1
+}
+
+// How far the case reaches out of the cabin. The page rounds an angle, which could change this by a
+// millimeter.
+pub fn out(hand: Hand) -> Int { sticks_out(hand.fare.shape, hand.pose()) }
+
+pub fn on_case(hand: Hand) -> Vector { hand.on_screen(position(hand.pose()).at) }
+
+// Whether the case stays put and in the player's hands, with the page saying just this.
+pub fn stays(hand: Hand, saying: Str = "") -> Bool {
+  left = hand.pose()
+  wait(2s)
+  hand.pose() == left and said(hand.tab) == saying and hand.tab.is_visible("Undo")
+}
+
+pub fn goes_in(hand: Hand) -> Bool {
+  wait(500ms)
+  out(hand) <= 0
 }
