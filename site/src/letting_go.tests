@@ -8,7 +8,7 @@ import ./rules/vector { Vector }
 import ./street/layout { position, short_way_round }
 import ./testing/keying { press_all }
 import ./testing/opening { open_first_fare, open_muted, window_sizes }
-import ./testing/playing { answer, play, reveal_on_a_phone, reveal_with, try_cab }
+import ./testing/playing { answer, play, reveal_on_a_phone, reveal_with, take_over_at, try_cab }
 import ./testing/pointing { Hand, goes_in, hand_on, on_case, out, stays }
 import ./testing/reading { case_at, counted, is_in_view, number_in, said, text_of }
 import ./words { letter }
@@ -280,6 +280,22 @@ test "an interrupted touch and Undo don't set the push off, and with less motion
   expect (out(hand), shut(hand)) == (if is_still { (0, 850.0) } else { (30, 0.0) })
   expect said(tab) == (if is_still { counted } else { "" })
   expect goes_in(hand) and said(tab) == counted
+}
+
+test "Undo takes the case out of the player's hand, so releasing the button isn't letting go" {
+  set_time_limit(120s)
+  tab = reveal_with("2")
+  take_over_at(tab, 770)
+  hand = hand_on(tab, 0, 1)
+  tab.press("down")
+  expect out(hand) == 39
+  hand.hold([on_case(hand)])
+  tab.press_in("Undo", "enter")
+  hand.lift()
+  expect stays(hand) and out(hand) == 29
+  expect tab.has_text(css(".try p"), "Let go within 5 cm for a last push.")
+  hand.swipe([on_case(hand)])
+  expect goes_in(hand) and tab.is_visible("You got it in.")
 }
 
 test "the case stays for as long as a second finger is on it or its handle" {

@@ -12,7 +12,7 @@ import ./rules/way { is_outside }
 import ./street/film { Film }
 import ./street/layout { short_way_round }
 import ./testing/keying { key_of, keys_into, press_all }
-import ./testing/opening { open_muted }
+import ./testing/opening { open_first_fare, open_muted }
 import ./testing/playing { answer, click_cab, reveal_with, take_over_at, try_cab }
 import ./testing/pointing { goes_in, hand_on, on_case, out, stays }
 import ./testing/reading { case_at, counted, pose_on_page, said, text_of }
@@ -100,6 +100,36 @@ test "a load that's taken over from the film doesn't count, but one after Start 
   expect said(tab) == counted
   tab.click("All cabs")
   expect tab.count(css(".try, .controls")) == 0
+}
+
+test "a larger cab comes before a takeover as the reason not to count, and a timeout before both"
+    with test_tabs {
+  set_time_limit(120s)
+  (is_timed_out, reason) = each((false, "M would have done"), (true, "this fare timed out"))
+  tab = if is_timed_out { open_first_fare() } else { reveal_with("4") }
+  if is_timed_out {
+    wait(9s)
+    click_cab(tab, "XL")
+  }
+
+  take_over_at(tab, 750)
+  hand = hand_on(tab, 0, 3)
+  expect out(hand) == 29
+  hand.swipe([on_case(hand)])
+  expect goes_in(hand) and said(tab) == "You got it in. | It doesn't count, because {reason}."
+}
+
+test "a takeover stays one, even if the case is backed all the way out" with test_tabs {
+  set_time_limit(180s)
+  lineup = Docket(5).lineup(0)
+  tab = reveal_with("2")
+  take_over_at(tab, 400)
+  press_all(tab, List<Text>.filled(40, "down"))
+  backed_out = pose_on_page(tab, 1)
+  expect is_outside(lineup.fare.shape, backed_out)
+  var trial = Trial.taking_over(lineup, 1, [backed_out])
+  press_all(tab, follow(edit trial, stored_way(lineup, 1)).map(it => key_of(it, 1)))
+  expect said(tab) == "You got it in. | It doesn't count, because you took over from the film."
 }
 
 // Takes over just where fare 1's bass has jammed.

@@ -41,6 +41,34 @@ test "a careful player's needle points the other way" {
   expect tab.attribute(css(".pointer"), "transform") == "rotate(-38.25)"
 }
 
+test "a pessimist's tile has all that was passed up, though that counts as 10 cm" {
+  set_time_limit(120s)
+  tab = finish("4 4 3 4 4 3 4 4 4 4")
+  expect text_of(tab, "hgroup h2, .finding")
+    == "Devout pessimist | On average, you overlook 2.8 cm of room that's there."
+  expect text_of(tab, ".receipt div")
+    == "Spot on 6 of 10 | Too optimistic 0 | Too careful 4 | Tightest fit found 2 cm"
+  expect text_of(tab, "[data-fare='8'] strong") == "Passed up 13 cm"
+}
+
+test "misses that cancel out leave the needle pointing straight up" {
+  set_time_limit(120s)
+  tab = finish("4 3 3 4 3 1 4 2 4 2")
+  expect text_of(tab, "hgroup h2, .finding")
+    == "Even-handed gambler | On average, you see just the room that's there."
+  expect tab.attribute(css(".pointer"), "transform") == "rotate(0)"
+  expect tab.texts(css(".receipt div"))[..3]
+    == ["Spot on 4 of 10", "Too optimistic 3", "Too careful 3"]
+}
+
+test "with no pick spot on, the receipt has no line for the tightest fit" {
+  set_time_limit(120s)
+  tab = finish("4 3 2 4 3 1 2 4 1 4")
+  expect text_of(tab, "hgroup h2, .finding")
+    == "Hopeful packer | On average, you see 0.6 cm of room that isn't there."
+  expect text_of(tab, ".receipt div") == "Spot on 0 of 10 | Too optimistic 6 | Too careful 4"
+}
+
 test "a fare can be watched again without changing the report, and a new shift starts afresh" {
   set_time_limit(120s)
   tab = finish("2 4 3 3 4 3 4 1 4 2")

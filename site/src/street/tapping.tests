@@ -6,9 +6,9 @@ import ../hands/piloting { stored_way }
 import ../rules/vector { Vector }
 import ../testing/keying { press_all }
 import ../testing/opening { window_sizes }
-import ../testing/playing { reveal_on_a_phone, take_over_at, try_cab }
+import ../testing/playing { reveal_on_a_phone, reveal_with, take_over_at, try_cab }
 import ../testing/pointing { Hand, hand_on, on_case }
-import ../testing/reading { number_in, pose_on_page, said, text_of, watched }
+import ../testing/reading { case_at, number_in, pose_on_page, said, text_of, watched }
 
 with test_tabs
 
@@ -87,9 +87,9 @@ test "in any window, a tap anywhere in the picture leaves the try going on, or g
   }
 }
 
-// The middle of as much of a cab as is in the picture.
-fn on_cab(tab: BrowserTab, place: Int) -> Vector {
-  (cab, street) = (tab.bounding_boxes(css(".paint"))[place], tab.bounding_box(css(".street")))
+// The middle of as much of this part of a cab as is in the picture.
+fn middle_in_picture(tab: BrowserTab, part: Str, place: Int) -> Vector {
+  (cab, street) = (tab.bounding_boxes(css(part))[place], tab.bounding_box(css(".street")))
   Vector {
     x: max(cab.x, street.x) + min(cab.x + cab.width, street.x + street.width),
     y: max(cab.y, street.y) + min(cab.y + cab.height, street.y + street.height),
@@ -132,9 +132,47 @@ test "a press on another cab chooses it just when no try was under way at its st
   for (before, during, chooses) in timings {
     hand = take_over_near_the_end(tab, is_finger)
     for move in before { make(hand, move) }
-    hand.hold([on_cab(tab, 0)])
+    hand.hold([middle_in_picture(tab, ".paint", 0)])
     make(hand, during)
     hand.lift()
     expect (before, during, watched(tab)) == (before, during, if chooses { "S" } else { "M" })
   }
+}
+
+fn click_floor(tab: BrowserTab, place: Int) {
+  spot = middle_in_picture(tab, ".floor", place)
+  tab.point_at(css("main"), spot.x, spot.y)
+  expect tab.attribute(css(".bay:hover"), "data-place") == "{place}"
+  tab.pointer_down()
+  tab.pointer_up()
+}
+
+test "once the case is in, a click on the loaded cab does nothing, and one on another chooses it" {
+  set_time_limit(120s)
+  tab = reveal_with("2")
+  tab.resize(1280, 530)
+  take_over_at(tab, 770)
+  hand = hand_on(tab, 0, 1)
+  hand.swipe([on_case(hand)])
+  wait(2s)
+  expect number_in(tab, ".bay[data-place='1'] .door", "width").is_near(850.0, 0.01)
+  (shown, loaded) = (tab.screen(), case_at(tab))
+  click_floor(tab, 1)
+  wait(1s)
+  expect tab.screen() == shown and case_at(tab) == loaded and tab.is_visible("You got it in.")
+  click_floor(tab, 0)
+  expect tab.count(css(".try")) == 0 and watched(tab) == "S" and tab.is_visible("Pause")
+}
+
+test "All cabs ends a try that's loaded and keeps the verdict, and that cab can be clicked again" {
+  set_time_limit(120s)
+  tab = reveal_with("2")
+  take_over_at(tab, 770)
+  press_all(tab, ["up", "up", "up"])
+  expect tab.is_visible("You got it in.")
+  tab.click("All cabs")
+  expect tab.count(css(".try, .controls")) == 0 and text_of(tab, ".prompt h2") == "Spot on!"
+  wait(1s)
+  tab.click(css(".bay[data-place='1'] .floor"))
+  expect watched(tab) == "M" and tab.is_visible("Pause") and tab.count(css(".try")) == 0
 }
