@@ -2,7 +2,9 @@ import random { Rng }
 import test_tabs { BrowserTab, css, role, wait }
 import ./testing/opening { open_first_fare, open_muted, open_shift }
 import ./testing/playing { answer, play, run_out }
-import ./testing/reading { answers_on, challenge_link, fare_on, offer_on, text_of, timeouts_on, under_way }
+import ./testing/reading {
+  answers_on, challenge_link, fare_on, offer_on, text_of, timeouts_on, under_way,
+}
 import ./words { letter }
 
 with test_tabs

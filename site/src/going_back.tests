@@ -7,7 +7,9 @@ import random { Rng }
 import test_tabs { BrowserTab, css, wait }
 import ./testing/opening { open_first_fare, open_muted }
 import ./testing/playing { answer, play }
-import ./testing/reading { challenge_link, fare_on, offer_on, picks_on, text_of, timeouts_on, under_way }
+import ./testing/reading {
+  challenge_link, fare_on, offer_on, picks_on, text_of, timeouts_on, under_way,
+}
 
 with test_tabs
 

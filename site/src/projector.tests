@@ -1,5 +1,5 @@
 import test_tabs { BrowserTab, css, wait }
-import ./rules/vector { Vector }
+import ./geometry/vector { Vector }
 import ./testing/opening { open_first_fare }
 import ./testing/playing { click_cab, reveal_by_button }
 import ./testing/reading { case_at, drawn_position, number_in, text_of }

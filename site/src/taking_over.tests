@@ -4,10 +4,10 @@ import ./dispatch/docket { Docket, ShiftNumber }
 import ./dispatch/instruments { Instrument }
 import ./dispatch/lineup { Lineup }
 import ./dispatch/samples { seeded_lineup, seeded_lineup_and_rng }
+import ./geometry/shape { Pose }
 import ./hands/piloting { Stroke, follow, stored_way, strike }
 import ./hands/trial { Trial }
 import ./rules/fare { Place }
-import ./rules/shape { Pose }
 import ./rules/way { is_outside }
 import ./street/film { Film }
 import ./street/layout { short_way_round }

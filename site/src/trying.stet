@@ -2,12 +2,12 @@
 import widgets/shortcuts { Command }
 import ./dispatch/shift { Credit }
 import ./game
+import ./geometry/shape { Pose, nearest }
+import ./geometry/vector { Vector }
 import ./hands/steering { notch }
 import ./hands/trial { Trial }
 import ./hands/yard { Yard }
 import ./projector
-import ./rules/shape { Pose, nearest }
-import ./rules/vector { Vector }
 import ./street/layout { is_turned, position, short_way_round }
 
 // Once the case is in, the try lasts for as long as its own film is showing.

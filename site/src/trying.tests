@@ -1,9 +1,9 @@
 import test_tabs { BrowserTab, css, wait }
 import widgets/shortcuts
 import ./dispatch/docket { Docket }
+import ./geometry/vector { Vector }
 import ./hands/piloting { follow, stored_way }
 import ./hands/trial { Trial }
-import ./rules/vector { Vector }
 import ./testing/keying { keys_into, press_all }
 import ./testing/opening { open_first_fare }
 import ./testing/playing { answer, click_cab, play, reveal_with, try_cab }

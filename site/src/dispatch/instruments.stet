@@ -1,5 +1,5 @@
 // The cases that turn up at the curb.
-import ../rules/shape { Disc, Part, Shape, tube }
+import ../geometry/shape { Disc, Part, Shape, tube }
 
 // Where a cab can be made a near miss. For some cases no simple measurement comes close to the best
 // maneuver at the door, or in the cabin, so every cab that's offered has enough room there.

@@ -1,10 +1,10 @@
 // Makes up the four cabs for a case. What's proposed isn't trusted: `Fare.checked` and
 // `keeps_margin` have the last word.
 import random { Rng }
+import ../geometry/shape { Length, Shape }
 import ../rules/cab { Cab }
 import ../rules/fare { Fare, Offer, Place, Snug, cab_count }
 import ../rules/measure { girth, overhang, reason_against }
-import ../rules/shape { Length, Shape }
 import ./instruments { Instrument, Pinch }
 import ./maneuver { Maneuver, goal_for }
 

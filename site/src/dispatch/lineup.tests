@@ -1,8 +1,8 @@
 import math { pi, tau }
 import random
+import ../geometry/shape { Disc, Part, Pose }
+import ../geometry/vector { Vector, center }
 import ../rules/samples { checked_drum, drum_offers, said_not_to_fit, said_to_fit }
-import ../rules/shape { Disc, Part, Pose }
-import ../rules/vector { Vector, center }
 import ../rules/way { gets_in }
 
 fn fare_for(instrument: Instrument, margin: Margin, seed: Int) -> Fare {

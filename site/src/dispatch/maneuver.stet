@@ -1,9 +1,9 @@
 // A smooth way in for a case, and the smallest cab that can be built around it.
+import ../geometry/outline { Outline }
+import ../geometry/shape { Length, Pose, Shape }
 import ../rules/cab { Cab }
 import ../rules/measure { girth, overhang, round_up }
-import ../rules/shape { Length, Pose, Shape }
 import ./instruments { Pinch }
-import ./outline { Outline }
 import ./search { Room, Stance, best_stances, room_taken }
 
 // The case is planned as if it were this much fatter all round, which covers the rules' clearance.

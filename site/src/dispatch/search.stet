@@ -2,8 +2,8 @@
 // kept against the cabin's front wall, so the only choice at each push is its angle. That makes a
 // grid of pushes and angles, and the best maneuver is the cheapest path down it.
 import math { tau }
+import ../geometry/outline { Outline }
 import ../rules/cab { Cab, wall_thickness }
-import ./outline { Outline }
 
 const push = 15.0
 const angle_count = 180

@@ -1,9 +1,9 @@
 // Where a case is up against something. This is in floats, since it only guides a slide and places
 // the marks.
+import ../geometry/shape { Disc, Part, Pose }
+import ../geometry/vector { Vector, center, side_directions }
 import ../rules/cab { Wall }
 import ../rules/route { Route }
-import ../rules/shape { Disc, Part, Pose }
-import ../rules/vector { Vector, center, side_directions }
 
 // `spot` is on the wall, and `out` is the direction from there to the case.
 pub data Contact { spot: Vector, out: Vector }

@@ -2,9 +2,9 @@
 //
 // A case that's nearly in only sticks out into the doorway, so it never loses by going deeper, and
 // only a door post can stop it. That leaves one choice, which is the way to turn it.
+import ../geometry/shape { Pose }
 import ../rules/clearance { clearance }
 import ../rules/route { Route }
-import ../rules/shape { Pose }
 import ../rules/way { can_rest }
 import ./steering { longest_turn, notch, step }
 

@@ -2,9 +2,9 @@ import random { Rng }
 import ../dispatch/docket { Docket }
 import ../dispatch/instruments { Instrument }
 import ../dispatch/lineup { Lineup }
-import ../dispatch/outline { Outline }
 import ../dispatch/samples { seeded_lineup, seeded_lineup_and_rng }
 import ../dispatch/search { room_taken }
+import ../geometry/outline { Outline }
 import ../rules/cab { Cab }
 import ../rules/fare { Place }
 import ../street/layout { short_way_round }

@@ -1,8 +1,8 @@
 // A player who copies a stored way, using only the moves that the keys have.
 import math { pi, tau }
 import ../dispatch/lineup { Lineup }
+import ../geometry/shape { Pose, Shape }
 import ../rules/fare { Place }
-import ../rules/shape { Pose, Shape }
 import ./trial { Trial }
 
 // In the cab's frame, in millimeters and tenths of a degree. A key's is 1 or 10 of just one of

@@ -1,10 +1,10 @@
 // Breaks a move into short steps, and takes as many as the route allows. Each function returns the
 // smallest steps that were refused at the end, of which there are none if nothing stopped the case.
 import math { pi }
+import ../geometry/shape { Pose }
+import ../geometry/vector { Vector }
 import ../rules/clearance { clearance }
 import ../rules/route { Route }
-import ../rules/shape { Pose }
-import ../rules/vector { Vector }
 import ../rules/way { can_rest }
 import ./contacts { contacts }
 

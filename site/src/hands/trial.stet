@@ -1,10 +1,10 @@
 // One try at loading a cab by hand, with its moves to undo. It's all in that cab's frame.
 import ../dispatch/lineup { Lineup }
+import ../geometry/shape { Pose }
+import ../geometry/vector { Vector }
 import ../rules/clearance { clearance }
 import ../rules/fare { Place }
 import ../rules/route { Route, lies_within_5_cm }
-import ../rules/shape { Pose }
-import ../rules/vector { Vector }
 import ./contacts { contacts }
 import ./last_push { last_push }
 import ./steering

@@ -1,9 +1,9 @@
 // The stretch of street where a case can be moved by hand, in the frame of the cab that's tried.
 import ../dispatch/lineup { Lineup }
+import ../geometry/shape { Pose }
+import ../geometry/vector { Vector }
 import ../rules/cab { Wall, wall_thickness }
 import ../rules/fare { Fare, Place }
-import ../rules/shape { Pose }
-import ../rules/vector { Vector }
 import ../street/cast { waiting_position }
 import ../street/layout { Camera, Layout, Position, camera_on }
 

@@ -1,7 +1,7 @@
 import random
 import ../dispatch/instruments { Instrument }
 import ../dispatch/samples { seeded_lineup }
-import ../rules/vector { center }
+import ../geometry/vector { center }
 import ../street/layout { position }
 import ./trial { Trial }
 

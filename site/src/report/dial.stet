@@ -1,6 +1,6 @@
 // A dial whose needle points right for an optimist.
+import ../geometry/vector { Vector }
 import ../rules/score { mild_lean, strong_lean }
-import ../rules/vector { Vector }
 
 // The dial ends at this many millimeters each way, where the needle lies flat.
 const full_scale = 40

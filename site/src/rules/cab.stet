@@ -1,7 +1,7 @@
 // A cab, seen from above. Its cabin runs from (0, 0) to (length, depth). The side that faces the
 // curb is just below y = 0, and the doorway in it runs from x = 0 to x = door.
 import json { Json }
-import ./shape { Disc, Length, Mm }
+import ../geometry/shape { Disc, Length, Mm }
 
 pub const wall_thickness = 50
 

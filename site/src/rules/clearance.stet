@@ -1,8 +1,8 @@
 // Whether a part of a case can get from one place to the next without touching a wall. It can if
 // one straight line has the wall on one side, and the part in both places on the other.
+import ../geometry/shape { Disc, Part, Ratio, unit }
+import ../geometry/vector { Vector, center, side_directions }
 import ./cab { Wall }
-import ./shape { Disc, Part, Ratio, unit }
-import ./vector { Vector, center, side_directions }
 
 part clearance_proofs
 

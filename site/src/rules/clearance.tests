@@ -1,4 +1,4 @@
-import ./shape { tube }
+import ../geometry/shape { tube }
 
 const post = Wall { min_x: 0, max_x: 100, min_y: 0, max_y: 100 }
 

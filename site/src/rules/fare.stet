@@ -1,9 +1,9 @@
 // One question for the player: a case, and the cabs that are offered for it. Only `Fare.checked`
 // can make one, so every fare that the page shows keeps the claims below.
+import ../geometry/shape { Length, Pose, Shape }
 import ./cab { Cab }
 import ./jamming { has_no_way, true_reason_leaves_no_way }
 import ./reason { Reason, is_sound }
-import ./shape { Length, Pose, Shape }
 import ./way { gets_in, is_way_in, more_room_keeps_a_way }
 
 pub const cab_count = 4

@@ -1,11 +1,11 @@
 // A cab that's ruled out has no way in at all. A reason and a way are defined apart, so this also
 // checks each definition against the other.
+import ../geometry/shape { Disc, Length, Part, Pose, Shape, unit }
 import ./arithmetic { product_is_bounded, root_grows }
 import ./cab { Cab, Wall }
 import ./clearance { Probe, Spot, clearance, finds_contact, mix, never_meets, spot_in }
 import ./placement { Placement }
 import ./reason { Reason, has_true_figures, is_sound, padding, rises }
-import ./shape { Disc, Length, Part, Pose, Shape, unit }
 import ./turning { Stretch, between, blend_is_life_size, is_life_size, is_small_turn }
 import ./way { is_clear_step, is_way_in }
 

@@ -1,8 +1,8 @@
 // Looks for a reason that rules a cab out. Its figures are in whole centimeters, and are rounded in
 // the cab's favor, so that they're true as the page prints them.
+import ../geometry/shape { Disc, Length, Part, Shape }
 import ./cab { Cab }
 import ./reason { Gauge, Reason, doubled_area, is_sound, squared_distance, thinnest }
-import ./shape { Disc, Length, Part, Shape }
 
 // The measurement that the cab fails by the most, if it fails any.
 pub fn reason_against(shape: Shape, cab: Cab) -> Reason? {

@@ -1,4 +1,4 @@
-import ./shape { tube }
+import ../geometry/shape { tube }
 
 const body = Disc { x: 0, y: 0, radius: 300 }
 const head = Disc { x: 1500, y: 0, radius: 100 }

@@ -1,5 +1,5 @@
 // Where a case can be, with nothing rounded. This is only for claims.
-import ./shape { Disc }
+import ../geometry/shape { Disc }
 
 // An exact turn and move, whose numbers are fractions over `scale`. These come as near as you like
 // to any position at all.

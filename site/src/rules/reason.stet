@@ -1,7 +1,7 @@
 // The measurements that rule a cab out, however the case is turned.
+import ../geometry/shape { Disc, Length, Part, Shape }
 import ./cab { Cab }
 import ./placement { Placement }
-import ./shape { Disc, Length, Part, Shape }
 
 part reason_proofs
 

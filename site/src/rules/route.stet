@@ -1,9 +1,9 @@
 // Where a player has taken the case so far. It only grows by a step that passes the same check as a
 // stored way's, so the code that steers the case needn't be trusted.
+import ../geometry/shape { Pose, Shape }
 import ./cab { Cab, Wall }
 import ./clearance { slides_past }
 import ./fare { Fare, Place }
-import ./shape { Pose, Shape }
 import ./turning { clear_slide_is_clear_turn, is_compact, is_small_turn, turns_past }
 import ./way {
   can_step, is_clear_step, is_inside, is_outside, is_way_in, lies_in_cabin, lies_on_pavement,

@@ -1,9 +1,9 @@
 // A fare that's simple enough to work out by hand: a drum 60 cm across, which is pushed straight
 // in.
+import ../geometry/shape { Disc, Length, Pose, Shape, tube }
 import ./cab { Cab }
 import ./fare { Fare, Offer, Snug }
 import ./reason { Reason }
-import ./shape { Disc, Length, Pose, Shape, tube }
 
 const head = Disc { x: 0, y: 0, radius: 300 }
 

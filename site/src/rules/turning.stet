@@ -1,6 +1,7 @@
 // The check slides each disc in a straight line between two rounded places, but a real case turns,
 // and its ends swing out along arcs. The clearance covers the difference, so long as the turn is
 // small and the case is compact. The proof ties those three limits together.
+import ../geometry/shape { Disc, Part, Pose, unit }
 import ./arithmetic { product_is_bounded, root_grows }
 import ./cab { Wall }
 import ./clearance {
@@ -8,7 +9,6 @@ import ./clearance {
   touches_more_wall,
 }
 import ./placement { Placement }
-import ./shape { Disc, Part, Pose, unit }
 
 part turning_proofs
 

@@ -1,7 +1,7 @@
 // A way in is a list of poses that takes a case from the pavement to the cabin.
+import ../geometry/shape { Part, Pose, Shape }
 import ./cab { Cab, is_on_pavement, wall_thickness }
 import ./clearance { less_wall_is_never_met, never_meets, slides_past }
-import ./shape { Part, Pose, Shape }
 import ./turning {
   clear_slide_is_clear_turn, is_compact, is_small_turn, turns_past, turns_past_less_wall,
 }

@@ -1,4 +1,4 @@
-import ./shape { Disc, tube }
+import ../geometry/shape { Disc, tube }
 
 // A tube that's 1 m long and 40 cm wide, and points into the cab.
 const drum = Shape {

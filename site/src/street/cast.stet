@@ -1,10 +1,10 @@
 // Where the case and its owner are.
 import math { pi }
 import ../dispatch/lineup { Lineup }
-import ../dispatch/outline { Outline }
+import ../geometry/outline { Outline }
+import ../geometry/shape { Pose }
+import ../geometry/vector { Vector, center }
 import ../rules/fare { Fare }
-import ../rules/shape { Pose }
-import ../rules/vector { Vector, center }
 import ./layout { Position }
 
 // From the edge of the case to the middle of the musician.

@@ -1,10 +1,10 @@
 // How a reason is shown: where to hold the case, and the two lengths to compare. It's all in the
 // cab's own frame.
 import math { pi }
+import ../geometry/shape { Disc, Part, Pose }
+import ../geometry/vector { Vector, center }
 import ../rules/cab { Cab, wall_thickness }
 import ../rules/reason { Reason, squared_distance }
-import ../rules/shape { Disc, Part, Pose }
-import ../rules/vector { Vector, center }
 import ./layout { Position, position }
 
 pub data Ruler { from: Vector, to: Vector }

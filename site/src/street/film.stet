@@ -1,9 +1,9 @@
 // What happens when the case is tried in one cab, as a film that can be stopped at any time.
 import ../dispatch/lineup { Lineup }
-import ../dispatch/outline { Outline }
+import ../geometry/outline { Outline }
+import ../geometry/shape { Pose }
 import ../rules/fare { Fare, Place }
 import ../rules/route { Route }
-import ../rules/shape { Pose }
 import ../rules/way { can_rest, is_clear_step, is_way_in, poses_reached }
 import ./cast { best_way, kept_on_pavement, waiting_position }
 import ./exhibit { Exhibit, exhibit }

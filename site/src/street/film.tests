@@ -3,9 +3,9 @@ import ../dispatch/docket { Docket }
 import ../dispatch/instruments { Instrument }
 import ../dispatch/lineup { line_up }
 import ../dispatch/samples { seeded_lineup }
+import ../geometry/vector { Vector, center }
 import ../hands/piloting { follow, way_to_doorway }
 import ../hands/trial { Trial }
-import ../rules/vector { Vector, center }
 
 test "a film starts where the case waits, and ends at the end of the stored way" {
   lineup = Docket(5).lineup(0)

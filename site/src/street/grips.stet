@@ -2,11 +2,11 @@
 // and a mark on each spot that stops it. Sizes here are in the frame's units, so that a finger can
 // hit them however long the case is.
 import page
-import ../dispatch/outline { Outline }
+import ../geometry/outline { Outline }
+import ../geometry/shape { Pose }
+import ../geometry/vector { Vector }
 import ../hands/yard { Yard }
 import ../rules/fare { Fare }
-import ../rules/shape { Pose }
-import ../rules/vector { Vector }
 import ../trying { Grasp }
 import ./cast { grip }
 import ./layout { position }

@@ -1,10 +1,10 @@
 // Where everything stands. The musician waits on an island of pavement at the origin, with two cabs
 // along each of its curbs, so that all four are about as near. Distances are still in millimeters.
 import math { pi, tau }
+import ../geometry/shape { Pose }
+import ../geometry/vector { Vector }
 import ../rules/cab { Cab, wall_thickness }
 import ../rules/fare { Fare, Place }
-import ../rules/shape { Pose }
-import ../rules/vector { Vector }
 
 // How far a cab's body goes on in front of its cabin, and behind it.
 pub const nose = 1050.0

@@ -1,7 +1,7 @@
 // SVG paths for a case, made from the same discs that the rules check.
 import math { tau }
-import ../rules/shape { Disc, Part, Shape }
-import ../rules/vector { Vector, center, side_directions }
+import ../geometry/shape { Disc, Part, Shape }
+import ../geometry/vector { Vector, center, side_directions }
 
 // A straight side of a part, which runs from one disc to another and faces `out`.
 data Side { from: Disc, to: Disc, out: Vector }

@@ -1,5 +1,5 @@
 import ../dispatch/instruments { Instrument }
-import ../rules/shape { tube }
+import ../geometry/shape { tube }
 import ./tracing { worst_error }
 
 const knob = Disc { x: 0, y: 0, radius: 100 }

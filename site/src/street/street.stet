@@ -1,10 +1,10 @@
 // The picture of a fare. Everything in it is drawn to one scale.
 import ../dispatch/lineup { Lineup }
+import ../geometry/shape { Pose, Shape }
 import ../hands/yard { Yard }
-import ../rules/fare { Offer, Place }
 import ../rules/cab { wall_thickness }
+import ../rules/fare { Offer, Place }
 import ../rules/measure { girth }
-import ../rules/shape { Pose, Shape }
 import ../words { cab_figures, cm, letter }
 import ./case_art { Case }
 import ./cast { grip, musician_position, waiting_position }

@@ -1,6 +1,6 @@
 // Draws an exhibit over the case: the solid piece that's measured, and a tape for each length.
+import ../geometry/shape { Disc, Part, tube }
 import ../rules/reason { Gauge, thinnest }
-import ../rules/shape { Disc, Part, tube }
 import ../words { cm }
 import ./exhibit { Exhibit, Ruler }
 import ./paths { part_path }

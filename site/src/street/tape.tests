@@ -1,9 +1,9 @@
 // Reads each reason back from the page, and holds it against the case and the cab that are drawn.
 import test_tabs { BrowserTab, css }
+import ../geometry/shape { Shape }
+import ../geometry/vector { Vector }
 import ../rules/cab { Cab }
 import ../rules/reason { Reason }
-import ../rules/shape { Shape }
-import ../rules/vector { Vector }
 import ../testing/playing { at_each_fare, click_cab }
 import ../testing/reading { drawn_position, number_in, text_of }
 import ../words { letter }

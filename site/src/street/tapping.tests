@@ -2,8 +2,8 @@
 import random
 import test_tabs { BrowserTab, css, wait }
 import ../dispatch/docket { Docket }
+import ../geometry/vector { Vector }
 import ../hands/piloting { stored_way }
-import ../rules/vector { Vector }
 import ../testing/keying { press_all }
 import ../testing/opening { window_sizes }
 import ../testing/playing { reveal_on_a_phone, reveal_with, take_over_at, try_cab }

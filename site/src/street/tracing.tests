@@ -1,8 +1,8 @@
 // Reads an SVG path as a browser would, and measures it against a shape. This shares no geometry
 // with paths.stet.
 import math { tau }
-import ../rules/shape { Part, Shape }
-import ../rules/vector { Vector }
+import ../geometry/shape { Part, Shape }
+import ../geometry/vector { Vector }
 
 // The most by which the path is larger or smaller than the shape, in any direction. Each closed
 // piece of it stands for one part.

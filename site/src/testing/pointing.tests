@@ -1,10 +1,10 @@
 // A mouse or a finger, for the tests that point at the picture in Chromium.
 import test_tabs { BoundingBox, BrowserTab, css, wait }
 import ../dispatch/docket { Docket, ShiftNumber }
+import ../geometry/shape { Pose }
+import ../geometry/vector { Vector }
 import ../hands/piloting { sticks_out }
 import ../rules/fare { Fare, Place }
-import ../rules/shape { Pose }
-import ../rules/vector { Vector }
 import ../street/layout { position, short_way_round }
 import ./reading { pose_on_page, said }
 

@@ -1,5 +1,5 @@
 import math { pi }
-import ../rules/shape { tube }
+import ./shape { tube }
 
 // A tube from y = -400 to y = 400, counting its round ends, which is 200 wide.
 const pill = Shape {

@@ -1,6 +1,6 @@
 // A case's edge as circles and straight lines, from which it's quick to read how wide a slice is.
-import ../rules/shape { Disc, Shape }
-import ../rules/vector { Vector, center, side_directions }
+import ./shape { Disc, Shape }
+import ./vector { Vector, center, side_directions }
 
 data Circle { center: Vector, radius: F64 }
 data Line { from: Vector, to: Vector }
