@@ -1,11 +1,11 @@
 // The musician's last push, on the page.
 import test_tabs { BoundingBox, BrowserTab, css, role, wait }
 import ./dispatch/docket { Docket }
+import ./geometry/position { position, short_way_round }
 import ./geometry/shape { Pose }
 import ./geometry/vector { Vector }
 import ./hands/piloting { sticks_out, stored_way, way_to_doorway }
 import ./rules/fare { Place }
-import ./street/layout { position, short_way_round }
 import ./testing/keying { press_all }
 import ./testing/opening { open_first_fare, open_muted, window_sizes }
 import ./testing/playing { answer, play, reveal_on_a_phone, reveal_with, take_over_at, try_cab }

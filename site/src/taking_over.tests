@@ -4,13 +4,13 @@ import ./dispatch/docket { Docket, ShiftNumber }
 import ./dispatch/instruments { Instrument }
 import ./dispatch/lineup { Lineup }
 import ./dispatch/samples { seeded_lineup, seeded_lineup_and_rng }
+import ./geometry/position { short_way_round }
 import ./geometry/shape { Pose }
 import ./hands/piloting { Stroke, follow, stored_way, strike }
 import ./hands/trial { Trial }
 import ./rules/fare { Place }
 import ./rules/way { is_outside }
 import ./street/film { Film }
-import ./street/layout { short_way_round }
 import ./testing/keying { key_of, keys_into, press_all }
 import ./testing/opening { open_first_fare, open_muted }
 import ./testing/playing { answer, click_cab, reveal_with, take_over_at, try_cab }

@@ -2,13 +2,14 @@
 import widgets/shortcuts { Command }
 import ./dispatch/shift { Credit }
 import ./game
+import ./geometry/position { position, short_way_round }
 import ./geometry/shape { Pose, nearest }
 import ./geometry/vector { Vector }
 import ./hands/steering { notch }
 import ./hands/trial { Trial }
 import ./hands/yard { Yard }
 import ./projector
-import ./street/layout { is_turned, position, short_way_round }
+import ./street/layout { is_turned }
 
 // Once the case is in, the try lasts for as long as its own film is showing.
 pub var trial: Trial? = none

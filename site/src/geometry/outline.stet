@@ -1,6 +1,6 @@
 // A case's edge as circles and straight lines, from which it's quick to read how wide a slice is.
 import ./shape { Disc, Shape }
-import ./vector { Vector, center, side_directions }
+import ./vector { Vector, center, rim, side_directions }
 
 data Circle { center: Vector, radius: F64 }
 data Line { from: Vector, to: Vector }
@@ -22,7 +22,7 @@ pub fn Outline.new(shape: Shape, padding: F64) -> Outline {
   for part in shape.parts {
     for (from, to) in [(part.a, part.b), (part.b, part.c), (part.c, part.a)] {
       for out in side_directions(from, to) {
-        line = Line { from: rim(from, out, padding), to: rim(to, out, padding) }
+        line = Line { from: rim(from, out, padding: padding), to: rim(to, out, padding: padding) }
         if not lines.has(Line { from: line.to, to: line.from }) { lines.push(line) }
       }
     }
@@ -31,10 +31,6 @@ pub fn Outline.new(shape: Shape, padding: F64) -> Outline {
   circles =
     shape.discs().map(disc => Circle { center: center(disc), radius: F64(disc.radius) + padding })
   Outline { circles, lines }
-}
-
-fn rim(disc: Disc, out: Vector, padding: F64) -> Vector {
-  center(disc) + out * (F64(disc.radius) + padding)
 }
 
 pub fn Outline.turned(self, radians: F64) -> Outline {

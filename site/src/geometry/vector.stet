@@ -6,6 +6,11 @@ pub Vector is vector
 
 pub fn center(disc: Disc) -> Vector { Vector { x: F64(disc.x), y: F64(disc.y) } }
 
+// The point that's `padding` outside a disc's edge, in the direction `out`, whose length is 1.
+pub fn rim(disc: Disc, out: Vector, padding: F64 = 0.0) -> Vector {
+  center(disc) + out * (F64(disc.radius) + padding)
+}
+
 pub fn Vector.length(self) -> F64 { (@x * @x + @y * @y).sqrt() }
 
 // A quarter turn, from the x axis toward the y axis.

@@ -1,7 +1,7 @@
 // Where a case is up against something. This is in floats, since it only guides a slide and places
 // the marks.
 import ../geometry/shape { Disc, Part, Pose }
-import ../geometry/vector { Vector, center, side_directions }
+import ../geometry/vector { Vector, center, rim, side_directions }
 import ../rules/cab { Wall }
 import ../rules/route { Route }
 
@@ -60,8 +60,6 @@ fn at_sides(part: Part, walls: [Wall], gap: F64) -> List<Contact> {
 
   found
 }
-
-fn rim(disc: Disc, facing: Vector) -> Vector { center(disc) + facing * F64(disc.radius) }
 
 fn corners(wall: Wall) -> [Vector; 4] {
   (left, right, near, far) = (F64(wall.min_x), F64(wall.max_x), F64(wall.min_y), F64(wall.max_y))

@@ -5,9 +5,9 @@ import ../dispatch/lineup { Lineup }
 import ../dispatch/samples { seeded_lineup, seeded_lineup_and_rng }
 import ../dispatch/search { room_taken }
 import ../geometry/outline { Outline }
+import ../geometry/position { short_way_round }
 import ../rules/cab { Cab }
 import ../rules/fare { Place }
-import ../street/layout { short_way_round }
 import ./piloting { follow, sticks_out, stored_way, way_to_doorway }
 import ./trial { Trial }
 

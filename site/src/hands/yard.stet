@@ -1,11 +1,12 @@
 // The stretch of street where a case can be moved by hand, in the frame of the cab that's tried.
 import ../dispatch/lineup { Lineup }
+import ../geometry/position { Position }
 import ../geometry/shape { Pose }
 import ../geometry/vector { Vector }
 import ../rules/cab { Wall, wall_thickness }
 import ../rules/fare { Fare, Place }
 import ../street/cast { waiting_position }
-import ../street/layout { Camera, Layout, Position, camera_on }
+import ../street/layout { Camera, Layout, camera_on }
 
 // The case can lie along the cab on either side of the door, with this much to spare.
 const elbow_room = 300

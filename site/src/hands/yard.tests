@@ -1,8 +1,8 @@
 import random
 import ../dispatch/instruments { Instrument }
 import ../dispatch/samples { seeded_lineup }
+import ../geometry/position { position }
 import ../geometry/vector { center }
-import ../street/layout { position }
 import ./trial { Trial }
 
 // Whether a circle on the street is wholly in a camera's view.

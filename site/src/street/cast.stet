@@ -2,10 +2,10 @@
 import math { pi }
 import ../dispatch/lineup { Lineup }
 import ../geometry/outline { Outline }
+import ../geometry/position { Position }
 import ../geometry/shape { Pose }
-import ../geometry/vector { Vector, center }
+import ../geometry/vector { Vector, center, rim }
 import ../rules/fare { Fare }
-import ./layout { Position }
 
 // From the edge of the case to the middle of the musician.
 const arms_length = 230.0
@@ -33,11 +33,8 @@ pub fn grip(fare: Fare) -> Position {
   first = best_way(fare)[0]
   hindmost = fare.shape.discs().min_by(disc => first.place(disc).y - disc.radius)
     else panic("a case has discs")
-  out = center(hindmost) / center(hindmost).length()
-  Position {
-    at: center(hindmost) + out * (F64(hindmost.radius) + arms_length),
-    radians: out.radians() + pi,
-  }
+  out = center(hindmost).direction()
+  Position { at: rim(hindmost, out, padding: arms_length), radians: out.radians() + pi }
 }
 
 // The musician follows the case, but stays on the pavement.

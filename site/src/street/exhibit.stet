@@ -1,11 +1,11 @@
 // How a reason is shown: where to hold the case, and the two lengths to compare. It's all in the
 // cab's own frame.
 import math { pi }
+import ../geometry/position { Position, position }
 import ../geometry/shape { Disc, Part, Pose }
 import ../geometry/vector { Vector, center }
 import ../rules/cab { Cab, wall_thickness }
 import ../rules/reason { Reason, squared_distance }
-import ./layout { Position, position }
 
 pub data Ruler { from: Vector, to: Vector }
 

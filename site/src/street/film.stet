@@ -1,13 +1,14 @@
 // What happens when the case is tried in one cab, as a film that can be stopped at any time.
 import ../dispatch/lineup { Lineup }
 import ../geometry/outline { Outline }
+import ../geometry/position { Position, position }
 import ../geometry/shape { Pose }
 import ../rules/fare { Fare, Place }
 import ../rules/route { Route }
 import ../rules/way { can_rest, is_clear_step, is_way_in, poses_reached }
 import ./cast { best_way, kept_on_pavement, waiting_position }
 import ./exhibit { Exhibit, exhibit }
-import ./layout { Layout, Position, position }
+import ./layout { Layout }
 
 const carrying_seconds = 0.9
 const seconds_per_pose = 0.0055

@@ -3,13 +3,13 @@
 // hit them however long the case is.
 import page
 import ../geometry/outline { Outline }
+import ../geometry/position { position }
 import ../geometry/shape { Pose }
 import ../geometry/vector { Vector }
 import ../hands/yard { Yard }
 import ../rules/fare { Fare }
 import ../trying { Grasp }
 import ./cast { grip }
-import ./layout { position }
 import ./paths { shape_path }
 
 // How far a press may miss the case by, and the handle's middle.
@@ -72,6 +72,5 @@ fn point_of(event: PointerEvent, yard: Yard) -> Vector {
   }
 
   pixels_per_mm = min(box.width / camera.size.x, box.height / camera.size.y) * camera.zoom
-  on_street = camera.center + from_middle / pixels_per_mm
-  (on_street - yard.bay.at).turned_by(Vector.at_angle(-yard.bay.radians))
+  yard.bay.unapply(camera.center + from_middle / pixels_per_mm)
 }

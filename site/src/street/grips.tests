@@ -1,13 +1,13 @@
 // Drags the case about in Chromium, with a mouse and with a finger.
 import test_tabs { BoundingBox, BrowserTab, css, wait }
 import ../dispatch/docket { Docket }
+import ../geometry/position { short_way_round }
 import ../hands/piloting { stored_way }
 import ../testing/keying { press_all }
 import ../testing/opening { open_first_fare, window_sizes }
 import ../testing/playing { reveal_on_a_phone, reveal_with, try_cab }
 import ../testing/pointing { Hand, hand_on, on_case }
 import ../testing/reading { case_at, is_in_view, text_of }
-import ./layout { short_way_round }
 import ./tracing { true_reach }
 
 with test_tabs

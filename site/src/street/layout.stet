@@ -1,7 +1,7 @@
 // Where everything stands. The musician waits on an island of pavement at the origin, with two cabs
 // along each of its curbs, so that all four are about as near. Distances are still in millimeters.
-import math { pi, tau }
-import ../geometry/shape { Pose }
+import math { pi }
+import ../geometry/position { Position }
 import ../geometry/vector { Vector }
 import ../rules/cab { Cab, wall_thickness }
 import ../rules/fare { Fare, Place }
@@ -15,34 +15,6 @@ const gutter = 130.0
 
 // The size of the picture that the camera fills.
 const frame = Vector { x: 1200.0, y: 1000.0 }
-
-// A pose for drawing, in floats.
-pub data Position { at: Vector, radians: F64 = 0.0 }
-
-pub fn position(pose: Pose) -> Position {
-  Position { at: Vector { x: F64(pose.x), y: F64(pose.y) }, radians: pose.radians() }
-}
-
-pub fn Position.apply(self, point: Vector) -> Vector {
-  @at + point.turned_by(Vector.at_angle(@radians))
-}
-
-// Where something is on the street, given where it is in this position's own frame.
-pub fn Position.place(self, inner: Position) -> Position {
-  Position { at: @apply(inner.at), radians: @radians + inner.radians }
-}
-
-// Part of the way to another position, turning the short way round.
-pub fn Position.toward(self, other: Position, share: F64) -> Position {
-  turn = short_way_round(other.radians - @radians)
-  Position { at: @at + (other.at - @at) * share, radians: @radians + turn * share }
-}
-
-pub fn short_way_round(radians: F64) -> F64 { (radians + pi).floor_mod(tau) - pi }
-
-pub fn Position.transform(self) -> Text {
-  "translate({@at.x.to_fixed(1)} {@at.y.to_fixed(1)}) rotate({@radians.to_degrees().to_fixed(2)})"
-}
 
 // `size` is the part of the frame that has to be in view.
 pub data Camera { center: Vector, zoom: F64, size: Vector = frame }

@@ -21,9 +21,3 @@ test "the overview takes in every cab from bumper to bumper" {
     }
   }
 }
-
-test "a position turns the short way round" {
-  (from, to) =
-    (Position { at: Vector {}, radians: 3.0 }, Position { at: Vector { x: 10.0 }, radians: -3.0 })
-  expect from.toward(to, 0.5).transform() == "translate(5.0 0.0) rotate(180.00)"
-}

@@ -1,7 +1,7 @@
 // SVG paths for a case, made from the same discs that the rules check.
 import math { tau }
 import ../geometry/shape { Disc, Part, Shape }
-import ../geometry/vector { Vector, center, side_directions }
+import ../geometry/vector { Vector, rim, side_directions }
 
 // A straight side of a part, which runs from one disc to another and faces `out`.
 data Side { from: Disc, to: Disc, out: Vector }
@@ -14,17 +14,17 @@ pub fn shape_path(shape: Shape, inset: F64 = 0.0) -> Text {
 pub fn part_path(part: Part, inset: F64) -> Text {
   sides = sides_of(part)
   first = sides.first() else return circle_path(part, inset)
-  var path = "M {rim(first.from, first.out, inset)}"
+  var path = "M {path_point(first.from, first.out, inset)}"
   for i, side in sides {
     next = sides[(i + 1) % sides.size]
     radius = F64(side.to.radius) - inset
     sweep = (next.out.radians() - side.out.radians()).floor_mod(tau)
-    path.add(" L {rim(side.to, side.out, inset)}")
+    path.add(" L {path_point(side.to, side.out, inset)}")
 
     // SVG finds an arc's center from its ends. For nearly half a circle, rounding those would move
     // it by millimeters, so each arc is drawn in two halves.
     for out in [Vector.at_angle(side.out.radians() + sweep / 2.0), next.out] {
-      path.add(" A {radius} {radius} 0 0 1 {rim(side.to, out, inset)}")
+      path.add(" A {radius} {radius} 0 0 1 {path_point(side.to, out, inset)}")
     }
   }
 
@@ -55,12 +55,13 @@ fn reach(disc: Disc, out: Vector) -> F64 {
 // A part with no sides is just its largest disc.
 fn circle_path(part: Part, inset: F64) -> Text {
   disc = part.discs().max_by(it => it.radius) else part.a
-  (east, west) = (rim(disc, Vector { x: 1.0 }, inset), rim(disc, Vector { x: -1.0 }, inset))
+  (east, west) =
+    (path_point(disc, Vector { x: 1.0 }, inset), path_point(disc, Vector { x: -1.0 }, inset))
   radius = F64(disc.radius) - inset
   "M {east} A {radius} {radius} 0 0 1 {west} A {radius} {radius} 0 0 1 {east} Z"
 }
 
-fn rim(disc: Disc, out: Vector, inset: F64) -> Text {
-  point = center(disc) + out * (F64(disc.radius) - inset)
+fn path_point(disc: Disc, out: Vector, inset: F64) -> Text {
+  point = rim(disc, out, padding: -inset)
   "{point.x.to_fixed(1)} {point.y.to_fixed(1)}"
 }

@@ -1,5 +1,5 @@
 // The street itself, which goes on well past the edges of any window.
-import ./layout { Position }
+import ../geometry/position { Position }
 
 const far = 30_000.0
 

@@ -1,5 +1,6 @@
 // The picture of a fare. Everything in it is drawn to one scale.
 import ../dispatch/lineup { Lineup }
+import ../geometry/position { position }
 import ../geometry/shape { Pose, Shape }
 import ../hands/yard { Yard }
 import ../rules/cab { wall_thickness }
@@ -9,7 +10,7 @@ import ../words { cab_figures, cm, letter }
 import ./case_art { Case }
 import ./cast { grip, musician_position, waiting_position }
 import ./film { Film, Scene, Still }
-import ./layout { Camera, Layout, is_turned, position }
+import ./layout { Camera, Layout, is_turned }
 import ./paths { shape_path }
 import ./scenery { Musician, Scenery }
 import ./tape { Tapes }

@@ -1,5 +1,6 @@
 // Reads each reason back from the page, and holds it against the case and the cab that are drawn.
 import test_tabs { BrowserTab, css }
+import ../geometry/position { Position }
 import ../geometry/shape { Shape }
 import ../geometry/vector { Vector }
 import ../rules/cab { Cab }
@@ -7,7 +8,6 @@ import ../rules/reason { Reason }
 import ../testing/playing { at_each_fare, click_cab }
 import ../testing/reading { drawn_position, number_in, text_of }
 import ../words { letter }
-import ./layout { Position }
 import ./tracing { true_reach, worst_error }
 
 with test_tabs

@@ -1,11 +1,11 @@
 // A mouse or a finger, for the tests that point at the picture in Chromium.
 import test_tabs { BoundingBox, BrowserTab, css, wait }
 import ../dispatch/docket { Docket, ShiftNumber }
+import ../geometry/position { position, short_way_round }
 import ../geometry/shape { Pose }
 import ../geometry/vector { Vector }
 import ../hands/piloting { sticks_out }
 import ../rules/fare { Fare, Place }
-import ../street/layout { position, short_way_round }
 import ./reading { pose_on_page, said }
 
 // Points at whatever is on top, at these shares of the way across and down a box on the screen.

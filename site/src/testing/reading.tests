@@ -1,8 +1,8 @@
 // Reads back what the page says and draws.
 import test_tabs { BrowserTab, css }
+import ../geometry/position { Position }
 import ../geometry/shape { Pose }
 import ../geometry/vector { Vector }
-import ../street/layout { Position }
 
 pub fn text_of(tab: BrowserTab, selector: Str) -> Text { tab.texts(css(selector)).join(" | ") }
 
