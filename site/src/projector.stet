@@ -24,7 +24,7 @@ pub fn show(lineup: Lineup, place: Place) { play(Film(lineup, place), 0.0) }
 // The player has done their part, so all that's left is any last push, and the door to shut.
 pub fn show_own(lineup: Lineup, route: Route, pushed: Size) {
   own = Film.along(route, lineup, pushed)
-  play(own, own.letting_go())
+  play(own, own.threading_end())
 }
 
 fn play(take reel: Film, from: F64) {

@@ -79,6 +79,12 @@ spec fn is_smallest_that_fits(offers: [Offer], place: Int) -> Bool {
     }
 }
 
+// The way into the smallest cab that fits.
+pub fn Fare.best_way(self) -> List<Pose> {
+  :fits(way, _) = @offers[@answer].verdict else panic("the answer always fits")
+  way
+}
+
 // Returns none unless every verdict stands up, the cabs are in order, and one of them fits.
 pub fn Fare.checked(take shape: Shape, take offers: List<Offer>, take snug: Snug) -> Fare? {
   claim if result is some(fare) {

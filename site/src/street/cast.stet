@@ -3,18 +3,11 @@ import math { pi }
 import ../dispatch/lineup { Lineup }
 import ../geometry/outline { Outline }
 import ../geometry/position { Position }
-import ../geometry/shape { Pose }
 import ../geometry/vector { Vector, center, rim }
 import ../rules/fare { Fare }
 
 // From the edge of the case to the middle of the musician.
 const arms_length = 230.0
-
-// The way into the smallest cab that fits.
-pub fn best_way(fare: Fare) -> List<Pose> {
-  :fits(way, _) = fare.offers[fare.answer].verdict else panic("the answer always fits")
-  way
-}
 
 // The case waits on a slant, so that it can't simply be held up against a door.
 pub fn waiting_position(lineup: Lineup) -> Position {
@@ -30,7 +23,7 @@ pub fn kept_on_pavement(case: Position, outline: Outline, curb: F64) -> Position
 
 // Where the musician holds the case, in its own frame. That's behind the end that goes in last.
 pub fn grip(fare: Fare) -> Position {
-  first = best_way(fare)[0]
+  first = fare.best_way()[0]
   hindmost = fare.shape.discs().min_by(disc => first.place(disc).y - disc.radius)
     else panic("a case has discs")
   out = center(hindmost).direction()

@@ -1,7 +1,6 @@
 import ../dispatch/instruments { Instrument }
 import ../dispatch/samples { seeded_lineup }
 import ../rules/reason { thinnest }
-import ./cast { best_way }
 
 fn Ruler.length(self) -> F64 { (@to - @from).length() }
 
@@ -15,7 +14,7 @@ test "each tape is as long as its figure, and lies across what it measures" {
   fare = seeded_lineup(each(Instrument.all), 40, each(0..5)).fare
   for offer in fare.offers {
     :ruled_out(reason) = offer.verdict else continue
-    shown = exhibit(reason, offer.cab, best_way(fare))
+    shown = exhibit(reason, offer.cab, fare.best_way())
     expect shown.needs.length().is_near(F64(reason.needs), 0.001)
     expect shown.has.length().is_near(F64(reason.has), 0.001)
     match reason.gauge {

@@ -1,4 +1,4 @@
-// What happens when the case is tried in one cab, as a film that can be stopped at any time.
+// What becomes of the case at one cab, as a film that can be stopped at any time.
 import ../dispatch/lineup { Lineup }
 import ../geometry/outline { Outline }
 import ../geometry/position { Position, position }
@@ -6,7 +6,7 @@ import ../geometry/shape { Pose }
 import ../rules/fare { Fare, Place }
 import ../rules/route { Route }
 import ../rules/way { can_rest, is_clear_step, is_way_in, poses_reached }
-import ./cast { best_way, kept_on_pavement, waiting_position }
+import ./cast { kept_on_pavement, waiting_position }
 import ./exhibit { Exhibit, exhibit }
 import ./layout { Layout }
 
@@ -35,17 +35,17 @@ pub type Film {
 }
 
 pub fn Film.new(lineup: Lineup, place: Place) -> Film {
-  spec tried = lineup.fare.offers[place]
+  spec filmed = lineup.fare.offers[place]
 
   // A cab that fits is shown its own stored way, and no cab is shown a step that touches a wall.
-  claim if tried.verdict is :fits(way, _) { result.poses == way }
+  claim if filmed.verdict is :fits(way, _) { result.poses == way }
   claim every i in 1..result.poses.size {
-    is_clear_step(lineup.fare.shape, tried.cab, result.poses[i - 1], result.poses[i])
+    is_clear_step(lineup.fare.shape, filmed.cab, result.poses[i - 1], result.poses[i])
   }
 
   // A reason is shown just when there is one, and it's that cab's.
-  claim (result.exhibit is none) == (tried.verdict is :fits(_, _))
-  claim if tried.verdict is :ruled_out(reason) { result.exhibit?.reason == reason }
+  claim (result.exhibit is none) == (filmed.verdict is :fits(_, _))
+  claim if filmed.verdict is :ruled_out(reason) { result.exhibit?.reason == reason }
 
   (fare, offer) = (lineup.fare, lineup.fare.offers[place])
   layout = Layout(fare)
@@ -53,7 +53,7 @@ pub fn Film.new(lineup: Lineup, place: Place) -> Film {
     place,
     poses: attempt(fare, place),
     exhibit: if offer.verdict is :ruled_out(reason) {
-      exhibit(reason, offer.cab, best_way(fare))
+      exhibit(reason, offer.cab, fare.best_way())
     } else {
       none
     },
@@ -75,11 +75,11 @@ pub fn Film.along(route: Route, lineup: Lineup, pushed: Size) -> Film {
   Film { ..usual, poses: route.poses, exhibit: none, pushed, waiting }
 }
 
-// A cab that fits is shown its stored way. Any other is tried with the answer's, until that jams.
+// A cab that fits is shown its stored way. Any other is shown the answer's, until that jams.
 fn attempt(fare: Fare, place: Place) -> List<Pose> {
   offer = fare.offers[place]
   if offer.verdict is :fits(way, _) { return way }
-  var way = best_way(fare)
+  var way = fare.best_way()
   way.truncate(poses_reached(fare.shape, offer.cab, way))
 
   // The player may take over at the jam, so it has to be a pose that the case can leave.
@@ -92,12 +92,13 @@ fn attempt(fare: Fare, place: Place) -> List<Pose> {
 
 fn Film.threading_seconds(self) -> F64 { F64(@poses.size - @pushed) * seconds_per_pose }
 
-// The time at which the case is let go. That's the climax, unless the musician has to finish.
-pub fn Film.letting_go(self) -> F64 { carrying_seconds + @threading_seconds() }
+// The time at which the case has been through all its poses but those of a last push. In a film
+// with no push, that's the climax.
+pub fn Film.threading_end(self) -> F64 { carrying_seconds + @threading_seconds() }
 
 // The time at which the case is in, or has jammed.
 pub fn Film.climax(self) -> F64 {
-  @letting_go() + (if @pushed > 0 { pushing_seconds } else { 0.0 })
+  @threading_end() + (if @pushed > 0 { pushing_seconds } else { 0.0 })
 }
 
 pub fn Film.seconds(self) -> F64 {
@@ -130,8 +131,8 @@ pub fn Film.at(self, seconds: F64) -> Still {
 
 fn Film.index_at(self, seconds: F64) -> Size {
   last = @poses.size - 1 - @pushed
-  if seconds >= @letting_go() {
-    share = (seconds - @letting_go()) / pushing_seconds
+  if seconds >= @threading_end() {
+    share = (seconds - @threading_end()) / pushing_seconds
     return last + (F64(@pushed) * eased(share)).to_int_clamped(0, @pushed)
   }
 

@@ -24,7 +24,7 @@ test "the door stays open until the case is in, and never shuts on one that's ja
   expect Film(lineup, 1).at(Film(lineup, 1).climax() - 0.01).shut == 0.0
   film = Film(lineup, each(0, 2))
   expect film.at(film.climax()).scene == :jammed and film.at(film.seconds()).shut == 0.0
-  expect film.poses.size < best_way(lineup.fare).size
+  expect film.poses.size < lineup.fare.best_way().size
 }
 
 test "at 60 frames a second, a film goes through its way in order and skips no stretch of it" {
@@ -33,7 +33,7 @@ test "at 60 frames a second, a film goes through its way in order and skips no s
   lineup = line_up(instrument, 10, edit rng)
   for place, offer in lineup.fare.offers {
     (film, bay) = (Film(lineup, place), Layout(lineup.fare).bay(place))
-    way = if offer.verdict is :fits(own, _) { own } else { best_way(lineup.fare) }
+    way = if offer.verdict is :fits(own, _) { own } else { lineup.fare.best_way() }
     var scenes = List<Scene>(), done = 0
     for frame in 0..=(film.seconds() * 60.0).ceil().to_int_clamped() {
       still = film.at(F64(frame) / 60.0)
@@ -72,7 +72,7 @@ test "an own film has the player's moves and then the push, which eases in withi
   expect done == done.sorted() and done[0] == 0 and done.last() == left + 30
 
   // Each of the push's poses is a millimeter, and there's a look every twentieth of a second.
-  stills = List.filled_by(11, i => film.at(film.letting_go() + F64(i) * 0.0501))
+  stills = List.filled_by(11, i => film.at(film.threading_end() + F64(i) * 0.0501))
   expect stills.map(it => it.poses_done - left) == [0, 1, 5, 11, 18, 24, 28, 30, 30, 30, 30]
   for still in stills { expect (still.shut > 0.0) == (still.poses_done == left + 30) }
 }
@@ -93,7 +93,7 @@ test "an alphorn isn't swung through the side of its cab as it's carried to the 
   }
 }
 
-// The stored way answers for the cab that's tried, from its first pose on. This covers the rest.
+// The stored way answers for the cab that's filmed, from its first pose on. This covers the rest.
 test "until it's lifted, a case touches no cab on its walk, nor the far row on its way in" {
   set_time_limit(120s)
   (instrument, seed) = (each(Instrument.all), each(0..10))

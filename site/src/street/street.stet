@@ -106,7 +106,7 @@ fn camera_for(layout: Layout, filmed: Place?, scene: Scene?) -> Camera {
   )
 }
 
-// `still` is none unless this is the cab that's being tried.
+// `still` is none unless this cab's film is showing.
 view Bay(offer: Offer, place: Place, still: Still?, is_labeled: Bool, ...g) {
   <g
     class="bay"

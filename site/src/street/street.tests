@@ -8,7 +8,6 @@ import ../testing/opening { open_first_fare }
 import ../testing/playing { at_each_fare, click_cab, play }
 import ../testing/pointing { point_in }
 import ../testing/reading { drawn_position, number_in }
-import ./cast { best_way }
 import ./tracing { true_reach, worst_error }
 
 with test_tabs
@@ -35,7 +34,7 @@ fn pose_of_case(tab: BrowserTab, place: Place, way: [Pose]) -> Int? {
 test "as it's played, the case and its trail are drawn only at poses of the stored way" {
   set_time_limit(120s)
   (place, fare) = (each(0..4), Docket(5).lineup(0).fare)
-  way = if fare.offers[place].verdict is :fits(own, _) { own } else { best_way(fare) }
+  way = if fare.offers[place].verdict is :fits(own, _) { own } else { fare.best_way() }
   tab = open_first_fare()
   tab.set_frame_rate(40)
   click_cab(tab, letter(place))
@@ -114,7 +113,7 @@ fn turned_box(shape: Shape, pose: Pose) -> Patch {
 test "every case is drawn as the shape that's judged, to the cabs' scale, where its way ends" {
   set_time_limit(120s)
   at_each_fare((tab, lineup) => {
-    (fare, way) = (lineup.fare, best_way(lineup.fare))
+    (fare, way) = (lineup.fare, lineup.fare.best_way())
     expect worst_error(tab.attribute(css(".shell"), "d") else "", fare.shape) <= 0.2
 
     // The instrument adds nothing to the box round its shell.
