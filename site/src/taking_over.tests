@@ -3,7 +3,7 @@ import test_tabs { BrowserTab, css, wait }
 import ./dispatch/docket { Docket, ShiftNumber }
 import ./dispatch/instruments { Instrument }
 import ./dispatch/lineup { Lineup }
-import ./dispatch/samples { seeded_lineup, seeded_lineup_and_rng }
+import ./dispatch/seeded { seeded_lineup, seeded_lineup_and_rng }
 import ./geometry/position { short_way_round }
 import ./geometry/shape { Pose }
 import ./hands/piloting { Stroke, follow, stored_way, strike }

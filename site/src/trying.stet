@@ -1,5 +1,6 @@
 // The player's own try at the cab that they're watching.
 import widgets/shortcuts { Command }
+import ./dispatch/layout { is_turned }
 import ./dispatch/shift { Credit }
 import ./game
 import ./geometry/position { position, short_way_round }
@@ -9,7 +10,6 @@ import ./hands/steering { notch }
 import ./hands/trial { Trial }
 import ./hands/yard { Yard }
 import ./projector
-import ./street/layout { is_turned }
 
 // Once the case is in, the try lasts for as long as its own film is showing.
 pub var trial: Trial? = none

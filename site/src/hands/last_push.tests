@@ -2,8 +2,8 @@ import random { Rng }
 import ../dispatch/docket { Docket }
 import ../dispatch/instruments { Instrument }
 import ../dispatch/lineup { Lineup }
-import ../dispatch/samples { seeded_lineup, seeded_lineup_and_rng }
 import ../dispatch/search { room_taken }
+import ../dispatch/seeded { seeded_lineup, seeded_lineup_and_rng }
 import ../geometry/outline { Outline }
 import ../geometry/position { short_way_round }
 import ../rules/cab { Cab }

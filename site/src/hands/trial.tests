@@ -1,7 +1,7 @@
 import random { Rng }
 import ../dispatch/docket { Docket }
 import ../dispatch/instruments { Instrument }
-import ../dispatch/samples { seeded_lineup, seeded_lineup_and_rng }
+import ../dispatch/seeded { seeded_lineup, seeded_lineup_and_rng }
 import ../street/film { Film }
 import ./piloting { Stroke, follow, stored_way, strike }
 

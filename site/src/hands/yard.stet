@@ -1,18 +1,13 @@
 // The stretch of street where a case can be moved by hand, in the frame of the cab that's tried.
+import ../dispatch/layout { Layout, waiting_position }
 import ../dispatch/lineup { Lineup }
 import ../geometry/position { Position }
 import ../geometry/shape { Pose }
-import ../geometry/vector { Vector }
 import ../rules/cab { Wall, wall_thickness }
 import ../rules/fare { Fare, Place }
-import ../street/cast { waiting_position }
-import ../street/layout { Camera, Layout, camera_on }
 
 // The case can lie along the cab on either side of the door, with this much to spare.
 const elbow_room = 300
-
-// The picture goes on this far past the yard.
-const border = 130
 
 // It runs from x = `left` to x = `right`, and from the far row of cabs at y = `back` to the end of
 // the cabin at y = `front`. `bay` is where that frame is on the street.
@@ -38,30 +33,6 @@ pub fn Yard.fence(self) -> List<Wall> {
     Wall { min_x: @right, max_x: @right + wall_thickness, min_y: beyond, max_y: 0 },
     Wall { min_x: @left, max_x: @right, min_y: beyond, max_y: @back },
   ]
-}
-
-// It takes in the whole yard, and stays still, so that the case keeps under the pointer.
-pub fn Yard.camera(self) -> Camera {
-  middle = Vector { x: F64(@left + @right), y: F64(@back + @front) } / 2.0
-  size = Vector { x: F64(@right - @left + 2 * border), y: F64(@front - @back + 2 * border) }
-  camera = camera_on(@bay.apply(middle), size.x, size.y)
-  Camera { ..camera, size: size * camera.zoom }
-}
-
-// The point on a circle that's nearest to this angle, of those that are `inset` inside the picture.
-pub fn Yard.in_picture(self, middle: Vector, radius: F64, radians: F64, inset: F64) -> Vector {
-  out = F64(border) - inset
-  for degrees in 0..=180 {
-    for off in [F64(degrees), F64(-degrees)] {
-      point = middle + Vector.at_angle(radians + off.to_radians()) * radius
-      if F64(@left) - out <= point.x <= F64(@right) + out
-          and F64(@back) - out <= point.y <= F64(@front) + out {
-        return point
-      }
-    }
-  }
-
-  panic("the circle is larger than the picture")
 }
 
 // Opposite the door, at the slant that it waited at, and far enough out to be turned right round.

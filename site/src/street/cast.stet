@@ -9,11 +9,6 @@ import ../rules/fare { Fare }
 // From the edge of the case to the middle of the musician.
 const arms_length = 230.0
 
-// The case waits on a slant, so that it can't simply be held up against a door.
-pub fn waiting_position(lineup: Lineup) -> Position {
-  Position { at: Vector {}, radians: F64(lineup.passenger.slant).to_radians() }
-}
-
 // A long case that's turning would swing into the cabs, so it's held back from the curb.
 pub fn kept_on_pavement(case: Position, outline: Outline, curb: F64) -> Position {
   reach = outline.turned(case.radians).heights()

@@ -1,5 +1,5 @@
 import ../dispatch/instruments { Instrument }
-import ../dispatch/samples { seeded_lineup }
+import ../dispatch/seeded { seeded_lineup }
 import ../rules/reason { thinnest }
 
 fn Ruler.length(self) -> F64 { (@to - @from).length() }

@@ -1,4 +1,5 @@
 // What becomes of the case at one cab, as a film that can be stopped at any time.
+import ../dispatch/layout { Layout, waiting_position }
 import ../dispatch/lineup { Lineup }
 import ../geometry/outline { Outline }
 import ../geometry/position { Position, position }
@@ -6,9 +7,8 @@ import ../geometry/shape { Pose }
 import ../rules/fare { Fare, Place }
 import ../rules/route { Route }
 import ../rules/way { can_rest, is_clear_step, is_way_in, poses_reached }
-import ./cast { kept_on_pavement, waiting_position }
+import ./cast { kept_on_pavement }
 import ./exhibit { Exhibit, exhibit }
-import ./layout { Layout }
 
 const carrying_seconds = 0.9
 const seconds_per_pose = 0.0055

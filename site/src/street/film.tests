@@ -2,7 +2,7 @@ import random
 import ../dispatch/docket { Docket }
 import ../dispatch/instruments { Instrument }
 import ../dispatch/lineup { line_up }
-import ../dispatch/samples { seeded_lineup }
+import ../dispatch/seeded { seeded_lineup }
 import ../geometry/vector { Vector, center }
 import ../hands/piloting { follow, way_to_doorway }
 import ../hands/trial { Trial }

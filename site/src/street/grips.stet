@@ -9,6 +9,7 @@ import ../geometry/vector { Vector }
 import ../hands/yard { Yard }
 import ../rules/fare { Fare }
 import ../trying { Grasp }
+import ./camera { in_picture, over_yard }
 import ./cast { grip }
 import ./paths { shape_path }
 
@@ -17,14 +18,14 @@ const case_leeway = 55.0
 const handle_leeway = 90.0
 
 pub view Grips(fare: Fare, yard: Yard, pose: Pose) {
-  live scale = 1.0 / yard.camera().zoom
+  live scale = 1.0 / over_yard(yard).zoom
   live halo = shape_path(fare.shape, inset: -case_leeway * @scale)
   live case = position(pose)
 
   // The handle goes round outside the case, and is by the end that the musician would hold.
   live orbit = Outline(fare.shape, 0.0).radius() + handle_leeway * @scale
   live bearing = grip(fare).at.radians()
-  live handle = yard.in_picture(@case.at, @orbit, @case.radians + @bearing, handle_leeway * @scale)
+  live handle = in_picture(yard, @case.at, @orbit, @case.radians + @bearing, handle_leeway * @scale)
 
   <g transform={yard.bay.transform()}>
     <circle class="orbit" cx={pose.x} cy={pose.y} r={@orbit} stroke-width={3.0 * @scale}/>
@@ -65,7 +66,7 @@ view Grip(grasp: Grasp, yard: Yard, children: view(), ...g) {
 
 // Where the pointer is, in the cab's frame.
 fn point_of(event: PointerEvent, yard: Yard) -> Vector {
-  (box, camera) = (page.rect(".street") else panic("the street isn't drawn"), yard.camera())
+  (box, camera) = (page.rect(".street") else panic("the street isn't drawn"), over_yard(yard))
   from_middle = Vector {
     x: event.client_x - box.x - box.width / 2.0,
     y: event.client_y - box.y - box.height / 2.0,

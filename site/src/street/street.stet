@@ -1,4 +1,5 @@
 // The picture of a fare. Everything in it is drawn to one scale.
+import ../dispatch/layout { Layout, is_turned, waiting_position }
 import ../dispatch/lineup { Lineup }
 import ../geometry/position { position }
 import ../geometry/shape { Pose, Shape }
@@ -7,10 +8,10 @@ import ../rules/cab { wall_thickness }
 import ../rules/fare { Offer, Place }
 import ../rules/measure { girth }
 import ../words { cab_figures, cm, letter }
+import ./camera { Camera, close_up, over_yard, overview }
 import ./case_art { Case }
-import ./cast { grip, musician_position, waiting_position }
+import ./cast { grip, musician_position }
 import ./film { Film, Scene, Still }
-import ./layout { Camera, Layout, is_turned }
 import ./paths { shape_path }
 import ./scenery { Musician, Scenery }
 import ./tape { Tapes }
@@ -39,7 +40,7 @@ pub view Street(
     @still?.case else waiting_position(lineup)
   }
 
-  live camera = yard?.camera() else camera_for(@layout, film?.place, @still?.scene)
+  live camera = yard.map(over_yard) else camera_for(@layout, film?.place, @still?.scene)
 
   <svg
     class="street"
@@ -99,8 +100,9 @@ pub view Street(
 }
 
 fn camera_for(layout: Layout, filmed: Place?, scene: Scene?) -> Camera {
-  place = filmed else return layout.overview()
-  layout.close_up(
+  place = filmed else return overview(layout)
+  close_up(
+    layout,
     place,
     if scene is some(:loaded | :lifting | :measured) { 1100.0 } else { 1750.0 },
   )

@@ -2,7 +2,7 @@
 import test_tabs { BoundingBox, BrowserTab, css, wait }
 import ../dispatch/docket { Docket }
 import ../dispatch/instruments { Instrument }
-import ../dispatch/samples { seeded_lineup }
+import ../dispatch/seeded { seeded_lineup }
 import ../geometry/vector { Vector }
 import ../testing/opening { open_first_fare }
 import ../testing/playing { at_each_fare, click_cab, play }

@@ -1,7 +1,7 @@
 // A cab from above, with the roof cut away from its cabin. It's drawn in the cab's own frame, and
 // nothing solid is drawn on the pavement's side of the wall.
+import ../dispatch/layout { nose, tail }
 import ../rules/cab { Cab, wall_thickness }
-import ./layout { nose, tail }
 
 const wall = F64(wall_thickness)
 

@@ -9,15 +9,3 @@ test "the cabs stand in reading order, with their doors toward the island" {
     expect layout.curb < door.y.abs() < far_side.y.abs()
   }
 }
-
-test "the overview takes in every cab from bumper to bumper" {
-  layout = Layout(drum_fare())
-  camera = layout.overview()
-  for place, cab in layout.cabs {
-    for x in [-nose, F64(cab.length) + tail] {
-      seen = (layout.bay(place).apply(Vector { x, y: F64(cab.depth + 50) }) - camera.center)
-        * camera.zoom
-      expect seen.x.abs() < frame.x / 2.0 and seen.y.abs() < frame.y / 2.0
-    }
-  }
-}

@@ -1,12 +1,26 @@
 import random
 import ../dispatch/instruments { Instrument }
-import ../dispatch/samples { seeded_lineup }
+import ../dispatch/layout { nose, tail }
+import ../dispatch/seeded { seeded_lineup }
 import ../geometry/position { position }
 import ../geometry/vector { center }
-import ./trial { Trial }
+import ../hands/trial { Trial }
+import ../rules/samples { drum_fare }
+
+test "the overview takes in every cab from bumper to bumper" {
+  layout = Layout(drum_fare())
+  camera = overview(layout)
+  for place, cab in layout.cabs {
+    for x in [-nose, F64(cab.length) + tail] {
+      seen = (layout.bay(place).apply(Vector { x, y: F64(cab.depth + 50) }) - camera.center)
+        * camera.zoom
+      expect seen.x.abs() < frame.x / 2.0 and seen.y.abs() < frame.y / 2.0
+    }
+  }
+}
 
 // Whether a circle on the street is wholly in a camera's view.
-fn is_in_view(camera: Camera, at: Vector, radius: F64) -> Bool {
+fn takes_in(camera: Camera, at: Vector, radius: F64) -> Bool {
   (off, half) = (at - camera.center, camera.size / (2.0 * camera.zoom))
   off.x.abs() + radius <= half.x + 0.001 and off.y.abs() + radius <= half.y + 0.001
 }
@@ -22,7 +36,7 @@ test "wherever it's flung, a case stays in the picture with room for its handle,
     pose = trial.route.end()
     for disc in lineup.fare.shape.discs() {
       (at, radius) = (layout.bay(place).place(position(pose)).apply(center(disc)), F64(disc.radius))
-      expect is_in_view(yard.camera(), at, radius)
+      expect takes_in(over_yard(yard), at, radius)
       for other, offer in lineup.fare.offers {
         bay = layout.bay(other)
         seen = (at - bay.at).turned_by(Vector.at_angle(-bay.radians))
@@ -32,7 +46,7 @@ test "wherever it's flung, a case stays in the picture with room for its handle,
     }
 
     // No handle is further out than this, or larger.
-    handle = yard.in_picture(position(pose).at, 1900.0, pose.radians(), 550.0)
-    expect is_in_view(yard.camera(), yard.bay.apply(handle), 550.0)
+    handle = in_picture(yard, position(pose).at, 1900.0, pose.radians(), 550.0)
+    expect takes_in(over_yard(yard), yard.bay.apply(handle), 550.0)
   }
 }
