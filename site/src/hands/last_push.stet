@@ -6,7 +6,7 @@ import ../geometry/shape { Pose }
 import ../rules/clearance { clearance }
 import ../rules/route { Route }
 import ../rules/way { can_rest }
-import ./steering { longest_turn, notch, step }
+import ./steering { longest_turn, notch }
 
 // The poses from the route's end into the cabin. They're close enough together to be eased through.
 pub fn last_push(route: Route) -> List<Pose>? {
@@ -19,7 +19,7 @@ pub fn last_push(route: Route) -> List<Pose>? {
 
 fn inch(edit route: Route, x: Int, y: Int) -> Bool {
   from = route.end()
-  step(edit route, Pose { ..from, x: from.x + x, y: from.y + y })
+  route.step_to_rest(Pose { ..from, x: from.x + x, y: from.y + y })
 }
 
 // Rounding may refuse one notch and allow the next, so a few in a row can be passed over.
@@ -50,7 +50,7 @@ fn turn_to(edit route: Route, radians: F64) -> Bool {
     return false
   }
 
-  while not step(edit route, Pose { ..frontmost, x: route.end().x.clamp(front, rear) }) {
+  while not route.step_to_rest(Pose { ..frontmost, x: route.end().x.clamp(front, rear) }) {
     if not inch(edit route, -1, 0) { return false }
   }
 

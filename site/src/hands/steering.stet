@@ -1,11 +1,11 @@
-// Breaks a move into short steps, and takes as many as the route allows. Each function returns the
-// smallest steps that were refused at the end, of which there are none if nothing stopped the case.
+// Breaks a move into short steps, and takes as many as the route allows. `push`, `turn` and `drag`
+// each return the smallest steps that were refused at the end, of which there are none if nothing
+// stopped the case.
 import math { pi }
 import ../geometry/shape { Pose }
 import ../geometry/vector { Vector }
 import ../rules/clearance { clearance }
 import ../rules/route { Route }
-import ../rules/way { can_rest }
 import ./contacts { contacts }
 
 // A step is at most this many millimeters, so that a route can be played as a film.
@@ -15,17 +15,13 @@ const longest_push = 10
 pub const notch = pi / 1800.0
 pub const longest_turn = 5
 
-pub fn step(edit route: Route, to: Pose) -> Bool {
-  can_rest(route.fare.shape, route.cab(), to) and route.step(to)
-}
-
 // Goes through poses 1 to `count`, by the longest steps that it can. Rounding may refuse a short
 // step and allow a longer one, and trying them all lets a key take back what its opposite did.
 fn advance(edit route: Route, count: Int, longest: Int, pose_at: fn(Int) -> Pose) -> List<Pose> {
   var done = 0
   while done < count and not route.is_in() {
     var size = min(longest, count - done)
-    while not step(edit route, pose_at(done + size)) {
+    while not route.step_to_rest(pose_at(done + size)) {
       if size == 1 { return [pose_at(done + 1)] }
       size -= 1
     }
@@ -59,32 +55,6 @@ pub fn turn(edit route: Route, notches: Int, zero: F64) -> List<Pose> {
   )
 }
 
-// In a wedge, the keys can only rattle the case between a few poses, which are far fewer than this.
-const poses_when_free = 100
-
-// A drag slides, so it can take the case where no key gets it out.
-pub fn is_wedged(route: Route) -> Bool {
-  var probe = copy route, seen = Set<Pose>()
-  not route.is_in() and not roams(edit probe, route.end().radians(), edit seen)
-}
-
-// Tries each key from each pose that keys lead to, until it's plain that the case is free.
-fn roams(edit route: Route, zero: F64, edit seen: Set<Pose>) -> Bool {
-  if seen.has(route.end()) { return false }
-  seen.add(route.end())
-  if seen.size >= poses_when_free { return true }
-  size = route.poses.size
-  for amount in [-10, 10, -1, 1] {
-    for (x, y, notches) in [(0, amount, 0), (amount, 0, 0), (0, 0, amount)] {
-      _ = if notches == 0 { push(edit route, x, y) } else { turn(edit route, notches, zero) }
-      if roams(edit route, zero, edit seen) { return true }
-      route.rewind(size)
-    }
-  }
-
-  false
-}
-
 // Heads for (x, y), and slides along whatever is in the way for as long as that brings it nearer.
 pub fn drag(edit route: Route, x: Int, y: Int) -> List<Pose> {
   loop {
@@ -100,7 +70,7 @@ pub fn drag(edit route: Route, x: Int, y: Int) -> List<Pose> {
 
 fn step_to_any(edit route: Route, poses: [Pose]) -> Bool {
   for pose in poses {
-    if step(edit route, pose) { return true }
+    if route.step_to_rest(pose) { return true }
   }
 
   false

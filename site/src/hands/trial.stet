@@ -8,6 +8,7 @@ import ../rules/route { Route, lies_within_5_cm }
 import ./contacts { contacts }
 import ./last_push { last_push }
 import ./steering
+import ./sticking { rewind_until_free }
 import ./yard { Yard, pose_by_door }
 
 pub type Trial {
@@ -26,15 +27,16 @@ pub fn Trial.from_pavement(lineup: Lineup, place: Place) -> Trial {
   }
 }
 
-// Goes on from the last of the poses that a film has been through. A player's own film may have
-// the case in a wedge, and since there'll be nothing to undo, this then goes on from just before.
+// Goes on from the last of the poses that a film has been through, or from just before if the case
+// is stuck there.
 pub fn Trial.taking_over(lineup: Lineup, place: Place, shown: [Pose]) -> Trial {
   var route = route_along(shown, lineup, place)
-  while steering.is_wedged(route) { route.rewind(route.poses.size - 1) }
+  rewind_until_free(edit route)
   Trial { move_starts: [route.poses.size], route, is_taken_over: true }
 }
 
-// This stops short if the case gets in before the last pose.
+// This stops short if the case gets in before the last pose. It has to follow all that the film
+// did, and a stored way isn't checked for poses to rest at, so it takes plain steps.
 fn route_along(poses: [Pose], lineup: Lineup, place: Place) -> Route {
   var route = Route.starting_at(poses[0], lineup.fare, place, Yard(lineup.fare, place).fence())
     else panic("the case doesn't start on the pavement")

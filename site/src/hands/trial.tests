@@ -2,8 +2,8 @@ import random { Rng }
 import ../dispatch/docket { Docket }
 import ../dispatch/instruments { Instrument }
 import ../dispatch/seeded { seeded_lineup, seeded_lineup_and_rng }
-import ../street/film { Film }
 import ./piloting { Stroke, follow, stored_way, strike }
+import ./sticking { up_to_jam }
 
 test "every cab that's labeled possible can be loaded with the keys, and no other" {
   set_time_limit(120s)
@@ -46,9 +46,13 @@ fn random_stroke(edit rng: Rng) -> Stroke {
 
 // Takes over in each cab where its film jams, or else halfway through.
 fn in_a_tight_spot(lineup: Lineup, place: Place) -> Trial {
-  film = Film(lineup, place)
-  shown = if film.exhibit is none { film.poses.size / 2 } else { film.poses.size }
-  Trial.taking_over(lineup, place, film.poses[..shown])
+  (fare, offer) = (lineup.fare, lineup.fare.offers[place])
+  shown: List<Pose> = match offer.verdict {
+    :fits(way, _) => way[..way.size / 2]
+    :ruled_out(_) => up_to_jam(fare.shape, offer.cab, fare.best_way())
+  }
+
+  Trial.taking_over(lineup, place, shown)
 }
 
 test "whatever a key has done, its opposite can back out of" {

@@ -6,7 +6,8 @@ import ./clearance { slides_past }
 import ./fare { Fare, Place }
 import ./turning { clear_slide_is_clear_turn, is_compact, is_small_turn, turns_past }
 import ./way {
-  can_step, is_clear_step, is_inside, is_outside, is_way_in, lies_in_cabin, lies_on_pavement,
+  can_rest, can_step, is_clear_step, is_inside, is_outside, is_way_in, lies_in_cabin,
+  lies_on_pavement,
 }
 
 // The musician helps only with a case that's at most this far outside the cabin.
@@ -87,6 +88,12 @@ pub fn Route.step(edit self, to: Pose) -> Bool {
   if not keeps_off(@fence, @fare.shape, from, to) { return false }
   @poses.push(to)
   true
+}
+
+// The same, but it also refuses a pose that the case might not be able to leave. Every move by hand
+// is made of these (see hands/sticking.stet).
+pub fn Route.step_to_rest(edit self, to: Pose) -> Bool {
+  can_rest(@fare.shape, @cab(), to) and @step(to)
 }
 
 // Goes back to when it had this many poses.

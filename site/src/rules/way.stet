@@ -75,7 +75,8 @@ pub fn can_step(shape: Shape, cab: Cab, from: Pose, to: Pose) -> Bool {
 // pose and then find no way out. It always finds one where it would let the case stand still.
 pub fn can_rest(shape: Shape, cab: Cab, pose: Pose) -> Bool { can_step(shape, cab, pose, pose) }
 
-// How many of the poses the case gets through before it jams. It's always put in the first.
+// How many of the poses the case gets through before a step is refused. It's always put in the
+// first. A film may jam a little sooner than this (see `up_to_jam`).
 pub fn poses_reached(shape: Shape, cab: Cab, poses: [Pose]) -> Size {
   claim min(1, poses.size) <= result <= poses.size
   claim every i in 1..result { is_clear_step(shape, cab, poses[i - 1], poses[i]) }

@@ -4,9 +4,10 @@ import ../dispatch/lineup { Lineup }
 import ../geometry/outline { Outline }
 import ../geometry/position { Position, position }
 import ../geometry/shape { Pose }
+import ../hands/sticking { up_to_jam }
 import ../rules/fare { Fare, Place }
 import ../rules/route { Route }
-import ../rules/way { can_rest, is_clear_step, is_way_in, poses_reached }
+import ../rules/way { is_clear_step, is_way_in }
 import ./cast { kept_on_pavement }
 import ./exhibit { Exhibit, exhibit }
 
@@ -79,15 +80,7 @@ pub fn Film.along(route: Route, lineup: Lineup, pushed: Size) -> Film {
 fn attempt(fare: Fare, place: Place) -> List<Pose> {
   offer = fare.offers[place]
   if offer.verdict is :fits(way, _) { return way }
-  var way = fare.best_way()
-  way.truncate(poses_reached(fare.shape, offer.cab, way))
-
-  // The player may take over at the jam, so it has to be a pose that the case can leave.
-  while way.size > 1 and not can_rest(fare.shape, offer.cab, way[way.size - 1]) {
-    way.truncate(way.size - 1)
-  }
-
-  way
+  up_to_jam(fare.shape, offer.cab, fare.best_way())
 }
 
 fn Film.threading_seconds(self) -> F64 { F64(@poses.size - @pushed) * seconds_per_pose }

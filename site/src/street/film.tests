@@ -6,6 +6,7 @@ import ../dispatch/seeded { seeded_lineup }
 import ../geometry/vector { Vector, center }
 import ../hands/piloting { follow, way_to_doorway }
 import ../hands/trial { Trial }
+import ../rules/way { poses_reached }
 
 test "a film starts where the case waits, and ends at the end of the stored way" {
   lineup = Docket(5).lineup(0)
