@@ -4,6 +4,7 @@ import widgets/shortcuts { Command, Listener }
 import widgets/toasts
 import ./demo { Demo }
 import ./game
+import ./hands/keys { nudge_keys }
 import ./panel/controls { Controls }
 import ./panel/panel { FarePanel }
 import ./panel/sound_button { SoundButton }
@@ -12,8 +13,8 @@ import ./panel/welcome { Welcome }
 import ./projector
 import ./report/report { Report, ReportPanel }
 import ./rules/fare { Place, cab_count }
-import ./street/street { Street }
 import ./street/grips { Grips }
+import ./street/street { Street }
 import ./trying
 import ./words { letter }
 
@@ -32,7 +33,11 @@ view Page() {
     // A key that's held down mustn't run on through the next question.
     if key.repeat and key.key is "Enter" | "1" | "2" | "3" | "4" { return key.prevent_default() }
     if @listener.press(key, @cab_keys) is some(place) { game.choose(place) }
-    if @listener.press(key, trying.keys) is some(nudge) { trying.press(nudge, key.repeat) }
+
+    // These stay on once the case is in, so that a press too many doesn't scroll the page.
+    if trying.trial is not none and @listener.press(key, nudge_keys) is some(nudge) {
+      trying.press(nudge, key.repeat)
+    }
   }
 
   <main class="dark" on.keydown={press(event)}>

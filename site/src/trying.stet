@@ -1,12 +1,10 @@
 // The player's own try at the cab that they're watching.
-import widgets/shortcuts { Command }
-import ./dispatch/layout { is_turned }
 import ./dispatch/shift { Credit }
 import ./game
-import ./geometry/position { position, short_way_round }
-import ./geometry/shape { Pose, nearest }
+import ./geometry/shape { Pose }
 import ./geometry/vector { Vector }
-import ./hands/steering { notch }
+import ./hands/hold { Grasp, Hold }
+import ./hands/keys { Nudge }
 import ./hands/trial { Trial }
 import ./hands/yard { Yard }
 import ./projector
@@ -70,7 +68,7 @@ pub fn start_again() {
 fn take_hold(take fresh: Trial) {
   if not game.is_revealed { return }
   projector.pause()
-  (@trial, @credit, @drag, @holders) = (fresh, none, none, [])
+  (@trial, @credit, @hold) = (fresh, none, Hold())
   @is_left_short = false
   game.scroll_to_street()
 }
@@ -78,83 +76,24 @@ fn take_hold(take fresh: Trial) {
 pub fn end() { (@trial, @is_being_pushed) = (none, false) }
 
 pub fn undo() {
-  (@drag, @holders) = (none, [])
+  @hold = Hold()
   move(it => it.undo())
 }
 
-// What a key does on the screen, in millimeters or in tenths of a degree clockwise.
-pub data Nudge { right: Int = 0, down: Int = 0, turn: Int = 0 }
+pub fn press(nudge: Nudge, is_repeat: Bool) { move(it => nudge.apply(edit it, is_repeat)) }
 
-// These stay on once the case is in, so that a press too many doesn't scroll the page.
-pub live keys: List<Command<Nudge>> = if @trial is none {
-  []
-} else {
-  keys_for("", 10) + keys_for("shift+", 1)
-}
+var hold = Hold()
 
-fn keys_for(modifier: Str, size: Int) -> List<Command<Nudge>> {
-  [
-    Command { id: Nudge { right: -size }, label: "Move left", keys: "{modifier}left" },
-    Command { id: Nudge { right: size }, label: "Move right", keys: "{modifier}right" },
-    Command { id: Nudge { down: -size }, label: "Move up", keys: "{modifier}up" },
-    Command { id: Nudge { down: size }, label: "Move down", keys: "{modifier}down" },
-    Command { id: Nudge { turn: -size }, label: "Turn counterclockwise", keys: "{modifier}q" },
-    Command { id: Nudge { turn: size }, label: "Turn clockwise", keys: "{modifier}e" },
-  ]
-}
-
-// A held key's repeats belong to its first press.
-pub fn press(nudge: Nudge, is_repeat: Bool) {
-  sense = if is_turned(@trial?.route.place else return) { -1 } else { 1 }
-  move(it => {
-    if not is_repeat { it.begin_move() }
-    if nudge.turn == 0 {
-      it.push(sense * nudge.right, sense * nudge.down)
-    } else {
-      it.turn(nudge.turn)
-    }
-  })
-}
-
-pub type Grasp = body | handle
-
-// The case keeps this offset, or this angle, from the pointer whenever nothing is in its way.
-type Lead = offset(Vector) | angle(F64)
-data Drag { pointer: Int, lead: Lead }
-
-var drag: Drag? = none
-
-// Each pointer that's down on the case or its handle, even if it isn't the one that drags.
-var holders: List<Int> = []
-
-// Points are in the cab's frame. While one finger has the case, another is ignored.
 pub fn grab(grasp: Grasp, pointer: Int, point: Vector) {
-  if not @holders.has(pointer) { @holders.push(pointer) }
-  if @drag is some(it) and it.pointer != pointer { return }
-  case = position(@held else return)
-  lead: Lead = match grasp {
-    :body => :offset(case.at - point)
-    :handle => :angle(case.radians - (point - case.at).radians())
-  }
-
-  @drag = Drag { pointer, lead }
-  move(it => it.begin_move())
+  move(it => @hold.grab(edit it, grasp, pointer, point))
 }
 
 pub fn pull(pointer: Int, point: Vector) {
-  (case, current) = (position(@held else return), @drag else return)
-  if current.pointer != pointer { return }
-  match current.lead {
-    :offset(offset) => move(it => it.drag(nearest(point.x + offset.x), nearest(point.y + offset.y)))
-    :angle(angle) => {
-      turn = short_way_round((point - case.at).radians() + angle - case.radians)
-      move(it => it.turn(nearest(turn / notch)))
-    }
-  }
+  if @hold.is_dragged_by(pointer) { move(it => @hold.pull(edit it, point)) }
 }
 
 pub fn let_go(pointer: Int) {
-  is_last = @holders == [pointer]
+  is_last = @hold.is_only(pointer)
   lose_hold(pointer)
   if not is_last { return }
   move(it => it.let_go())
@@ -162,10 +101,7 @@ pub fn let_go(pointer: Int) {
 }
 
 // By itself, this is for a touch that the phone interrupts.
-pub fn lose_hold(pointer: Int) {
-  @holders.retain(it => it != pointer)
-  if @drag?.pointer == pointer { @drag = none }
-}
+pub fn lose_hold(pointer: Int) { @hold.release(pointer) }
 
 fn move(make: fn(edit Trial)) {
   before = @held else return

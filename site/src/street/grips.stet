@@ -6,9 +6,10 @@ import ../geometry/outline { Outline }
 import ../geometry/position { position }
 import ../geometry/shape { Pose }
 import ../geometry/vector { Vector }
+import ../hands/hold { Grasp }
 import ../hands/yard { Yard }
 import ../rules/fare { Fare }
-import ../trying { Grasp }
+import ../trying
 import ./camera { in_picture, over_yard }
 import ./cast { grip }
 import ./paths { shape_path }
