@@ -35,7 +35,7 @@ view Page() {
     if @listener.press(key, @cab_keys) is some(place) { game.choose(place) }
 
     // These stay on once the case is in, so that a press too many doesn't scroll the page.
-    if trying.trial is not none and @listener.press(key, nudge_keys) is some(nudge) {
+    if trying.current is not none and @listener.press(key, nudge_keys) is some(nudge) {
       trying.press(nudge, key.repeat)
     }
   }
@@ -82,6 +82,10 @@ view Stage() {
         <Grips fare={game.lineup.fare} yard={yard} pose={pose}/>
       }
     </Street>
-    if trying.yard is not none { <TryBar/> } else if game.is_revealed { <Controls/> }
+    if trying.current is some(it) {
+      <TryBar current={it}/>
+    } else if game.is_revealed {
+      <Controls/>
+    }
   </div>
 }

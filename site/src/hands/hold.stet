@@ -18,8 +18,6 @@ pub fn Hold.new() -> Hold { Hold { pointers: [], drag: none } }
 
 pub fn Hold.is_dragged_by(self, pointer: Int) -> Bool { @drag?.pointer == pointer }
 
-pub fn Hold.is_only(self, pointer: Int) -> Bool { @pointers == [pointer] }
-
 // While one finger drags the case, another only holds it.
 pub fn Hold.grab(edit self, edit trial: Trial, grasp: Grasp, pointer: Int, point: Vector) {
   if not @pointers.has(pointer) { @pointers.push(pointer) }
@@ -47,7 +45,10 @@ pub fn Hold.pull(self, edit trial: Trial, point: Vector) {
   }
 }
 
-pub fn Hold.release(edit self, pointer: Int) {
+// Returns whether this was the last pointer on the case.
+pub fn Hold.release(edit self, pointer: Int) -> Bool {
+  was_last = @pointers == [pointer]
   @pointers.retain(it => it != pointer)
   if @is_dragged_by(pointer) { @drag = none }
+  was_last
 }

@@ -45,7 +45,7 @@ pub view Grips(fare: Fare, yard: Yard, pose: Pose) {
         <path class="knob-arrow" d="M 25 7 A 26 26 0 1 1 24 -11 M 27 -30 V -9 H 6"/>
       </g>
     </Grip>
-    for i, spot in trying.trial?.stops else [] key i {
+    for i, spot in trying.current?.trial.stops else [] key i {
       <circle class="stop" cx={spot.x} cy={spot.y} r={16.0 * @scale}/>
     }
   </g>
