@@ -59,13 +59,27 @@ view Page() {
 }
 
 view Stage() {
-  // A press's click may come after the case is in, and land wherever the picture has moved to.
+  // A click in the picture chooses a cab, unless it's likely to have been meant for the case. While
+  // a try is under way, that goes for every cab. Once the case is in, it goes for the loaded one.
+  live ignored: List<Place> = if trying.is_under_way {
+    List.filled_by(cab_count, place => place)
+  } else if trying.current is some(it) {
+    [it.trial.route.place]
+  } else {
+    []
+  }
+
+  // It also goes for a press that began under way, whose click may come after the case is in, and
+  // land wherever the picture has moved to.
   var was_pressed_in_try = false
+
+  fn click(place: Place) {
+    if not @ignored.has(place) and not @was_pressed_in_try { game.choose(place) }
+  }
 
   <div
     class="stage"
     class.trying={trying.yard is not none}
-    class.under-way={trying.is_under_way}
     on.pointerdown={@was_pressed_in_try = trying.is_under_way}
   >
     <Street
@@ -76,7 +90,8 @@ view Stage() {
       is_labeled={game.is_revealed}
       yard={trying.yard}
       held={trying.held}
-      on.choose={if not (trying.is_under_way or @was_pressed_in_try) { game.choose(value) }}
+      ignored={@ignored}
+      on.cab_click={click(value)}
     >
       if trying.yard is some(yard) and trying.held is some(pose) {
         <Grips fare={game.lineup.fare} yard={yard} pose={pose}/>

@@ -48,7 +48,7 @@ pub view Demo() {
       film={if @seconds < 0.0 { none } else { @film }}
       seconds={@seconds}
       is_labeled={false}
-      on.choose={}
+      on.cab_click={}
     />
   </div>
 }

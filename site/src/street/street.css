@@ -16,7 +16,7 @@
 
 .hands-on { touch-action: none; }
 .hands-on .camera { transition-duration: 0.25s; }
-.bay.tried, :global(.under-way) .bay { --paint: var(--taxi); cursor: default; }
+.bay.ignored { --paint: var(--taxi); cursor: default; }
 .chalk { fill: white; opacity: 0.55; }
 
 .jolted { animation: jolt 0.35s; }

@@ -19,7 +19,8 @@ import ./taxi { Taxi }
 
 // With a film, the camera closes in on its cab, and the case is wherever it is at `seconds`.
 // During a try it takes in that cab's yard instead, where the case may be `held` by the player.
-// The children are drawn over the case.
+// The children are drawn over the case. Every click on a cab is passed on, but a cab that's
+// `ignored` doesn't invite one.
 pub view Street(
   lineup: Lineup,
   film: Film?,
@@ -27,8 +28,9 @@ pub view Street(
   is_labeled: Bool,
   yard: Yard? = none,
   held: Pose? = none,
+  ignored: [Place] = [],
   children: view(),
-  on.choose: Place,
+  on.cab_click: Place,
 ) {
   live layout = Layout(lineup.fare)
   live hold = grip(lineup.fare)
@@ -62,9 +64,8 @@ pub view Street(
           still={if film?.place == place { @still } else { none }}
           is_labeled={is_labeled}
           transform={@layout.bay(place).transform()}
-          class.tried={yard is not none and film?.place == place}
-          // A click on the cab that's being tried is more likely to be a miss at the case.
-          on.click={if yard is none or film?.place != place { on.choose(place) }}
+          class.ignored={ignored.has(place)}
+          on.click={on.cab_click(place)}
         />
       }
       if held is none and film is some(it) {

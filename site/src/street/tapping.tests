@@ -153,15 +153,17 @@ test "once the case is in, a click on the loaded cab does nothing, and one on an
   tab.resize(1280, 530)
   take_over_at(tab, 770)
   hand = hand_on(tab, 0, 1)
+  expect text_of(tab, ".bay.ignored .sign") == "S | M | L | XL"
   hand.swipe([on_case(hand)])
   wait(2s)
   expect number_in(tab, ".bay[data-place='1'] .door", "width").is_near(850.0, 0.01)
+  expect text_of(tab, ".bay.ignored .sign") == "M"
   (shown, loaded) = (tab.screen(), case_at(tab))
   click_floor(tab, 1)
   wait(1s)
   expect tab.screen() == shown and case_at(tab) == loaded and tab.is_visible("You got it in.")
   click_floor(tab, 0)
-  expect tab.count(css(".try")) == 0 and watched(tab) == "S" and tab.is_visible("Pause")
+  expect tab.count(css(".try, .ignored")) == 0 and watched(tab) == "S" and tab.is_visible("Pause")
 }
 
 test "All cabs ends a try that's loaded and keeps the verdict, and that cab can be clicked again" {
