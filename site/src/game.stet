@@ -1,8 +1,7 @@
-// The state of the game, and the moves that change it.
-import router
-import ./dispatch/docket { Docket, fare_count }
+// The course of a shift, from one fare to the next. visit.stet decides which shift that is.
+import ./dispatch/docket { Docket }
 import ./dispatch/lineup { Lineup }
-import ./dispatch/shift { Bookmark, Credit, Shift }
+import ./dispatch/shift { Credit, Shift }
 import ./frames { next_tick }
 import ./hands/trial { Trial }
 import ./kept
@@ -33,54 +32,16 @@ pub var seconds_left = 0.0
 
 pub live is_revealed = @phase is :reviewing(_) and projector.has_told
 
-// A friend's link names the fares that they answered. It's on offer unless it's for the kept shift.
-pub live invitation = link_to_other_fares()
-
-// Otherwise the page offers the kept shift, if there is one.
-pub live bookmark: Bookmark? = if @invitation is none { kept.bookmark } else { none }
-
-fn link_to_other_fares() -> Docket? {
-  link = try Docket.read(try router.query("shift"))
-  if kept.bookmark is some(it) and it.is_for(link) { none } else { link }
-}
-
-pub fn start() {
-  if @phase is not (:welcome | :finished) { return }
-  @shift = Shift(@invitation else Docket(Random.below(1_000_000)))
-  call_cabs()
-}
-
-pub fn carry_on() {
-  if @phase != :welcome { return }
-  @shift = Shift.resume(@bookmark else return) else return kept.forget()
+// Goes on with a shift from wherever it stands, which may be its start or its report.
+pub fn take_up(take opened: Shift) {
+  @shift = opened
   take_next_step()
 }
 
-// This runs as the page opens, and also if another tab finishes the shift.
-task reopen_report {
-  run while @phase == :welcome and @bookmark?.answered() == fare_count
-
-  carry_on()
-}
-
-// A page that's brought back still has the shift as it was left, and would save that over a newer
-// one. So it starts from the first screen, as a reload does.
-task catch_up {
-  loop {
-    if await kept.changes_while_away() {
-      trying.end()
-      projector.clear()
-      @phase = :welcome
-    }
-  }
-}
-
-// A link is used up once the first screen has gone. If it stayed in the address, a reload during a
-// later shift would offer its fares again.
-task drop_link {
-  run while @phase != :welcome
-
-  if router.query("shift") is not none { router.replace("?") }
+pub fn return_to_welcome() {
+  trying.end()
+  projector.clear()
+  @phase = :welcome
 }
 
 pub fn go_on() {

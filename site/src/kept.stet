@@ -1,4 +1,7 @@
 // The latest shift, which the browser keeps between visits.
+//
+// The slot reads and writes it as a Bookmark. Only `text` and `forget` go round that to `Storage`,
+// for two things that a slot can't do.
 import storage
 import ./dispatch/shift { Bookmark, Shift }
 
@@ -23,14 +26,11 @@ pub fn save_load_by_hand(shift: Shift) {
   @saved.set(latest)
 }
 
-// Waits until the page has been left, and then brought back by Back or Forward without being loaded
-// again. It returns whether what's kept changed in between.
-pub fn changes_while_away() -> Bool {
-  await Window.wait_for(["pagehide"])
-  left = Storage.get(:local, key)
-  await Window.wait_for(["pageshow"])
-  @saved.read_again()  // The slot may not have been told yet.
-  Storage.get(:local, key) != left
-}
+// A page that has been away may not have been told of a change.
+pub fn read_again() { @saved.read_again() }
 
+// Just what's in storage now. The slot's value may be behind, and is none for any damaged text.
+pub fn text() -> Text? { Storage.get(:local, key) }
+
+// This removes the key, which works even when storage is full. The slot could only write over it.
 pub fn forget() { _ = Storage.set(:local, key, none) }

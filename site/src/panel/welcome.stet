@@ -1,17 +1,17 @@
 // The panel before a shift starts.
 import ../dispatch/docket { fare_count, margin_at }
-import ../game
 import ../settings
+import ../visit
 import ../words { cm }
 
 pub view Welcome() {
   <h2>"Four cabs. One musician. " <em>"Far too much instrument."</em></h2>
-  if game.bookmark is some(bookmark) {
+  if visit.bookmark is some(bookmark) {
     <p class="bookmark">
       "Your shift is under way. Fare {bookmark.answered() + 1} of {fare_count} is next."
     </p>
-    <button class="onward" autofocus on.click={game.carry_on()}>"Carry on"</button>
-    <button class="onward quiet" on.click={game.start()}>"Play a new shift"</button>
+    <button class="onward" autofocus on.click={visit.carry_on()}>"Carry on"</button>
+    <button class="onward quiet" on.click={visit.start()}>"Play a new shift"</button>
   } else {
     <Introduction/>
   }
@@ -27,10 +27,10 @@ view Introduction() {
     "Over {fare_count} fares the margin shrinks from {cm(margin_at(0))} to {cm(margin_at(fare_count - 1))}, "
     "and then you'll learn how optimistic a packer you are."
   </p>
-  if game.invitation is not none {
+  if visit.invitation is not none {
     <p class="invitation">"You'll get the same fares as whoever sent you this link."</p>
   }
-  <button class="onward" autofocus on.click={game.start()}>"Hail a cab"</button>
+  <button class="onward" autofocus on.click={visit.start()}>"Hail a cab"</button>
 }
 
 pub view PaceSwitch() {

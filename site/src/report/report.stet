@@ -6,6 +6,7 @@ import ../game
 import ../panel/welcome { PaceSwitch }
 import ../rules/score { hits, lean, packer, worst_miss }
 import ../street/case_art { Case }
+import ../visit
 import ../words
 import ./dial { Dial }
 import ./share { ShareButton }
@@ -68,6 +69,6 @@ pub view ReportPanel() {
     "Choose a fare to watch it again. The average is over all {fare_count} fares, and no miss counts "
     "for more than {words.cm(worst_miss)}."
   </p>
-  <button class="onward again" on.click={game.start()}>"Play a new shift"</button>
+  <button class="onward again" on.click={visit.start()}>"Play a new shift"</button>
   <PaceSwitch/>
 }

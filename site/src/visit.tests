@@ -1,3 +1,4 @@
+// What a visit opens on, after a reload, a link or another tab's save.
 import random { Rng }
 import test_tabs { BrowserTab, css, role, wait }
 import ./testing/opening { open_first_fare, open_muted, open_shift }
