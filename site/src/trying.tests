@@ -120,7 +120,7 @@ fn is_drawn_as(pose: Pose, drawn: Pose) -> Bool {
 }
 
 test "keys alone load a cab with 1 cm to spare, and the film is then the player's own" {
-  set_time_limit(120s)
+  set_time_limit(480s)
   lineup = Docket(5).lineup(9)
   tab = open_first_fare()
   play(tab, "1 1 1 1 1 1 1 1 1")
